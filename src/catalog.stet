@@ -1,0 +1,61 @@
+// What the university offers and requires, and which sections one student can combine.
+
+import ./meetings { Meeting, Walks, clash }
+
+pub type SectionId = index of Catalog.sections
+pub type ComponentId = index of Catalog.components
+
+// A part of a course, such as its lecture or its lab. A student takes one of its sections.
+pub data Component { course: Text, name: Text, sections: List<SectionId> = [] }
+
+// Limits a section's students to these sections of another component of the course.
+pub data Link { component: ComponentId, sections: List<SectionId> }
+
+pub data Section {
+  id: SectionId,
+  component: ComponentId,
+  name: Text,
+  meetings: List<Meeting>,
+  links: List<Link> = [],
+}
+
+pub data Program { name: Text, components: List<ComponentId> }
+
+pub data Catalog {
+  walks: Walks = Walks {},
+  components: List<Component> = [],
+  sections: List<Section> = [],
+  programs: List<Program> = [],
+}
+
+// Whether a student can attend all of this section's own meetings.
+pub fn Section.is_attendable(self, walks: Walks) -> Bool {
+  claim result
+    == every j in 0..@meetings.size, i in 0..j { not clash(@meetings[i], @meetings[j], walks) }
+
+  for j, meeting in @meetings {
+    if @meetings[..j].any(earlier => clash(earlier, meeting, walks)) { return false }
+  }
+
+  true
+}
+
+fn Section.rules_out(self, other: Section) -> Bool {
+  @links.any(link => link.component == other.component and not link.sections.has(other.id))
+}
+
+pub spec fn Section.follows_links_of(self, other: Section) -> Bool {
+  every link in other.links {
+    if link.component == @component { link.sections.has(@id) }
+  }
+}
+
+// Whether one timetable can hold both sections.
+pub fn can_combine(a: Section, b: Section, walks: Walks) -> Bool {
+  spec is_linked = a.follows_links_of(b) and b.follows_links_of(a)
+  spec is_clash_free = every x in a.meetings, y in b.meetings { not clash(x, y, walks) }
+  claim result == (a.component != b.component and is_linked and is_clash_free)
+
+  if a.component == b.component or a.rules_out(b) or b.rules_out(a) { return false }
+  not a.meetings.any(x => b.meetings.any(y => clash(x, y, walks)))
+}
