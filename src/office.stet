@@ -1,0 +1,202 @@
+// Reads the office's JSON file, and checks the names in it.
+
+import json { Json }
+import scan
+import ./catalog { Catalog, Component, ComponentId, Link, Program, Section, SectionId }
+import ./meetings { Day, Meeting, Minutes, Walks, Weeks, minutes_per_day }
+
+pub data Mistake { message: Text }
+
+type Name = Text where not it.is_blank(), "can't be blank"
+
+pub data File {
+  walks: List<WalkEntry> = [],
+  default_walk_minutes: Minutes? = none,
+  courses: List<CourseEntry>,
+  programs: List<ProgramEntry>,
+}
+
+File is Json
+
+pub data WalkEntry { from: Name, to: Name, minutes: Minutes }
+pub data ProgramEntry { name: Name, courses: List<Name> }
+pub data CourseEntry { name: Name, components: List<ComponentEntry> }
+pub data ComponentEntry { name: Name, sections: List<SectionEntry> }
+pub data SectionEntry { name: Name, meetings: List<MeetingEntry>, linked_to: List<Name> = [] }
+
+// The same class on each of several days. `time` is written as "09:00-09:50".
+pub data MeetingEntry { days: List<Day>, time: Text, building: Name, weeks: Weeks = :weekly }
+
+// Where a course's parts are in the catalog.
+data Course { components: List<ComponentId> = [], sections: Map<Text, SectionId> = Map() }
+
+pub fn read_catalog(text: Str) -> Catalog {
+  file = json.decode_strict<File>(text) catch e {
+    offset = e.offset else fail Mistake { message: "{e}" }
+    fail Mistake { message: "line {scan.position(text, offset).line}: {e}" }
+  }
+
+  build_catalog(file)
+}
+
+pub fn build_catalog(file: File) -> Catalog {
+  var catalog = Catalog { walks: read_walks(file) }, courses = Map<Text, Course>()
+  for entry in file.courses {
+    if courses.has(entry.name) {
+      fail Mistake { message: "course {entry.name} is listed twice" }
+    }
+
+    courses[entry.name] = add_course(edit catalog, entry)
+  }
+
+  for entry in file.programs {
+    if catalog.programs.any(program => program.name == entry.name) {
+      fail Mistake { message: "program {entry.name} is listed twice" }
+    }
+
+    catalog.programs.push(read_program(entry, courses))
+  }
+
+  if catalog.programs.is_empty() { fail Mistake { message: "there are no programs" } }
+  check_walks(catalog)
+  catalog
+}
+
+// A walk takes as long on the way back, unless that's listed too.
+fn read_walks(file: File) -> Walks {
+  var walks = Walks { unlisted: file.default_walk_minutes }
+  for walk in file.walks {
+    edit routes = walks.listed.get_or_insert(walk.from, Map())
+    if routes.has(walk.to) {
+      fail Mistake { message: "the walk from {walk.from} to {walk.to} is listed twice" }
+    }
+
+    routes[walk.to] = walk.minutes
+  }
+
+  for walk in file.walks {
+    _ = walks.listed.get_or_insert(walk.to, Map()).get_or_insert(walk.from, walk.minutes)
+  }
+
+  walks
+}
+
+// A guess at a missing walk would change the counts unnoticed, as would a misspelled building.
+fn check_walks(catalog: Catalog) {
+  if catalog.walks.unlisted is not none { return }
+  var buildings = Set<Text>()
+  for section in catalog.sections { buildings.extend(section.meetings.map(it => it.building)) }
+
+  for from in buildings {
+    for to in buildings {
+      if catalog.walks.minutes(from, to) is none {
+        fail Mistake {
+          message: "no walk is listed between {from} and {to}, and there's no default_walk_minutes",
+        }
+      }
+    }
+  }
+}
+
+fn add_course(edit catalog: Catalog, entry: CourseEntry) -> Course {
+  if entry.components.is_empty() {
+    fail Mistake { message: "course {entry.name} has no components" }
+  }
+
+  var course = Course {}
+  for at, part in entry.components {
+    if entry.components[..at].any(earlier => earlier.name == part.name) {
+      fail Mistake { message: "component {entry.name} {part.name} is listed twice" }
+    }
+
+    add_component(edit catalog, edit course, entry.name, part)
+  }
+
+  // Links come last, since one may name a section that's further down.
+  for part in entry.components {
+    for section in part.sections { add_links(edit catalog, course, entry.name, section) }
+  }
+
+  course
+}
+
+fn add_component(edit catalog: Catalog, edit course: Course, title: Str, entry: ComponentEntry) {
+  component = ComponentId(catalog.components.size)
+  catalog.components.push(Component { course: title, name: entry.name })
+  course.components.push(component)
+  for section in entry.sections {
+    label = "section {title} {section.name}"
+    if course.sections.has(section.name) { fail Mistake { message: "{label} is listed twice" } }
+    id = SectionId(catalog.sections.size)
+    meetings = read_meetings(section.meetings, label)
+    catalog.sections.push(Section { id, component, name: section.name, meetings })
+    catalog.components[component].sections.push(id)
+    course.sections[section.name] = id
+  }
+}
+
+fn add_links(edit catalog: Catalog, course: Course, title: Str, entry: SectionEntry) {
+  id = course.sections.get(entry.name) else panic("the course's sections were all added")
+  var targets = Map<ComponentId, List<SectionId>>()
+  for name in entry.linked_to {
+    label = "section {title} {entry.name} is linked to {name}"
+    target = course.sections.get(name)
+      else fail Mistake { message: "{label}, which isn't a section of that course" }
+    component = catalog.sections[target].component
+    if component == catalog.sections[id].component {
+      fail Mistake { message: "{label}, which is in the same component" }
+    }
+
+    targets.get_or_insert(component, []).push(target)
+  }
+
+  catalog.sections[id].links = targets.map((component, sections) => Link { component, sections })
+}
+
+fn read_meetings(entries: [MeetingEntry], label: Str) -> List<Meeting> {
+  var meetings = List<Meeting>()
+  for entry in entries {
+    (start, end) = parse_times(entry.time)
+      else fail Mistake { message: "{label}: {entry.time} isn't a time such as 09:00-09:50" }
+    if start >= end {
+      fail Mistake { message: "{label}: {entry.time} has to end after it starts" }
+    }
+
+    if entry.days.is_empty() { fail Mistake { message: "{label}: a meeting has no days" } }
+    for at, day in entry.days {
+      if entry.days[..at].has(day) { fail Mistake { message: "{label}: {day} is listed twice" } }
+      meetings.push(Meeting { day, weeks: entry.weeks, start, end, building: entry.building })
+    }
+  }
+
+  meetings
+}
+
+fn parse_times(text: Str) -> (Minutes, Minutes)? {
+  (start, end) = text.cut('-')
+  (try parse_time(start), try parse_time(try end))
+}
+
+fn parse_time(text: Str) -> Minutes? {
+  (hour_digits, some(minute_digits)) = text.cut(':') else return none
+  if hour_digits.size > 2 or minute_digits.size != 2 { return none }
+  hour = try hour_digits.parse_digits(10)
+  minute = try minute_digits.parse_digits(10)
+  if minute >= 60 { none } else { Minutes.of(hour * 60 + minute) }
+}
+
+fn read_program(entry: ProgramEntry, courses: Map<Text, Course>) -> Program {
+  if entry.courses.is_empty() {
+    fail Mistake { message: "program {entry.name} requires no courses" }
+  }
+
+  var components = List<ComponentId>()
+  for at, name in entry.courses {
+    label = "program {entry.name} requires {name}"
+    course = courses.get(name) else fail Mistake { message: "{label}, which isn't a course" }
+    if entry.courses[..at].has(name) { fail Mistake { message: "{label} twice" } }
+    components.extend(course.components)
+  }
+
+  Program { name: entry.name, components }
+}

@@ -1,0 +1,94 @@
+const sample = """
+  \{
+    "walks": [\{"from": "Town", "to": "Hill", "minutes": 15}],
+    "courses": [\{"name": "CHEM", "components": [
+      \{"name": "lab", "sections": [\{"name": "L1", "linked_to": ["A"], "meetings": [
+        \{"days": ["tue"], "time": "14:00-17:00", "building": "Hill", "weeks": "odd"}]}]},
+      \{"name": "lecture", "sections": [\{"name": "A", "meetings": [
+        \{"days": ["mon", "wed"], "time": "9:00-09:50", "building": "Town"}]}]}]}],
+    "programs": [\{"name": "Chemistry", "courses": ["CHEM"]}]
+  }
+  """
+
+// Returns what's wrong with the sample, once a part of it is replaced.
+fn mistake(part: Str, replacement: Str) -> Text {
+  expect sample.count(part) == 1
+  _ = read_catalog(sample.replace(part, replacement)) catch e { return e.message }
+  "nothing"
+}
+
+test "reads sections, with a meeting for each day, and their links" {
+  catalog = read_catalog(sample)
+  [lab, lecture] = catalog.sections else panic("there are two sections")
+  expect lab.meetings
+    == [Meeting { day: :tue, weeks: :odd, start: 840, end: 1020, building: "Hill" }]
+  monday = Meeting { day: :mon, weeks: :weekly, start: 540, end: 590, building: "Town" }
+  expect lecture.meetings == [monday, Meeting { ..monday, day: :wed }]
+  expect lab.links == [Link { component: lecture.component, sections: [lecture.id] }]
+  expect catalog.programs[0].components == [lab.component, lecture.component]
+}
+
+test "a walk is as long on the way back, unless that's listed too" {
+  expect read_catalog(sample).walks.minutes("Hill", "Town") == 15
+  both_ways = sample.replace(`15}`, `15}, {"from": "Hill", "to": "Town", "minutes": 9}`)
+  walks = read_catalog(both_ways).walks
+  expect walks.minutes("Town", "Hill") == 15 and walks.minutes("Hill", "Town") == 9
+}
+
+test "a missing walk is refused, unless there's a default" {
+  expect mistake(`"to": "Hill"`, `"to": "Hil"`)
+    == "no walk is listed between Hill and Town, and there's no default_walk_minutes"
+  expect mistake(`"Hill", "minutes": 15}]`, `"Hil", "minutes": 15}], "default_walk_minutes": 5`)
+    == "nothing"
+}
+
+test parse_times {
+  "00:00-24:00" => (0, 1440)
+  "9:05-23:59"  => (545, 1439)
+  "09:00-24:01" => none
+  "09:60-10:00" => none
+  "9:5-10:00"   => none
+  "+9:00-10:00" => none
+  ":00-10:00"   => none
+  "09:00"       => none
+}
+
+test "a mistake in a meeting names its section" {
+  expect mistake("14:00-17:00", "2pm") == "section CHEM L1: 2pm isn't a time such as 09:00-09:50"
+  expect mistake("14:00-17:00", "14:00-14:00")
+    == "section CHEM L1: 14:00-14:00 has to end after it starts"
+  expect mistake(`["tue"]`, "[]") == "section CHEM L1: a meeting has no days"
+  expect mistake(`"wed"`, `"mon"`) == "section CHEM A: mon is listed twice"
+}
+
+test "a name has to stand for something" {
+  expect mistake(`["A"]`, `["B"]`)
+    == "section CHEM L1 is linked to B, which isn't a section of that course"
+  expect mistake(`["A"]`, `["L1"]`)
+    == "section CHEM L1 is linked to L1, which is in the same component"
+  expect mistake(`["CHEM"]`, `["BIO"]`) == "program Chemistry requires BIO, which isn't a course"
+}
+
+test "nothing may be listed twice" {
+  expect mistake(`"name": "A"`, `"name": "L1"`) == "section CHEM L1 is listed twice"
+  expect mistake(`"lecture"`, `"lab"`) == "component CHEM lab is listed twice"
+  expect mistake(`["CHEM"]`, `["CHEM", "CHEM"]`) == "program Chemistry requires CHEM twice"
+  expect mistake(`]}]}]}]`, `]}]}]}, {"name": "CHEM", "components": []}]`)
+    == "course CHEM is listed twice"
+  expect mistake(`["CHEM"]}`, `["CHEM"]}, {"name": "Chemistry", "courses": []}`)
+    == "program Chemistry is listed twice"
+  expect mistake(`15}`, `15}, {"from": "Town", "to": "Hill", "minutes": 9}`)
+    == "the walk from Town to Hill is listed twice"
+}
+
+test "an empty course, program or file is refused" {
+  expect mistake(`]}]}]}]`, `]}]}]}, {"name": "BIO", "components": []}]`)
+    == "course BIO has no components"
+  expect mistake(`["CHEM"]`, "[]") == "program Chemistry requires no courses"
+  expect mistake(`{"name": "Chemistry", "courses": ["CHEM"]}`, "") == "there are no programs"
+}
+
+test "a misspelled field or a number out of range is refused, with its line" {
+  expect mistake(`"weeks"`, `"week"`).starts_with("line 5: ")
+  expect mistake(`15}`, `-1}`) == `line 2: "walks[0].minutes": must be 0 to 1440`
+}
