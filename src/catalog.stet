@@ -1,6 +1,6 @@
 // What the university offers and requires, and which sections one student can combine.
 
-import ./meetings { Meeting, Walks, clash }
+import ./meetings { Day, Meeting, Walks, clash }
 
 pub type SectionId = index of Catalog.sections
 pub type ComponentId = index of Catalog.components
@@ -27,6 +27,12 @@ pub data Catalog {
   sections: List<Section> = [],
   programs: List<Program> = [],
 }
+
+pub fn Catalog.sections_of(self, program: Program) -> List<Section> {
+  program.components.flat_map(component => @components[component].sections.map(id => @sections[id]))
+}
+
+pub fn Section.meets_on(self, day: Day) -> Bool { @meetings.any(meeting => meeting.day == day) }
 
 // Whether a student can attend all of this section's own meetings.
 pub fn Section.is_attendable(self, walks: Walks) -> Bool {

@@ -1,5 +1,3 @@
-import ./meetings { Day }
-
 // Two lectures, then two labs and a tutorial, each alone on its own day.
 fn chemistry() -> Catalog {
   var catalog = Catalog {}

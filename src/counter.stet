@@ -29,7 +29,12 @@ fn Counter.solve(edit self, open: BitSet) -> Nat {
   first = open.first_from(0) else return Nat.from_u64(1)
   if @known.get(open.key()) is some(count) { return count }
   group = @graph.group_of(first, open)
-  count = if group.has_all(open) { @choose(first, open) } else { @split(group, open) }
+  count = if group.has_all(open) {
+    @choose(@graph.only_option(open) else first, open)
+  } else {
+    @split(group, open)
+  }
+
   @known.put(copy open.key(), count)
   count
 }
@@ -56,6 +61,13 @@ fn Graph.group_of(self, section: Size, open: BitSet) -> BitSet {
   }
 
   without(open, unreached)
+}
+
+// Finds a section that's the last one open in its component. Taking it at once ends dead ends
+// early.
+fn Graph.only_option(self, open: BitSet) -> Size? {
+  members = try @members.first_where(members => open.count_shared(members) == 1)
+  members.iter().first_where(section => open.has(section))
 }
 
 // These return none if a component would be left with no section, and so drop out of the set.

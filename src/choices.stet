@@ -1,0 +1,62 @@
+// The timetables that are open to one program's students.
+
+import big { Nat }
+import bitset { BitSet }
+import ./catalog { Catalog, ComponentId, Program, Section, can_combine }
+import ./counter { Counter, Graph }
+import ./meetings { Day, Walks }
+
+// The counter knows a section by its position in `sections`.
+pub type Choices { sections: List<Section>, attendable: BitSet, counter: Counter }
+
+pub fn Choices.new(catalog: Catalog, program: Program) -> Choices {
+  sections = in_counting_order(catalog.sections_of(program))
+  attendable = positions_where(sections, section => section.is_attendable(catalog.walks))
+  graph = graph_of(program.components, sections, catalog.walks)
+  Choices { sections, attendable, counter: Counter(graph) }
+}
+
+pub fn Choices.total(edit self) -> Nat { @counter.count(@attendable) }
+
+fn graph_of(components: [ComponentId], sections: [Section], walks: Walks) -> Graph {
+  Graph {
+    component_of: sections.map(section => {
+      components.find(section.component) else panic("the sections are of these components")
+    }),
+    members: components.map(id => positions_where(sections, section => section.component == id)),
+    conflicts: sections.map(a => positions_where(sections, b => not can_combine(a, b, walks))),
+  }
+}
+
+fn positions_where(sections: [Section], is_wanted: fn(Section) -> Bool) -> BitSet {
+  var positions = BitSet.new()
+  for at, section in sections {
+    if is_wanted(section) { positions.add(at) }
+  }
+
+  positions
+}
+
+// The counter sweeps through the week. Once it's past a class, it only matters which component that
+// filled and not when, so many different starts lead to the same subproblem.
+fn in_counting_order(sections: [Section]) -> List<Section> {
+  days = days_in_counting_order(sections)
+  sections.sorted_by(section => {
+    starts = section.meetings.map(meeting => {
+      (days.find(meeting.day) else panic("every day is listed"), meeting.start, meeting.end)
+    })
+
+    starts.min() else (0, 0, 0)
+  })
+}
+
+// Keeps days that share lectures together, as in Mon, Wed, Fri, Tue, Thu, so that the choice of a
+// lecture stops mattering sooner.
+fn days_in_counting_order(sections: [Section]) -> List<Day> {
+  var done = List<Day>(), left = copy Day.all[..]
+  loop {
+    begun = sections.filter(section => done.any(day => section.meets_on(day)))
+    next = left.find_min_by(day => -begun.count(section => section.meets_on(day))) else return done
+    done.push(left.remove(next))
+  }
+}
