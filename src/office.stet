@@ -7,7 +7,12 @@ import ./meetings { Day, Meeting, Minutes, Walks, Weeks, minutes_per_day }
 
 pub data Mistake { message: Text }
 
-type Name = Text where not it.is_blank(), "can't be blank"
+// Names are printed in reports as they are.
+type Name = Text where is_printable(it), "can't be blank or have control characters"
+
+fn is_printable(name: Str) -> Bool {
+  not name.is_blank() and not name.char_list().any(char => char.is_unsafe_to_print())
+}
 
 pub data File {
   walks: List<WalkEntry> = [],

@@ -92,3 +92,8 @@ test "a misspelled field or a number out of range is refused, with its line" {
   expect mistake(`"weeks"`, `"week"`).starts_with("line 5: ")
   expect mistake(`15}`, `-1}`) == `line 2: "walks[0].minutes": must be 0 to 1440`
 }
+
+test "a name can't be blank, or garble a report" {
+  expect mistake(`"Chemistry"`, each(`" "`, `"a\nb"`, `"\u001b[2J"`))
+    == `line 8: "programs[0].name": can't be blank or have control characters`
+}
