@@ -16,37 +16,122 @@ pub data Graph {
   conflicts: List<BitSet>,
 }
 
-pub type Counter { pub readonly graph: Graph, known: Map<List<u64>, Nat> }
+// A solved subproblem. A step only leads to earlier nodes.
+data Node { count: Nat, step: Step }
+type NodeId = index of Counter.nodes
+type Step = end | choice(section: Size, taken: NodeId, skipped: NodeId) | split(NodeId, NodeId)
 
-pub fn Counter.new(take graph: Graph) -> Counter { Counter { graph, known: Map() } }
+const impossible = NodeId(0)
+const complete = NodeId(1)
+
+pub type Counter { graph: Graph, nodes: List<Node>, known: Map<List<u64>, NodeId> }
+
+pub fn Counter.new(take graph: Graph) -> Counter {
+  nodes: List<Node> = [
+    Node { count: Nat.zero(), step: :end },
+    Node { count: Nat.from_u64(1), step: :end },
+  ]
+
+  Counter { graph, nodes, known: Map() }
+}
 
 // Counts the timetables that have one of these sections for every component.
 pub fn Counter.count(edit self, open: BitSet) -> Nat {
-  if @graph.members.all(members => open.has_any(members)) { @solve(open) } else { Nat.zero() }
+  root = @root(open)
+  @nodes[root].count
 }
 
-fn Counter.solve(edit self, open: BitSet) -> Nat {
-  first = open.first_from(0) else return Nat.from_u64(1)
-  if @known.get(open.key()) is some(count) { return count }
+// Returns how many of those timetables use each section, from one pass back over the subproblems.
+pub fn Counter.uses_by_section(edit self, open: BitSet) -> List<Nat> {
+  root = Int(@root(open))
+  var usage = List.filled(@graph.component_of.size, Nat.zero())
+
+  // For each node, the number of ways to fill all the components outside its subproblem.
+  var outside = List.filled(root + 1, Nat.zero())
+  outside[root] = Nat.from_u64(1)
+  for at in reverse 0..=root {
+    ways = replace(edit outside[at], Nat.zero())
+    if ways.is_zero() { continue }
+    match @nodes[at].step {
+      :end => {}
+      :choice(section, taken, skipped) => {
+        increase(edit usage[section], ways.mul(taken.count))
+        increase(edit outside[Int(taken)], ways)
+        increase(edit outside[Int(skipped)], ways)
+      }
+      :split(group, rest) => {
+        increase(edit outside[Int(group)], ways.mul(rest.count))
+        increase(edit outside[Int(rest)], ways.mul(group.count))
+      }
+    }
+  }
+
+  usage
+}
+
+fn increase(edit total: Nat, amount: Nat) { total = total.add(amount) }
+
+// Returns the sections of one of those timetables, if there are any.
+pub fn Counter.example(edit self, open: BitSet) -> List<Size>? {
+  root = @root(open)
+  if root == impossible { return none }
+  var sections = List<Size>(), pending: List<NodeId> = [root]
+  while pending.pop() is some(node) {
+    match node.step {
+      :end => {}
+      :choice(section, taken, skipped) => if taken == impossible {
+        pending.push(skipped)
+      } else {
+        sections.push(section)
+        pending.push(taken)
+      }
+      :split(group, rest) => pending.extend([group, rest])
+    }
+  }
+
+  sections
+}
+
+fn Counter.root(edit self, open: BitSet) -> NodeId {
+  if @graph.members.all(members => open.has_any(members)) { @solve(open) } else { impossible }
+}
+
+fn Counter.solve(edit self, open: BitSet) -> NodeId {
+  first = open.first_from(0) else return complete
+  if @known.get(open.key()) is some(node) { return node }
   group = @graph.group_of(first, open)
-  count = if group.has_all(open) {
+  node = if group.has_all(open) {
     @choose(@graph.only_option(open) else first, open)
   } else {
     @split(group, open)
   }
 
-  @known.put(copy open.key(), count)
-  count
+  @known.put(copy open.key(), node)
+  node
 }
 
-fn Counter.split(edit self, group: BitSet, open: BitSet) -> Nat {
-  count = @solve(group)
-  if count.is_zero() { count } else { count.mul(@solve(without(open, group))) }
+fn Counter.split(edit self, group: BitSet, open: BitSet) -> NodeId {
+  first = @solve(group)
+  if first == impossible { return impossible }
+  rest = @solve(without(open, group))
+  @add_node(first.count.mul(rest.count), :split(first, rest))
 }
 
-fn Counter.choose(edit self, section: Size, open: BitSet) -> Nat {
-  taken = if @graph.after_taking(section, open) is some(rest) { @solve(rest) } else { Nat.zero() }
-  if @graph.after_skipping(section, open) is some(rest) { taken.add(@solve(rest)) } else { taken }
+fn Counter.choose(edit self, section: Size, open: BitSet) -> NodeId {
+  taken = if @graph.after_taking(section, open) is some(rest) { @solve(rest) } else { impossible }
+  skipped = if @graph.after_skipping(section, open) is some(rest) {
+    @solve(rest)
+  } else {
+    impossible
+  }
+
+  @add_node(taken.count.add(skipped.count), :choice(section, taken, skipped))
+}
+
+fn Counter.add_node(edit self, take count: Nat, step: Step) -> NodeId {
+  if count.is_zero() { return impossible }
+  @nodes.push(Node { count, step })
+  NodeId(@nodes.size - 1)
 }
 
 // Returns the open sections that a chain of conflicts connects to this one.

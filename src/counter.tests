@@ -50,10 +50,24 @@ test "the counts agree with a list of every timetable, as sections are closed" (
 ) {
   graph = drawn_graph(extra, edges)
   var counter = Counter(graph), open = all_sections(graph)
-  expect "{counter.count(open)}" == "{listed(graph, open).size}"
+  expect_as_listed(edit counter, open)
   for section in closed {
     open.remove(section)
-    expect "{counter.count(open)}" == "{listed(graph, open).size}"
+    expect_as_listed(edit counter, open)
+  }
+}
+
+fn expect_as_listed(edit counter: Counter, open: BitSet) {
+  timetables = listed(counter.graph, open)
+  expect "{counter.count(open)}" == "{timetables.size}"
+  for section, count in counter.uses_by_section(open) {
+    expect "{count}" == "{timetables.count(timetable => timetable.has(section))}"
+  }
+
+  if counter.example(open) is some(example) {
+    expect timetables.any(timetable => timetable.sorted() == example.sorted())
+  } else {
+    expect timetables.is_empty()
   }
 }
 
@@ -67,6 +81,7 @@ test "unrelated components are counted apart, exactly, beyond 64 bits" {
   graph = graph_of(30, List.filled_by(300, section => Size(section % 30)), [])
   var counter = Counter(graph)
   expect "{counter.count(all_sections(graph))}" == "1{"0".repeat(30)}"
+  expect counter.uses_by_section(all_sections(graph)).all(count => "{count}" == "1{"0".repeat(29)}")
   expect counter.known.size < 400
 }
 
