@@ -32,6 +32,12 @@ pub fn Catalog.sections_of(self, program: Program) -> List<Section> {
   program.components.flat_map(component => @components[component].sections.map(id => @sections[id]))
 }
 
+pub fn Catalog.label(self, section: Section) -> Text {
+  "{@component_label(section.component)} {section.name}"
+}
+
+pub fn Catalog.component_label(self, id: ComponentId) -> Text { "{id.course} {id.name}" }
+
 pub fn Section.meets_on(self, day: Day) -> Bool { @meetings.any(meeting => meeting.day == day) }
 
 // Whether a student can attend all of this section's own meetings.
@@ -64,4 +70,11 @@ pub fn can_combine(a: Section, b: Section, walks: Walks) -> Bool {
 
   if a.component == b.component or a.rules_out(b) or b.rules_out(a) { return false }
   not a.meetings.any(x => b.meetings.any(y => clash(x, y, walks)))
+}
+
+// Whether these sections make a valid timetable for a student who needs these components.
+pub fn is_timetable(sections: [Section], components: [ComponentId], walks: Walks) -> Bool {
+  components.all(id => sections.count(section => section.component == id) == 1)
+    and sections.all(section => components.has(section.component) and section.is_attendable(walks))
+    and every j in 0..sections.size, i in 0..j { can_combine(sections[i], sections[j], walks) }
 }

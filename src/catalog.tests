@@ -47,3 +47,14 @@ test "a section can clash with itself" {
   expect Section { ..lecture, meetings: [morning(:mon), morning(:tue)] }.is_attendable(Walks {})
   expect not Section { ..lecture, meetings: [morning(:mon), morning(:mon)] }.is_attendable(Walks {})
 }
+
+test "a timetable has one section of each component, and they all go together" {
+  [a, b, lab, _, tutorial] = chemistry().sections else panic("there are five sections")
+  needed = [a.component, lab.component]
+  expect is_timetable([lab, a], needed, Walks {})
+  expect not is_timetable([a], needed, Walks {})
+  expect not is_timetable([a, lab, each(b, tutorial)], needed, Walks {})
+  for meetings in [[morning(:mon), morning(:fri)], [morning(:fri), morning(:fri)]] {
+    expect not is_timetable([a, Section { ..lab, meetings }], needed, Walks {})
+  }
+}

@@ -2,21 +2,53 @@
 
 import big { Nat }
 import bitset { BitSet }
-import ./catalog { Catalog, ComponentId, Program, Section, can_combine }
+import ./catalog { Catalog, ComponentId, Program, Section, can_combine, is_timetable }
 import ./counter { Counter, Graph }
 import ./meetings { Day, Walks }
 
 // The counter knows a section by its position in `sections`.
-pub type Choices { sections: List<Section>, attendable: BitSet, counter: Counter }
+pub type Choices {
+  components: List<ComponentId>,
+  sections: List<Section>,
+  walks: Walks,
+  attendable: BitSet,
+  counter: Counter,
+}
+
+// How many of a program's timetables use a section.
+pub data Share { section: Section, count: Nat }
 
 pub fn Choices.new(catalog: Catalog, program: Program) -> Choices {
   sections = in_counting_order(catalog.sections_of(program))
   attendable = positions_where(sections, section => section.is_attendable(catalog.walks))
   graph = graph_of(program.components, sections, catalog.walks)
-  Choices { sections, attendable, counter: Counter(graph) }
+  Choices {
+    components: program.components,
+    sections,
+    walks: catalog.walks,
+    attendable,
+    counter: Counter(graph),
+  }
 }
 
 pub fn Choices.total(edit self) -> Nat { @counter.count(@attendable) }
+
+// Lists every section of the program's courses, in the file's order.
+pub fn Choices.shares(edit self) -> List<Share> {
+  counts = @counter.uses_by_section(@attendable)
+  shares = List.filled_by(counts.size, at => Share { section: @sections[at], count: counts[at] })
+  shares.sorted_by(share => Int(share.section.id))
+}
+
+// Returns one of the timetables, if there are any.
+pub fn Choices.example(edit self) -> List<Section>? {
+  claim if result is some(timetable) { is_timetable(timetable, @components, @walks) }
+
+  positions = try @counter.example(@attendable)
+  timetable = positions.map(at => @sections[at])
+  if not is_timetable(timetable, @components, @walks) { panic("counted an invalid timetable") }
+  timetable
+}
 
 fn graph_of(components: [ComponentId], sections: [Section], walks: Walks) -> Graph {
   Graph {

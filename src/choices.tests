@@ -9,3 +9,28 @@ test "the total is the number of timetables that the model lists" (seed: u64) {
     expect "{choices.total()}" == "{model.timetables(file, file.programs[at]).size}"
   }
 }
+
+test "the shares and the example agree with the model's timetables" (seed: u64) {
+  file = model.random_file(seed)
+  catalog = office.build_catalog(file)
+  for at, program in catalog.programs {
+    timetables = model.timetables(file, file.programs[at])
+    var choices = Choices(catalog, program)
+    shares = choices.shares()
+    expect shares.map(share => share.section)
+      == catalog.sections.filter(section => program.components.has(section.component))
+    for share in shares {
+      expect "{share.count}" == "{timetables.count(it => holds(it, catalog, share.section))}"
+    }
+
+    if choices.example() is some(example) {
+      expect timetables.any(it => example.all(section => holds(it, catalog, section)))
+    } else {
+      expect timetables.is_empty()
+    }
+  }
+}
+
+fn holds(timetable: [model.Pick], catalog: Catalog, section: Section) -> Bool {
+  model.has_section(timetable, catalog.components[section.component].course, section.name)
+}

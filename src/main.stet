@@ -1,6 +1,7 @@
 import cli
 import io
 import system
+import ./catalog { Catalog }
 import ./office
 import ./report
 
@@ -9,18 +10,34 @@ import ./report
 data Options { command: Command }
 
 type Command =
-  | summary(file: cli.FileOrDash)  // count each program's timetables
+  | summary(file: cli.FileOrDash)         // count each program's timetables
+  | detail(file: cli.FileOrDash, Detail)  // show each section's share, and one timetable
+
+data Detail {
+  program: Text?,  // show only this program
+}
+
+data UnknownProgram { name: Text }
 
 Options is cli.Cli { command as "COMMAND" }
+Detail is cli.Cli { program as "--program NAME" }
 
-fn read_text(file: cli.FileOrDash) -> Text {
+fn load(file: cli.FileOrDash) -> Catalog {
   input = io.reader_or_stdin(file.path())
-  input.read_all().into_text() else fail office.Mistake { message: "the file isn't UTF-8" }
+  text = input.read_all().into_text() else fail office.Mistake { message: "the file isn't UTF-8" }
+  office.read_catalog(text)
 }
 
 fn run(command: Command) -> Text {
   match command {
-    :summary(file) => report.summary(office.read_catalog(read_text(file)))
+    :summary(file) => report.summary(load(file))
+    :detail(file, detail) => {
+      catalog = load(file)
+      name = detail.program else return report.detail(catalog, catalog.programs)
+      program = catalog.programs.first_where(it => it.name == name)
+        else fail UnknownProgram { name }
+      report.detail(catalog, [program])
+    }
   }
 }
 
@@ -29,6 +46,7 @@ fn main() -> u8 {
   text = run(options.command) catch e {
     return match e {
       office.Mistake(it) => io.report(1, "timetables: {system.unquoted_line(it.message)}")
+      UnknownProgram(it) => io.report(2, "timetables: there's no program called {it.name}")
       io.Error(reason) => io.report(2, "timetables: {reason}")
     }
   }

@@ -33,3 +33,46 @@ test "a mistake in the file exits with 1, and a wrong command with 2" with scena
     expect run_command("summary").exit_code == 2
   })
 }
+
+const chemistry = """
+  Chemistry has 1 timetable.
+
+  Section              Timetables  Share
+  CHEM101 lecture A             0     0%
+  CHEM101 lecture B             1   100%
+  CHEM101 lab L1                0     0%
+  CHEM101 lab L2                0     0%
+  CHEM101 lab L3                1   100%
+  PHYS101 lecture A             1   100%
+  PHYS101 lab P1                1   100%
+  PHYS101 lab P2                0     0%
+  PHYS101 lab P3                0     0%
+  PHYS101 lab P4                0     0%
+  MATH101 lecture A             1   100%
+  MATH101 tutorial T1           0     0%
+  MATH101 tutorial T2           1   100%
+
+  The only timetable:
+  Mon  10:00-10:50  PHYS101 lecture A    Observatory
+  Mon  12:00-12:50  MATH101 lecture A    Main
+  Tue  09:00-09:50  CHEM101 lecture B    Science
+  Wed  10:00-10:50  PHYS101 lecture A    Observatory
+  Wed  12:00-12:50  MATH101 lecture A    Main
+  Wed  14:00-17:00  CHEM101 lab L3       Science      odd weeks
+  Wed  14:00-17:00  PHYS101 lab P1       Science      even weeks
+  Thu  09:00-09:50  CHEM101 lecture B    Science
+  Fri  10:00-10:50  MATH101 tutorial T2  Main
+
+  """
+
+test "detail describes one program, or all of them" with scenarios {
+  with_example(() => {
+    expect run_command("detail science.json --program Chemistry")
+      == CommandResult { stdout: chemistry }
+    all = run_command("detail science.json").stdout
+    expect all.starts_with("Biology has 3 timetables.\n")
+    expect all.contains("\n\n{chemistry}\nPhysics has 6 timetables.\n")
+    expect run_command("detail science.json --program Art")
+      == CommandResult { exit_code: 2, stderr: "timetables: there's no program called Art\n" }
+  })
+}

@@ -27,6 +27,10 @@ pub fn timetables(file: File, program: ProgramEntry) -> List<List<Pick>> {
   found.filter(timetable => timetable.all(pick => has_its_links(file, timetable, pick)))
 }
 
+pub fn has_section(timetable: [Pick], course: Str, name: Str) -> Bool {
+  timetable.any(pick => pick.course == course and pick.section.name == name)
+}
+
 // For each section that a pick links to, the timetable has a linked one of that same component.
 fn has_its_links(file: File, timetable: [Pick], pick: Pick) -> Bool {
   course = file.courses.first_where(course => course.name == pick.course) else panic("no course")
