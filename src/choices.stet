@@ -3,7 +3,7 @@
 import big { Nat }
 import bitset { BitSet }
 import ./catalog { Catalog, ComponentId, Program, Section, can_combine, is_timetable }
-import ./counter { Counter, Graph }
+import ./counter { Counter, Graph, without }
 import ./meetings { Day, Walks }
 
 // The counter knows a section by its position in `sections`.
@@ -48,6 +48,19 @@ pub fn Choices.example(edit self) -> List<Section>? {
   timetable = positions.map(at => @sections[at])
   if not is_timetable(timetable, @components, @walks) { panic("counted an invalid timetable") }
   timetable
+}
+
+// For a program with no timetable, returns components that can't all be taken.
+pub fn Choices.obstacle(edit self) -> List<ComponentId> {
+  @counter.obstacle(@attendable).map(at => @components[at])
+}
+
+// For an attendable section that no timetable uses, returns the other components that rule it out.
+pub fn Choices.obstacle_to(edit self, section: Section) -> List<ComponentId> {
+  at = @sections.find_where(it => it.id == section.id) else panic("it's one of the program's")
+  var open = without(@attendable, @counter.graph.conflicts[at])
+  open.add(at)
+  @counter.obstacle(open).map(it => @components[it]).filter(id => id != section.component)
 }
 
 fn graph_of(components: [ComponentId], sections: [Section], walks: Walks) -> Graph {

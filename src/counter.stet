@@ -24,7 +24,7 @@ type Step = end | choice(section: Size, taken: NodeId, skipped: NodeId) | split(
 const impossible = NodeId(0)
 const complete = NodeId(1)
 
-pub type Counter { graph: Graph, nodes: List<Node>, known: Map<List<u64>, NodeId> }
+pub type Counter { pub readonly graph: Graph, nodes: List<Node>, known: Map<List<u64>, NodeId> }
 
 pub fn Counter.new(take graph: Graph) -> Counter {
   nodes: List<Node> = [
@@ -90,6 +90,22 @@ pub fn Counter.example(edit self, open: BitSet) -> List<Size>? {
   }
 
   sections
+}
+
+// Given sections that make no timetable, returns some components that can't all be filled from
+// them, but could be without any one.
+pub fn Counter.obstacle(edit self, open: BitSet) -> List<Size> {
+  if @graph.members.find_where(members => not open.has_any(members)) is some(empty) {
+    return [empty]
+  }
+
+  var kept = copy open, components = List<Size>()
+  for component in 0..@graph.members.size {
+    fewer = without(kept, @graph.members[component])
+    if @solve(fewer) == impossible { kept = fewer } else { components.push(component) }
+  }
+
+  components
 }
 
 fn Counter.root(edit self, open: BitSet) -> NodeId {

@@ -68,7 +68,16 @@ fn expect_as_listed(edit counter: Counter, open: BitSet) {
     expect timetables.any(timetable => timetable.sorted() == example.sorted())
   } else {
     expect timetables.is_empty()
+    obstacle = counter.obstacle(open)
+    expect not can_fill(counter.graph, open, obstacle)
+    for spared in obstacle {
+      expect can_fill(counter.graph, open, obstacle.filter(component => component != spared))
+    }
   }
+}
+
+fn can_fill(graph: Graph, open: BitSet, components: [Size]) -> Bool {
+  not listed(Graph { ..graph, members: components.map(at => graph.members[at]) }, open).is_empty()
 }
 
 test "a component with no sections leaves no timetable" {

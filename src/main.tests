@@ -13,6 +13,9 @@ const summary = """
   Biology             3
   Physics             6
 
+  Sections that no program can use:
+    CHEM101 lab L1
+
   """
 
 test "summary lists the worst-served program first" with scenarios {
@@ -38,18 +41,18 @@ const chemistry = """
   Chemistry has 1 timetable.
 
   Section              Timetables  Share
-  CHEM101 lecture A             0     0%
+  CHEM101 lecture A             0     0%  ruled out by PHYS101 lecture
   CHEM101 lecture B             1   100%
-  CHEM101 lab L1                0     0%
-  CHEM101 lab L2                0     0%
+  CHEM101 lab L1                0     0%  ruled out by CHEM101 lecture and PHYS101 lecture
+  CHEM101 lab L2                0     0%  ruled out by CHEM101 lecture and PHYS101 lecture
   CHEM101 lab L3                1   100%
   PHYS101 lecture A             1   100%
   PHYS101 lab P1                1   100%
-  PHYS101 lab P2                0     0%
-  PHYS101 lab P3                0     0%
-  PHYS101 lab P4                0     0%
+  PHYS101 lab P2                0     0%  ruled out by CHEM101 lecture, CHEM101 lab and PHYS101 lecture
+  PHYS101 lab P3                0     0%  ruled out by CHEM101 lecture and PHYS101 lecture
+  PHYS101 lab P4                0     0%  ruled out by CHEM101 lecture and PHYS101 lecture
   MATH101 lecture A             1   100%
-  MATH101 tutorial T1           0     0%
+  MATH101 tutorial T1           0     0%  ruled out by CHEM101 lecture, PHYS101 lecture and PHYS101 lab
   MATH101 tutorial T2           1   100%
 
   The only timetable:

@@ -3,23 +3,49 @@
 import big { Nat }
 import parallel
 import unicode
-import ./catalog { Catalog, Program, Section }
+import ./catalog { Catalog, ComponentId, Program, Section, SectionId }
 import ./meetings { Meeting, Minutes }
-import ./choices { Choices, Share }
+import ./choices { Choices }
 
-data Row { program: Text, total: Nat }
+data Row { program: Text, total: Nat, usable: List<SectionId> }
 
-// Lists the programs, with the worst served first.
+// Lists the programs, with the worst served first, and then the sections that none of them can use.
 pub fn summary(catalog: Catalog) -> Text {
   var rows = parallel.map(catalog.programs, program => {
     var choices = Choices(catalog, program)
-    Row { program: program.name, total: choices.total() }
+    usable = choices.shares().filter(it => not it.count.is_zero()).map(it => it.section.id)
+    Row { program: program.name, total: choices.total(), usable }
   })
 
   rows.sort_with((a, b) => a.total.compare(b.total) < 0)
   var cells: List<List<Text>> = [["Program", "Timetables"]]
   for row in rows { cells.push([row.program, number(row.total)]) }
-  unicode.format_table(cells, [:left, :right])
+  usable = Set.of(rows.flat_map(row => row.usable))
+  "{unicode.format_table(cells, [:left, :right])}\n{unusable_sections(catalog, usable)}"
+}
+
+// A course that no program requires may be someone's elective, so its sections aren't judged.
+fn unusable_sections(catalog: Catalog, usable: Set<SectionId>) -> Text {
+  required = Set.of(catalog.programs.flat_map(program => program.components))
+  unusable = catalog.sections.filter(it => required.has(it.component) and not usable.has(it.id))
+  var text = if unusable.is_empty() {
+    "Some program can use each section of the required courses.\n"
+  } else {
+    "Sections that no program can use:\n"
+  }
+
+  for section in unusable { text.add("  {catalog.label(section)}\n") }
+  var electives = List<Text>()
+  for id: ComponentId, component in catalog.components {
+    if not required.has(id) { electives.push(component.course) }
+  }
+
+  electives.dedup()
+  if not electives.is_empty() {
+    text.add("\nNot checked, since no program requires them: {electives.join(", ")}\n")
+  }
+
+  text
 }
 
 // Describes each of these programs in full.
@@ -30,19 +56,46 @@ pub fn detail(catalog: Catalog, programs: [Program]) -> Text {
 fn program_detail(catalog: Catalog, program: Program) -> Text {
   var choices = Choices(catalog, program)
   total = choices.total()
-  example = choices.example() else return "{program.name} has no timetable.\n"
+  example = choices.example() else return no_timetable(catalog, program, choices.obstacle())
   is_only = total == Nat.from_u64(1)
   [
     "{program.name} has {number(total)} {if is_only { "timetable" } else { "timetables" }}.\n",
-    shares_table(catalog, choices.shares(), total),
+    shares_table(catalog, edit choices),
     "{if is_only { "The only timetable" } else { "One of them" }}:\n{week_table(catalog, example)}",
   ].join("\n")
 }
 
-fn shares_table(catalog: Catalog, shares: [Share], total: Nat) -> Text {
+fn no_timetable(catalog: Catalog, program: Program, obstacle: [ComponentId]) -> Text {
+  reason = match obstacle {
+    [only] => "{catalog.component_label(only)} has no section that can be attended"
+    else => "{listing(catalog, obstacle)} can't be taken together"
+  }
+
+  "{program.name} has no timetable: {reason}.\n"
+}
+
+fn why_unused(catalog: Catalog, edit choices: Choices, section: Section) -> Text {
+  if not section.is_attendable(catalog.walks) { return "its own meetings clash" }
+  "ruled out by {listing(catalog, choices.obstacle_to(section))}"
+}
+
+fn listing(catalog: Catalog, components: [ComponentId]) -> Text {
+  var labels = components.map(id => catalog.component_label(id))
+  last = labels.pop() else panic("an obstacle has a component")
+  if labels.is_empty() { last } else { "{labels.join(", ")} and {last}" }
+}
+
+fn shares_table(catalog: Catalog, edit choices: Choices) -> Text {
+  total = choices.total()
   var cells: List<List<Text>> = [["Section", "Timetables", "Share"]]
-  for share in shares {
-    cells.push([catalog.label(share.section), number(share.count), percent(share.count, total)])
+  for share in choices.shares() {
+    var row: List<Text> = [
+      catalog.label(share.section),
+      number(share.count),
+      percent(share.count, total),
+    ]
+    if share.count.is_zero() { row.push(why_unused(catalog, edit choices, share.section)) }
+    cells.push(row)
   }
 
   unicode.format_table(cells, [:left, :right, :right])

@@ -1,3 +1,5 @@
+import ./office
+
 fn percent_of(part: u64, whole: u64) -> Text { percent(Nat.from_u64(part), Nat.from_u64(whole)) }
 
 test percent_of {
@@ -11,3 +13,40 @@ test percent_of {
 }
 
 expect number(Nat.from_u64(10).pow(21)) == "1,000,000,000,000,000,000,000"
+
+const science: Str = embed "../examples/science.json"
+
+// The example, with one part of it replaced.
+fn edited(part: Str, replacement: Str) -> Catalog {
+  expect science.count(part) == 1
+  office.read_catalog(science.replace(part, replacement))
+}
+
+test "a program with no timetable is told which components are to blame" {
+  catalog = edited("12:00-12:50", "11:00-11:50")
+  expect program_detail(catalog, catalog.programs[2])
+    == "Physics has no timetable: PHYS101 lecture and MATH101 lecture can't be taken together.\n"
+}
+
+const twice_on_tuesday = `{"days": ["tue"], "time": "15:00-16:00", "building": "Main"}, {"days": `
+
+test "a section that clashes with itself is named as the cause" {
+  lab = `["tue"], "time": "13:00`
+  catalog = edited(`{"days": ` + lab, twice_on_tuesday + lab)
+  expect program_detail(catalog, catalog.programs[0])
+    == "Biology has no timetable: BIO101 lab has no section that can be attended.\n"
+
+  other_lab = `["tue"], "time": "14:00`
+  other = edited(`{"days": ` + other_lab, twice_on_tuesday + other_lab)
+  expect program_detail(other, other.programs[0]).contains("0%  its own meetings clash\n")
+}
+
+test "a course that no program requires isn't called unusable" {
+  expect summary(edited(`"BIO101", "CHEM101"`, `"CHEM101"`)).ends_with("""
+
+    Some program can use each section of the required courses.
+
+    Not checked, since no program requires them: BIO101
+
+    """)
+}
