@@ -4,7 +4,7 @@ import big { Nat }
 import bitset { BitSet }
 import ./catalog { Catalog, ComponentId, Program, Section, can_combine, is_timetable }
 import ./counter { Counter, Graph, without }
-import ./meetings { Day, Walks }
+import ./meetings { Day, Walks, weekdays }
 
 // The counter knows a section by its position in `sections`.
 pub type Choices {
@@ -32,6 +32,30 @@ pub fn Choices.new(catalog: Catalog, program: Program) -> Choices {
 }
 
 pub fn Choices.total(edit self) -> Nat { @counter.count(@attendable) }
+
+// Counts the timetables with no class on this day, in any week.
+pub fn Choices.leaving_free(edit self, day: Day) -> Nat {
+  @counter.count(@avoiding(day, @attendable))
+}
+
+// Counts the timetables that leave at least one weekday free.
+pub fn Choices.leaving_a_weekday_free(edit self) -> Nat { @leaving_any_free(weekdays, @attendable) }
+
+// Adds those that leave the first day free to those that leave a later one, less those that do
+// both.
+fn Choices.leaving_any_free(edit self, days: [Day], open: BitSet) -> Nat {
+  day = days.first() else return Nat.zero()
+  later = @leaving_any_free(days[1..], open)
+  other_days = @avoiding(day, open)
+  first = @counter.count(other_days)
+  if first.is_zero() { return later }
+  both = @leaving_any_free(days[1..], other_days)
+  first.add(later).checked_sub(both) else panic("those that do both were counted twice")
+}
+
+fn Choices.avoiding(self, day: Day, open: BitSet) -> BitSet {
+  without(open, positions_where(@sections, section => section.meets_on(day)))
+}
 
 // Lists every section of the program's courses, in the file's order.
 pub fn Choices.shares(edit self) -> List<Share> {

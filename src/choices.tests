@@ -34,3 +34,18 @@ test "the shares and the example agree with the model's timetables" (seed: u64) 
 fn holds(timetable: [model.Pick], catalog: Catalog, section: Section) -> Bool {
   model.has_section(timetable, catalog.components[section.component].course, section.name)
 }
+
+test "the free days agree with the model's timetables" (seed: u64) {
+  file = model.random_file(seed)
+  catalog = office.build_catalog(file)
+  for at, program in catalog.programs {
+    timetables = model.timetables(file, file.programs[at])
+    var choices = Choices(catalog, program)
+    for day in Day.all {
+      expect "{choices.leaving_free(day)}" == "{timetables.count(it => model.is_free(it, day))}"
+    }
+
+    with_free_day = timetables.count(it => Day.all[..5].any(day => model.is_free(it, day)))
+    expect "{choices.leaving_a_weekday_free()}" == "{with_free_day}"
+  }
+}

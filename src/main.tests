@@ -8,10 +8,10 @@ fn with_example(scene: fn()) {
 }
 
 const summary = """
-  Program    Timetables
-  Chemistry           1
-  Biology             3
-  Physics             6
+  Program    Timetables  With a free weekday
+  Chemistry           1                    0
+  Biology             3                    1
+  Physics             6                    6
 
   Sections that no program can use:
     CHEM101 lab L1
@@ -55,6 +55,14 @@ const chemistry = """
   MATH101 tutorial T1           0     0%  ruled out by CHEM101 lecture, PHYS101 lecture and PHYS101 lab
   MATH101 tutorial T2           1   100%
 
+  Free for work  Timetables  Share
+  Mon                     0     0%
+  Tue                     0     0%
+  Wed                     0     0%
+  Thu                     0     0%
+  Fri                     0     0%
+  Any weekday             0     0%
+
   The only timetable:
   Mon  10:00-10:50  PHYS101 lecture A    Observatory
   Mon  12:00-12:50  MATH101 lecture A    Main
@@ -75,6 +83,7 @@ test "detail describes one program, or all of them" with scenarios {
     all = run_command("detail science.json").stdout
     expect all.starts_with("Biology has 3 timetables.\n")
     expect all.contains("\n\n{chemistry}\nPhysics has 6 timetables.\n")
+    expect all.contains("Fri                     2  33.3%\nAny weekday             6   100%\n")
     expect run_command("detail science.json --program Art")
       == CommandResult { exit_code: 2, stderr: "timetables: there's no program called Art\n" }
   })

@@ -15,6 +15,8 @@ pub table Day | label: Str {
   sun         | "Sun"
 }
 
+pub const weekdays: List<Day> = [:mon, :tue, :wed, :thu, :fri]
+
 pub type Weeks = weekly | odd | even
 
 pub data Meeting { day: Day, weeks: Weeks, start: Minutes, end: Minutes, building: Text }

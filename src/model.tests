@@ -31,6 +31,10 @@ pub fn has_section(timetable: [Pick], course: Str, name: Str) -> Bool {
   timetable.any(pick => pick.course == course and pick.section.name == name)
 }
 
+pub fn is_free(timetable: [Pick], day: Day) -> Bool {
+  timetable.all(pick => pick.section.meetings.all(meeting => not meeting.days.has(day)))
+}
+
 // For each section that a pick links to, the timetable has a linked one of that same component.
 fn has_its_links(file: File, timetable: [Pick], pick: Pick) -> Bool {
   course = file.courses.first_where(course => course.name == pick.course) else panic("no course")

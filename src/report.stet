@@ -4,24 +4,32 @@ import big { Nat }
 import parallel
 import unicode
 import ./catalog { Catalog, ComponentId, Program, Section, SectionId }
-import ./meetings { Meeting, Minutes }
+import ./meetings { Meeting, Minutes, weekdays }
 import ./choices { Choices }
 
-data Row { program: Text, total: Nat, usable: List<SectionId> }
+data Row { program: Text, total: Nat, with_free_day: Nat, usable: List<SectionId> }
 
 // Lists the programs, with the worst served first, and then the sections that none of them can use.
 pub fn summary(catalog: Catalog) -> Text {
   var rows = parallel.map(catalog.programs, program => {
     var choices = Choices(catalog, program)
     usable = choices.shares().filter(it => not it.count.is_zero()).map(it => it.section.id)
-    Row { program: program.name, total: choices.total(), usable }
+    Row {
+      program: program.name,
+      total: choices.total(),
+      with_free_day: choices.leaving_a_weekday_free(),
+      usable,
+    }
   })
 
   rows.sort_with((a, b) => a.total.compare(b.total) < 0)
-  var cells: List<List<Text>> = [["Program", "Timetables"]]
-  for row in rows { cells.push([row.program, number(row.total)]) }
+  var cells: List<List<Text>> = [["Program", "Timetables", "With a free weekday"]]
+  for row in rows {
+    cells.push([row.program, number(row.total), number(row.with_free_day)])
+  }
+
   usable = Set.of(rows.flat_map(row => row.usable))
-  "{unicode.format_table(cells, [:left, :right])}\n{unusable_sections(catalog, usable)}"
+  "{unicode.format_table(cells, [:left, :right, :right])}\n{unusable_sections(catalog, usable)}"
 }
 
 // A course that no program requires may be someone's elective, so its sections aren't judged.
@@ -61,6 +69,7 @@ fn program_detail(catalog: Catalog, program: Program) -> Text {
   [
     "{program.name} has {number(total)} {if is_only { "timetable" } else { "timetables" }}.\n",
     shares_table(catalog, edit choices),
+    free_days_table(edit choices),
     "{if is_only { "The only timetable" } else { "One of them" }}:\n{week_table(catalog, example)}",
   ].join("\n")
 }
@@ -89,16 +98,27 @@ fn shares_table(catalog: Catalog, edit choices: Choices) -> Text {
   total = choices.total()
   var cells: List<List<Text>> = [["Section", "Timetables", "Share"]]
   for share in choices.shares() {
-    var row: List<Text> = [
-      catalog.label(share.section),
-      number(share.count),
-      percent(share.count, total),
-    ]
+    var row = share_row(catalog.label(share.section), share.count, total)
     if share.count.is_zero() { row.push(why_unused(catalog, edit choices, share.section)) }
     cells.push(row)
   }
 
   unicode.format_table(cells, [:left, :right, :right])
+}
+
+fn free_days_table(edit choices: Choices) -> Text {
+  total = choices.total()
+  var cells: List<List<Text>> = [["Free for work", "Timetables", "Share"]]
+  for day in weekdays {
+    cells.push(share_row(day.label, choices.leaving_free(day), total))
+  }
+
+  cells.push(share_row("Any weekday", choices.leaving_a_weekday_free(), total))
+  unicode.format_table(cells, [:left, :right, :right])
+}
+
+fn share_row(label: Str, count: Nat, total: Nat) -> List<Text> {
+  [label, number(count), percent(count, total)]
 }
 
 fn week_table(catalog: Catalog, timetable: [Section]) -> Text {
