@@ -21,15 +21,26 @@ pub data Section {
 
 pub data Program { name: Text, components: List<ComponentId> }
 
+// Replaces all of a section's meetings.
+pub data Change { section: SectionId, meetings: List<Meeting> }
+
+// Changes that would be made together, such as the two halves of a swap.
+pub data Move { name: Text, changes: List<Change> }
+
 pub data Catalog {
   walks: Walks = Walks {},
   components: List<Component> = [],
   sections: List<Section> = [],
   programs: List<Program> = [],
+  moves: List<Move> = [],
 }
 
-pub fn Catalog.sections_of(self, program: Program) -> List<Section> {
-  program.components.flat_map(component => @components[component].sections.map(id => @sections[id]))
+// Returns the sections of a program's courses, as they'd be after these changes.
+pub fn Catalog.sections_of(self, program: Program, changes: [Change]) -> List<Section> {
+  program.components.flat_map(component => @components[component].sections).map(id => {
+    change = changes.first_where(it => it.section == id) else return @sections[id]
+    Section { ..@sections[id], meetings: change.meetings }
+  })
 }
 
 pub fn Catalog.label(self, section: Section) -> Text {

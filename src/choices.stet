@@ -2,7 +2,7 @@
 
 import big { Nat }
 import bitset { BitSet }
-import ./catalog { Catalog, ComponentId, Program, Section, can_combine, is_timetable }
+import ./catalog { Catalog, Change, ComponentId, Program, Section, can_combine, is_timetable }
 import ./counter { Counter, Graph, without }
 import ./meetings { Day, Walks, weekdays }
 
@@ -18,8 +18,8 @@ pub type Choices {
 // How many of a program's timetables use a section.
 pub data Share { section: Section, count: Nat }
 
-pub fn Choices.new(catalog: Catalog, program: Program) -> Choices {
-  sections = in_counting_order(catalog.sections_of(program))
+pub fn Choices.new(catalog: Catalog, program: Program, changes: [Change] = []) -> Choices {
+  sections = in_counting_order(catalog.sections_of(program, changes))
   attendable = positions_where(sections, section => section.is_attendable(catalog.walks))
   graph = graph_of(program.components, sections, catalog.walks)
   Choices {

@@ -5,7 +5,8 @@ import arrays
 import random
 import ./meetings { Day, Weeks }
 import ./office {
-  ComponentEntry, CourseEntry, File, MeetingEntry, ProgramEntry, SectionEntry, WalkEntry,
+  ChangeEntry, ComponentEntry, CourseEntry, File, MeetingEntry, MoveEntry, ProgramEntry,
+  SectionEntry, WalkEntry,
 }
 
 pub data Pick { course: Text, component: Text, section: SectionEntry }
@@ -33,6 +34,24 @@ pub fn has_section(timetable: [Pick], course: Str, name: Str) -> Bool {
 
 pub fn is_free(timetable: [Pick], day: Day) -> Bool {
   timetable.all(pick => pick.section.meetings.all(meeting => not meeting.days.has(day)))
+}
+
+// The file as the office would write it once the move was made.
+pub fn after_move(file: File, move: MoveEntry) -> File {
+  var moved = copy file
+  for change in move.changes {
+    for edit course in moved.courses {
+      for edit component in course.components {
+        for edit section in component.sections {
+          if course.name == change.course and section.name == change.section {
+            section.meetings = change.meetings
+          }
+        }
+      }
+    }
+  }
+
+  moved
 }
 
 // For each section that a pick links to, the timetable has a linked one of that same component.
@@ -116,9 +135,26 @@ fn random_course(edit rng: random.Rng, name: Str) -> CourseEntry {
   CourseEntry { name, components }
 }
 
+fn random_move(edit rng: random.Rng, courses: [CourseEntry], name: Str) -> MoveEntry? {
+  var changes = List<ChangeEntry>()
+  for course in courses {
+    sections = course.components.flat_map(component => component.sections)
+    if sections.is_empty() or rng.below(3) > 0 { continue }
+    section = sections[rng.below(sections.size)].name
+    changes.push(ChangeEntry { course: course.name, section, meetings: [random_meeting(edit rng)] })
+  }
+
+  if changes.is_empty() { none } else { MoveEntry { name, changes } }
+}
+
 pub fn random_file(seed: u64) -> File {
   var rng = random.new(seed), courses = List<CourseEntry>()
   for name in ["W", "X", "Y", "Z"] { courses.push(random_course(edit rng, name)) }
+  var moves = List<MoveEntry>()
+  for at in 0..5 {
+    if random_move(edit rng, courses, "m{at}") is some(move) { moves.push(move) }
+  }
+
   File {
     walks: [
       WalkEntry { from: "A", to: "B", minutes: 10 },
@@ -127,6 +163,7 @@ pub fn random_file(seed: u64) -> File {
     ],
     default_walk_minutes: 20,
     courses,
+    moves,
     programs: [
       ProgramEntry { name: "First", courses: ["Y", "W", "X"] },
       ProgramEntry { name: "Second", courses: ["X", "Y"] },

@@ -2,7 +2,9 @@
 
 import json { Json }
 import scan
-import ./catalog { Catalog, Component, ComponentId, Link, Program, Section, SectionId }
+import ./catalog {
+  Catalog, Change, Component, ComponentId, Link, Move, Program, Section, SectionId,
+}
 import ./meetings { Day, Meeting, Minutes, Walks, Weeks, minutes_per_day }
 
 pub data Mistake { message: Text }
@@ -19,6 +21,7 @@ pub data File {
   default_walk_minutes: Minutes? = none,
   courses: List<CourseEntry>,
   programs: List<ProgramEntry>,
+  moves: List<MoveEntry> = [],
 }
 
 File is Json
@@ -28,6 +31,8 @@ pub data ProgramEntry { name: Name, courses: List<Name> }
 pub data CourseEntry { name: Name, components: List<ComponentEntry> }
 pub data ComponentEntry { name: Name, sections: List<SectionEntry> }
 pub data SectionEntry { name: Name, meetings: List<MeetingEntry>, linked_to: List<Name> = [] }
+pub data MoveEntry { name: Name, changes: List<ChangeEntry> }
+pub data ChangeEntry { course: Name, section: Name, meetings: List<MeetingEntry> }
 
 // The same class on each of several days. `time` is written as "09:00-09:50".
 pub data MeetingEntry { days: List<Day>, time: Text, building: Name, weeks: Weeks = :weekly }
@@ -63,6 +68,14 @@ pub fn build_catalog(file: File) -> Catalog {
   }
 
   if catalog.programs.is_empty() { fail Mistake { message: "there are no programs" } }
+  for entry in file.moves {
+    if catalog.moves.any(move => move.name == entry.name) {
+      fail Mistake { message: "move {entry.name} is listed twice" }
+    }
+
+    catalog.moves.push(read_move(entry, courses))
+  }
+
   check_walks(catalog)
   catalog
 }
@@ -91,6 +104,9 @@ fn check_walks(catalog: Catalog) {
   if catalog.walks.unlisted is not none { return }
   var buildings = Set<Text>()
   for section in catalog.sections { buildings.extend(section.meetings.map(it => it.building)) }
+  for change in catalog.moves.flat_map(move => move.changes) {
+    buildings.extend(change.meetings.map(it => it.building))
+  }
 
   for from in buildings {
     for to in buildings {
@@ -204,4 +220,23 @@ fn read_program(entry: ProgramEntry, courses: Map<Text, Course>) -> Program {
   }
 
   Program { name: entry.name, components }
+}
+
+fn read_move(entry: MoveEntry, courses: Map<Text, Course>) -> Move {
+  if entry.changes.is_empty() { fail Mistake { message: "move {entry.name} has no changes" } }
+  var changes = List<Change>()
+  for change in entry.changes {
+    label = "move {entry.name} changes {change.course} {change.section}"
+    course = courses.get(change.course)
+      else fail Mistake { message: "{label}, which isn't a section" }
+    section = course.sections.get(change.section)
+      else fail Mistake { message: "{label}, which isn't a section" }
+    if changes.any(earlier => earlier.section == section) {
+      fail Mistake { message: "{label} twice" }
+    }
+
+    changes.push(Change { section, meetings: read_meetings(change.meetings, label) })
+  }
+
+  Move { name: entry.name, changes }
 }

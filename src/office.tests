@@ -97,3 +97,30 @@ test "a name can't be blank, or garble a report" {
   expect mistake(`"Chemistry"`, each(`" "`, `"a\nb"`, `"\u001b[2J"`))
     == `line 8: "programs[0].name": can't be blank or have control characters`
 }
+
+const unscheduled = `{"course": "CHEM", "section": "A", "meetings": []}`
+
+fn mistake_in_moves(moves: Str) -> Text {
+  mistake(`"programs"`, `"moves": [` + moves + `], "programs"`)
+}
+
+fn move_of(changes: Str) -> Text { `{"name": "M", "changes": [` + changes + "]}" }
+
+test "a move has to change sections that exist, once each" {
+  expect mistake_in_moves(move_of(unscheduled)) == "nothing"
+  expect mistake_in_moves(move_of("")) == "move M has no changes"
+  expect mistake_in_moves("{move_of(unscheduled)}, {move_of(unscheduled)}")
+    == "move M is listed twice"
+  expect mistake_in_moves(move_of("{unscheduled}, {unscheduled}")) == "move M changes CHEM A twice"
+  expect mistake_in_moves(move_of(unscheduled.replace(`"A"`, `"B"`)))
+    == "move M changes CHEM B, which isn't a section"
+  expect mistake_in_moves(move_of(unscheduled.replace("CHEM", "BIO")))
+    == "move M changes BIO A, which isn't a section"
+}
+
+test "a move's building needs its walks too" {
+  at_farm =
+    unscheduled.replace("[]", `[{"days": ["mon"], "time": "09:00-10:00", "building": "Farm"}]`)
+  expect mistake_in_moves(move_of(at_farm))
+    == "no walk is listed between Hill and Farm, and there's no default_walk_minutes"
+}

@@ -1,0 +1,19 @@
+import ./model
+import ./office
+import ./ranking
+
+fn model_totals(file: office.File) -> List<Nat> {
+  file.programs.map(program => Nat.from_u64(u64(model.timetables(file, program).size)))
+}
+
+test "each outcome is what the model counts in a file that has the move made" (seed: u64) {
+  file = model.random_file(seed)
+  found = forecast(office.build_catalog(file))
+  today = model_totals(file)
+  outcomes = file.moves.map(move => model_totals(model.after_move(file, move)))
+  expect found == Forecast { today, outcomes }
+
+  if ranking.recommend(found.today, found.outcomes) is some(best) {
+    for at, count in today { expect count.is_zero() or not outcomes[best][at].is_zero() }
+  }
+}
