@@ -49,5 +49,17 @@
     {"name": "Biology", "courses": ["BIO101", "CHEM101", "MATH101"]},
     {"name": "Chemistry", "courses": ["CHEM101", "PHYS101", "MATH101"]},
     {"name": "Physics", "courses": ["PHYS101", "MATH101"]}
+  ],
+  "moves": [
+    {"name": "Hold both chemistry lectures at 11:30", "changes": [
+      {"course": "CHEM101", "section": "A", "meetings": [{"days": ["tue", "thu"], "time": "11:30-12:20", "building": "Science"}]},
+      {"course": "CHEM101", "section": "B", "meetings": [{"days": ["tue", "thu"], "time": "11:30-12:20", "building": "Main"}]}
+    ]},
+    {"name": "Hold the biology lab on Monday", "changes": [
+      {"course": "BIO101", "section": "F1", "meetings": [{"days": ["mon"], "time": "14:00-17:00", "building": "Science"}]}
+    ]},
+    {"name": "Start the physics lecture at 10:30", "changes": [
+      {"course": "PHYS101", "section": "A", "meetings": [{"days": ["mon", "wed"], "time": "10:30-11:20", "building": "Observatory"}]}
+    ]}
   ]
 }

@@ -10,8 +10,9 @@ import ./report
 data Options { command: Command }
 
 type Command =
-  | summary(file: cli.FileOrDash)         // count each program's timetables
-  | detail(file: cli.FileOrDash, Detail)  // show each section's share, and one timetable
+  | summary(file: cli.FileOrDash)         // count timetables, and list unusable sections
+  | detail(file: cli.FileOrDash, Detail)  // show shares, free days and one timetable
+  | moves(file: cli.FileOrDash)           // rank the proposed moves
 
 data Detail {
   program: Text?,  // show only this program
@@ -38,6 +39,7 @@ fn run(command: Command) -> Text {
         else fail UnknownProgram { name }
       report.detail(catalog, [program])
     }
+    :moves(file) => report.ranked_moves(load(file))
   }
 }
 

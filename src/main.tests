@@ -88,3 +88,27 @@ test "detail describes one program, or all of them" with scenarios {
       == CommandResult { exit_code: 2, stderr: "timetables: there's no program called Art\n" }
   })
 }
+
+const ranked = """
+  Worst served today: Chemistry, with 1 timetable
+
+  1. Start the physics lecture at 10:30: better than today
+     Worst served: Biology, with 3 timetables
+     Chemistry  1  ->  13
+
+  2. Hold the biology lab on Monday: better than today
+     Worst served: Chemistry, with 1 timetable
+     Biology  3  ->  5
+
+  3. Hold both chemistry lectures at 11:30: ruled out, since it takes away a program's last timetable
+     Worst served: Biology, with 0 timetables
+     Biology    3  ->   0
+     Chemistry  1  ->  15
+
+  Recommended: Start the physics lecture at 10:30
+
+  """
+
+test "moves ranks the tempting move last, since it strands Biology" with scenarios {
+  with_example(() => expect run_command("moves science.json") == CommandResult { stdout: ranked })
+}

@@ -2,10 +2,15 @@
 
 import big { Nat }
 
-pub type Verdict = better | even | worse | strands
+pub table Verdict | label: Str {
+  better          | "better than today"
+  even            | "no better than today"
+  worse           | "worse than today"
+  strands         | "ruled out, since it takes away a program's last timetable"
+}
 
 // Whether a program that has a timetable today would be left with none.
-pub fn is_stranded(today: Nat, after: Nat) -> Bool { not today.is_zero() and after.is_zero() }
+fn is_stranded(today: Nat, after: Nat) -> Bool { not today.is_zero() and after.is_zero() }
 
 fn strands_anyone(today: [Nat], after: [Nat]) -> Bool {
   require after.size == today.size
@@ -14,7 +19,7 @@ fn strands_anyone(today: [Nat], after: [Nat]) -> Bool {
   any at in 0..today.size { is_stranded(today[at], after[at]) }
 }
 
-fn ascending(outcome: [Nat]) -> List<Nat> {
+pub fn ascending(outcome: [Nat]) -> List<Nat> {
   claim is_permutation(result, outcome)
   claim every count in outcome { result[0].value() <= count.value() }
 

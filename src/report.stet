@@ -4,6 +4,8 @@ import big { Nat }
 import parallel
 import unicode
 import ./catalog { Catalog, ComponentId, Program, Section, SectionId }
+import ./moves
+import ./ranking
 import ./meetings { Meeting, Minutes, weekdays }
 import ./choices { Choices }
 
@@ -67,7 +69,7 @@ fn program_detail(catalog: Catalog, program: Program) -> Text {
   example = choices.example() else return no_timetable(catalog, program, choices.obstacle())
   is_only = total == Nat.from_u64(1)
   [
-    "{program.name} has {number(total)} {if is_only { "timetable" } else { "timetables" }}.\n",
+    "{program.name} has {timetables(total)}.\n",
     shares_table(catalog, edit choices),
     free_days_table(edit choices),
     "{if is_only { "The only timetable" } else { "One of them" }}:\n{week_table(catalog, example)}",
@@ -77,7 +79,7 @@ fn program_detail(catalog: Catalog, program: Program) -> Text {
 fn no_timetable(catalog: Catalog, program: Program, obstacle: [ComponentId]) -> Text {
   reason = match obstacle {
     [only] => "{catalog.component_label(only)} has no section that can be attended"
-    else => "{listing(catalog, obstacle)} can't be taken together"
+    else => "{name_components(catalog, obstacle)} can't be taken together"
   }
 
   "{program.name} has no timetable: {reason}.\n"
@@ -85,13 +87,18 @@ fn no_timetable(catalog: Catalog, program: Program, obstacle: [ComponentId]) -> 
 
 fn why_unused(catalog: Catalog, edit choices: Choices, section: Section) -> Text {
   if not section.is_attendable(catalog.walks) { return "its own meetings clash" }
-  "ruled out by {listing(catalog, choices.obstacle_to(section))}"
+  "ruled out by {name_components(catalog, choices.obstacle_to(section))}"
 }
 
-fn listing(catalog: Catalog, components: [ComponentId]) -> Text {
-  var labels = components.map(id => catalog.component_label(id))
-  last = labels.pop() else panic("an obstacle has a component")
-  if labels.is_empty() { last } else { "{labels.join(", ")} and {last}" }
+fn name_components(catalog: Catalog, components: [ComponentId]) -> Text {
+  listing(components.map(id => catalog.component_label(id)))
+}
+
+fn listing(names: [Text]) -> Text {
+  require not names.is_empty()
+
+  last = names.size - 1
+  if last == 0 { names[0] } else { "{names[..last].join(", ")} and {names[last]}" }
 }
 
 fn shares_table(catalog: Catalog, edit choices: Choices) -> Text {
@@ -140,6 +147,49 @@ fn class_row(meeting: Meeting, label: Str) -> List<Text> {
   var row: List<Text> = [meeting.day.label, time, label, meeting.building]
   if meeting.weeks != :weekly { row.push("{meeting.weeks} weeks") }
   row
+}
+
+// Lists the proposed moves, best first, and ends with the one to make.
+pub fn ranked_moves(catalog: Catalog) -> Text {
+  moves.Forecast { today, outcomes } = moves.forecast(catalog)
+  var text = "Worst served today: {worst_served(catalog, today)}\n\n"
+  for place, at in ranking.rank(today, outcomes) {
+    verdict = ranking.verdict(today, outcomes[at])
+    text.add("{place + 1}. {catalog.moves[at].name}: {verdict.label}\n")
+    text.add("   Worst served: {worst_served(catalog, outcomes[at])}\n")
+    text.add("{changed_counts(catalog, today, outcomes[at])}\n")
+  }
+
+  text + match ranking.recommend(today, outcomes) {
+    some(best) => "Recommended: {catalog.moves[best].name}\n"
+    none if outcomes.is_empty() => "No moves are proposed.\n"
+    none => "No move is recommended.\n"
+  }
+}
+
+fn worst_served(catalog: Catalog, outcome: [Nat]) -> Text {
+  fewest = ranking.ascending(outcome)[0]
+  var names = List<Text>()
+  for at, program in catalog.programs {
+    if outcome[at] == fewest { names.push(program.name) }
+  }
+
+  "{listing(names)}, with {timetables(fewest)}"
+}
+
+fn changed_counts(catalog: Catalog, today: [Nat], after: [Nat]) -> Text {
+  var cells = List<List<Text>>()
+  for at, program in catalog.programs {
+    if after[at] == today[at] { continue }
+    cells.push(["   {program.name}", number(today[at]), "->", number(after[at])])
+  }
+
+  if cells.is_empty() { return "   No program's count changes.\n" }
+  unicode.format_table(cells, [:left, :right, :left, :right])
+}
+
+fn timetables(count: Nat) -> Text {
+  "{number(count)} {if count == Nat.from_u64(1) { "timetable" } else { "timetables" }}"
 }
 
 fn clock(time: Minutes) -> Text { "{(time / 60).zero_pad(2)}:{(time % 60).zero_pad(2)}" }

@@ -50,3 +50,19 @@ test "a course that no program requires isn't called unusable" {
 
     """)
 }
+
+test "with no move that helps, none is recommended" {
+  var catalog = edited("10:30-11:20", "10:00-10:50")
+  catalog.moves.remove(1)
+  expect ranked_moves(catalog).starts_with("""
+    Worst served today: Chemistry, with 1 timetable
+
+    1. Start the physics lecture at 10:30: no better than today
+       Worst served: Chemistry, with 1 timetable
+       No program's count changes.
+    """)
+
+  expect ranked_moves(catalog).ends_with("\nNo move is recommended.\n")
+  expect ranked_moves(Catalog { ..catalog, moves: [] })
+    == "Worst served today: Chemistry, with 1 timetable\n\nNo moves are proposed.\n"
+}
