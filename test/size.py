@@ -1,0 +1,140 @@
+#!/usr/bin/env python3
+"""Runs the built program, $PROGRAM, on inputs that have far too many timetables to list."""
+import collections
+import json
+import math
+import os
+import random
+import re
+import subprocess
+import time
+
+DAYS = ["mon", "tue", "wed", "thu", "fri"]
+BUILDINGS = [f"Hall {n}" for n in range(20)]
+
+
+def meeting(rng, days, start, length, weeks="weekly"):
+    end = start + length
+    span = f"{start // 60:02}:{start % 60:02}-{end // 60:02}:{end % 60:02}"
+    return {"days": days, "time": span, "building": rng.choice(BUILDINGS), "weeks": weeks}
+
+
+def lecture(rng):
+    if rng.random() < 0.6:
+        return meeting(rng, ["mon", "wed", "fri"], 60 * rng.randrange(8, 17), 50)
+    return meeting(rng, ["tue", "thu"], 480 + 90 * rng.randrange(6), 80)
+
+
+def lab(rng):
+    weeks = rng.choice(["weekly", "odd", "even"])
+    return meeting(rng, [rng.choice(DAYS)], 60 * rng.choice([8, 11, 14, 18]), 170, weeks)
+
+
+def tutorial(rng):
+    return meeting(rng, [rng.choice(DAYS)], 60 * rng.randrange(8, 18), 50)
+
+
+def course(rng, name, lectures, groups):
+    """Has these many lectures, and `groups` each of labs and tutorials. Half link their labs."""
+    is_linked = rng.random() < 0.5
+    components = []
+    for kind, size in [(lecture, lectures), (lab, groups), (tutorial, groups)]:
+        sections = [{"name": f"{kind.__name__}{n}", "meetings": [kind(rng)]} for n in range(size)]
+        if kind is lab and is_linked:
+            for n, section in enumerate(sections):
+                section["linked_to"] = [f"lecture{n % lectures}"]
+        components.append({"name": kind.__name__, "sections": sections})
+    return {"name": name, "components": components}
+
+
+def university():
+    """Has 1,000 courses, 200 programs of five courses each, and 200 moves."""
+    rng = random.Random(1)
+    names = [f"C{n}" for n in range(1000)]
+    programs = [{"name": f"P{n}", "courses": rng.sample(names, 5)} for n in range(200)]
+    changes = [
+        {"course": program["courses"][0], "section": "lecture0", "meetings": [lecture(rng)]}
+        for program in programs
+    ]
+    return {
+        "walks": [
+            {"from": a, "to": b, "minutes": rng.randint(2, 12)}
+            for a in BUILDINGS for b in BUILDINGS if a < b
+        ],
+        "courses": [course(rng, name, rng.randint(2, 4), rng.randint(4, 12)) for name in names],
+        "programs": programs,
+        "moves": [{"name": f"M{n}", "changes": [change]} for n, change in enumerate(changes)],
+    }
+
+
+def run(command, file):
+    start = time.monotonic()
+    done = subprocess.run(
+        [os.environ["PROGRAM"], command, "-"],
+        input=json.dumps(file), stdout=subprocess.PIPE, text=True, check=True,
+    )
+    print(f"{command} of {len(file['courses'])} courses took {time.monotonic() - start:.1f} s")
+    return done.stdout
+
+
+def number(text):
+    return int(text.replace(",", ""))
+
+
+def summary(file):
+    """Returns each program's total, and how many of those leave a weekday free."""
+    rows = re.findall(r"^(P\d+) +([\d,]+) +([\d,]+)$", run("summary", file), re.M)
+    return {name: (number(total), number(free)) for name, total, free in rows}
+
+
+def test_counts_match_a_formula():
+    """Ten courses each have a section in the same 30 slots, which are six a day."""
+    rng = random.Random(1)
+    sections = [
+        {"name": f"{day}{hour}", "meetings": [meeting(rng, [day], 60 * hour, 50)]}
+        for day in DAYS for hour in range(9, 15)
+    ]
+    names = [f"C{n}" for n in range(10)]
+    file = {
+        "default_walk_minutes": 10,
+        "courses": [
+            {"name": name, "components": [{"name": "class", "sections": sections}]}
+            for name in names
+        ],
+        "programs": [{"name": "P0", "courses": names}],
+    }
+    with_free_day = sum(
+        (-1) ** (free + 1) * math.comb(5, free) * math.perm(30 - 6 * free, 10)
+        for free in range(1, 6)
+    )
+    assert summary(file) == {"P0": (math.perm(30, 10), with_free_day)}
+
+
+def test_each_components_shares_add_up_to_the_total():
+    file = university()
+    totals = summary(file)
+    reports = re.split(r"^(?=P\d+ has )", run("detail", file), flags=re.M)[1:]
+    assert len(totals) == len(reports) == 200
+    for report in reports:
+        total, _ = totals[report.split()[0]]
+        sums = collections.Counter()
+        for component, count in re.findall(r"^(C\d+ \w+) \w+ +([\d,]+) ", report, re.M):
+            sums[component] += number(count)
+        assert list(sums.values()) == ([total] * 15 if total else []), report
+
+
+def test_the_recommended_move_helps_and_strands_nobody():
+    file = university()
+    before = summary(file)
+    best = re.search(r"^Recommended: M(\d+)$", run("moves", file), re.M)
+    [change] = file["moves"][int(best[1])]["changes"]
+    moved = next(course for course in file["courses"] if course["name"] == change["course"])
+    moved["components"][0]["sections"][0]["meetings"] = change["meetings"]
+    after = summary(file)
+    assert all(after[name][0] > 0 for name in before if before[name][0] > 0)
+    assert sorted(row[0] for row in after.values()) > sorted(row[0] for row in before.values())
+
+
+test_counts_match_a_formula()
+test_each_components_shares_add_up_to_the_total()
+test_the_recommended_move_helps_and_strands_nobody()
