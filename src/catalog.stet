@@ -85,6 +85,21 @@ pub fn can_combine(a: Section, b: Section, walks: Walks) -> Bool {
 
 // Whether these sections make a valid timetable for a student who needs these components.
 pub fn is_timetable(sections: [Section], components: [ComponentId], walks: Walks) -> Bool {
+  claim if result {
+    every id in components { sections.count(section => section.component == id) == 1 }
+  }
+
+  // No two of its classes clash, whether they're of one section or of two.
+  claim if result {
+    every j in 0..sections.size, i in 0..j, x in sections[i].meetings, y in sections[j].meetings {
+      not clash(x, y, walks)
+    }
+  }
+
+  claim if result {
+    every section in sections { section.is_attendable(walks) }
+  }
+
   components.all(id => sections.count(section => section.component == id) == 1)
     and sections.all(section => components.has(section.component) and section.is_attendable(walks))
     and every j in 0..sections.size, i in 0..j { can_combine(sections[i], sections[j], walks) }

@@ -88,6 +88,12 @@ pub fn Choices.obstacle_to(edit self, section: Section) -> List<ComponentId> {
 }
 
 fn graph_of(components: [ComponentId], sections: [Section], walks: Walks) -> Graph {
+  // The counter is told of every conflict, and of no other.
+  claim result.conflicts.size == sections.size
+  claim every a in 0..sections.size, b in 0..sections.size {
+    result.conflicts[a].has(b) == not can_combine(sections[a], sections[b], walks)
+  }
+
   Graph {
     component_of: sections.map(section => {
       components.find(section.component) else panic("the sections are of these components")
@@ -98,6 +104,10 @@ fn graph_of(components: [ComponentId], sections: [Section], walks: Walks) -> Gra
 }
 
 fn positions_where(sections: [Section], is_wanted: fn(Section) -> Bool) -> BitSet {
+  claim every at: Int {
+    result.has(at) == (0 <= at < sections.size and is_wanted(sections[at]))
+  }
+
   var positions = BitSet.new()
   for at, section in sections {
     if is_wanted(section) { positions.add(at) }
