@@ -1,3 +1,77 @@
 # Timetables Left to Students
 
-Counts the clash-free weeks that are open to each degree program. SPEC.md describes it.
+A university's timetable can look fine while it leaves chemistry students one workable week. This command counts the clash-free timetables that are open to each degree program, lists the sections that nobody can use, and says which proposed move would restore the most choice.
+
+## Running it
+Build it with `stet build -o tmp/timetables`. Each command reads the office's file, or standard input for `-`.
+
+    $ tmp/timetables summary examples/science.json
+    Program    Timetables  With a free weekday
+    Chemistry           1                    0
+    Biology             3                    1
+    Physics             6                    6
+
+    Sections that no program can use:
+      CHEM101 lab L1
+
+`detail` shows the share of a program's timetables that uses each section, what rules out the unused ones, how many leave each weekday free for work, and one timetable in full. Without `--program`, it describes every program.
+
+    $ tmp/timetables detail examples/science.json --program Chemistry
+
+`moves` ranks the proposed moves by the number of timetables that the worst-served program would have. A tie goes to the next worst, and so on. A move that takes away a program's last timetable is ruled out, and listed last.
+
+    $ tmp/timetables moves examples/science.json
+    Worst served today: Chemistry, with 1 timetable
+
+    1. Start the physics lecture at 10:30: better than today
+       Worst served: Biology, with 3 timetables
+       Chemistry  1  ->  13
+    …
+    Recommended: Start the physics lecture at 10:30
+
+It exits with 1 for a mistake in the file, 2 for a wrong command or a file that can't be read, and 3 if its output can't be written.
+
+## The office's file
+```json
+{
+  "walks": [{"from": "Main", "to": "Science", "minutes": 10}],
+  "default_walk_minutes": 15,
+  "courses": [{"name": "CHEM101", "components": [
+    {"name": "lecture", "sections": [
+      {"name": "A", "meetings": [{"days": ["mon", "wed"], "time": "09:00-09:50", "building": "Main"}]}
+    ]},
+    {"name": "lab", "sections": [
+      {"name": "L1", "linked_to": ["A"],
+       "meetings": [{"days": ["mon"], "time": "09:55-12:00", "building": "Science", "weeks": "odd"}]}
+    ]}
+  ]}],
+  "programs": [{"name": "Chemistry", "courses": ["CHEM101"]}],
+  "moves": [{"name": "Start the lab later", "changes": [
+    {"course": "CHEM101", "section": "L1",
+     "meetings": [{"days": ["mon"], "time": "10:00-12:05", "building": "Science", "weeks": "odd"}]}
+  ]}]
+}
+```
+- A student takes one section of each component of each course in their program. A section's name is unique within its course.
+- `days` are `mon` to `sun`. `weeks` is `odd`, `even` or, if it's left out, `weekly`.
+- `linked_to` names sections of the same course. For each component that it mentions, this section's students have to take one of those named. The other components stay free.
+- A walk takes as long on the way back, unless that's listed too. Every two buildings need a walk, unless there's a `default_walk_minutes`. Staying in a building takes no time, unless a walk from it to itself is listed.
+- A move replaces all the meetings of each section that it changes, so a swap is one move with two changes. Each move is judged alone.
+- `walks`, `default_walk_minutes`, `linked_to` and `moves` are optional.
+
+## Speed
+Counts are exact at any size. Unrelated components are counted apart and multiplied, repeated subproblems are reused, and programs are shared among the cores. On four cores, a made-up university of 1,000 courses, 200 programs and 200 moves takes about a second for each command.
+
+Time and memory grow exponentially with the number of components that compete for the same hours in one program. Fifteen, with up to 30 sections each, took 2 seconds. Eighteen took 20 seconds and 3 GB, for 954 billion timetables.
+
+## How far to trust it
+**Proved:**
+- Two meetings clash exactly when they run in the same week and a student can't walk from either to the other in time. So classes in different weeks never clash, and overlapping classes in the same week always do. Looking up the walk's length is only tested.
+- The counter is told that two sections conflict exactly when they're of one component, break a link or have meetings that clash.
+- Given the counts, the recommended move never leaves a workable program with no timetable, and never lowers the smallest count. No other safe move raises the smallest count further, and if none is recommended, no safe move raises it at all.
+
+**Checked on every run:** the timetable that `detail` prints has exactly one section of each required component, follows its links and has no clash.
+
+**Only tested:**
+- The counting itself, and so that every counted timetable is valid. Totals, shares, free days and the counts after a move are compared with a plain model that lists every timetable of small random universities. Large inputs are checked against a formula, and for shares that add up.
+- The order of the ranking, how ties are broken, the reasons given for unused sections, reading the file and printing the reports.
