@@ -77,10 +77,6 @@ pub fn clash(a: Meeting, b: Meeting, walks: Walks) -> Bool {
     if is_in_class(a, week, a.day, minute) and is_in_class(b, week, a.day, minute) { result }
   }
 
-  prove if share_a_week(a.weeks, b.weeks) {
-    (runs_in_week(a, 1) and runs_in_week(b, 1)) or (runs_in_week(a, 2) and runs_in_week(b, 2))
-  }
-
   share_a_week(a.weeks, b.weeks) and not can_follow(a, b, walks) and not can_follow(b, a, walks)
 }
 
