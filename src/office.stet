@@ -41,12 +41,16 @@ pub data MeetingEntry { days: List<Day>, time: Text, building: Name, weeks: Week
 data Course { components: List<ComponentId> = [], sections: Map<Text, SectionId> = Map() }
 
 pub fn read_catalog(text: Str) -> Catalog {
-  file = json.decode_strict<File>(text) catch e {
-    offset = e.offset else fail Mistake { message: "{e}" }
-    fail Mistake { message: "line {scan.position(text, offset).line}: {e}" }
-  }
-
+  file = json.decode_strict<File>(text) catch e { fail Mistake { message: with_line(e, text) } }
   build_catalog(file)
+}
+
+// Some of the library's messages give their line, and the rest only have an offset.
+fn with_line(problem: json.Error, text: Str) -> Text {
+  message = "{problem}"
+  offset = problem.offset else return message
+  line = "line {scan.position(text, offset).line}"
+  if message.contains(line) { message } else { "{line}: {message}" }
 }
 
 pub fn build_catalog(file: File) -> Catalog {

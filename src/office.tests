@@ -89,7 +89,9 @@ test "an empty course, program or file is refused" {
 }
 
 test "a misspelled field or a number out of range is refused, with its line" {
-  expect mistake(`"weeks"`, `"week"`).starts_with("line 5: ")
+  expect mistake(`"weeks"`, `"week"`)
+    == `"courses[0].components[0].sections[0].meetings[0]": `
+      + "line 5: week isn't allowed here. Did you mean weeks?"
   expect mistake(`15}`, `-1}`) == `line 2: "walks[0].minutes": must be 0 to 1440`
 }
 
