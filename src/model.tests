@@ -1,7 +1,6 @@
 // A slow, plain model that lists every timetable, straight from the office's file, and small random
 // files to try it on. It calls none of the program's rules.
 
-import arrays
 import random
 import ./meetings { Day, Weeks }
 import ./office {
@@ -86,7 +85,7 @@ fn is_walkable(file: File, timetable: [Pick]) -> Bool {
 
 // Reads the HH:MM at this offset of the meeting's time.
 fn minute(meeting: MeetingEntry, offset: Size) -> Int {
-  digit = arrays.map([0, 1, 3, 4], at => Int(meeting.time[offset + at]) - 48)
+  digit = [0, 1, 3, 4].map(at => Int(meeting.time[offset + at]) - 48)
   digit[0] * 600 + digit[1] * 60 + digit[2] * 10 + digit[3]
 }
 
