@@ -2,7 +2,14 @@ import ./model
 import ./office
 
 test "the total is the number of timetables that the model lists" (seed: u64) {
-  file = model.random_file(seed)
+  expect_totals_as_listed(model.random_file(seed))
+}
+
+test "so it is in the files that are known to reach the rarer rules" {
+  for seed in model.fixed_seeds { expect_totals_as_listed(model.random_file(seed)) }
+}
+
+fn expect_totals_as_listed(file: office.File) {
   catalog = office.build_catalog(file)
   for at, program in catalog.programs {
     var choices = Choices(catalog, program)

@@ -12,19 +12,22 @@ pub data Pick { course: Text, component: Text, section: SectionEntry }
 
 pub fn timetables(file: File, program: ProgramEntry) -> List<List<Pick>> {
   var found: List<List<Pick>> = [[]]
-  for course in file.courses.filter(course => program.courses.has(course.name)) {
-    for component in course.components {
-      picks = component.sections.map(section => {
-        Pick { course: course.name, component: component.name, section }
-      })
-
-      found = found
-        .flat_map(start => picks.map(pick => start + [pick]))
-        .filter(timetable => is_walkable(file, timetable))
-    }
+  for picks in options(file, program) {
+    found = found
+      .flat_map(start => picks.map(pick => start + [pick]))
+      .filter(timetable => missed_walks(file, timetable).is_empty())
   }
 
   found.filter(timetable => timetable.all(pick => has_its_links(file, timetable, pick)))
+}
+
+// Returns the sections to pick from, for each component that the program requires.
+fn options(file: File, program: ProgramEntry) -> List<List<Pick>> {
+  file.courses.filter(course => program.courses.has(course.name)).flat_map(course => {
+    course.components.map(component => component.sections.map(section => {
+      Pick { course: course.name, component: component.name, section }
+    }))
+  })
 }
 
 pub fn has_section(timetable: [Pick], course: Str, name: Str) -> Bool {
@@ -66,21 +69,44 @@ fn has_its_links(file: File, timetable: [Pick], pick: Pick) -> Bool {
   })
 }
 
-// Lives through each day of a fortnight, going from one class to the next.
-fn is_walkable(file: File, timetable: [Pick]) -> Bool {
-  meetings = timetable.flat_map(pick => pick.section.meetings).sorted_by(it => minute(it, 0))
+// Times count from the start of Monday.
+data Class { start: Int, end: Int, building: Text }
+data MissedWalk { from: Class, to: Class, is_next_class: Bool }
+
+// Lays out each week of a fortnight, and tries the walk from every class to every later one.
+fn missed_walks(file: File, timetable: [Pick]) -> List<MissedWalk> {
+  var missed = List<MissedWalk>()
   for week in [Weeks.odd, :even] {
-    for day in Day.all {
-      classes =
-        meetings.filter(it => it.days.has(day) and (it.weeks == :weekly or it.weeks == week))
-      for at in 1..classes.size {
-        walk = walk_minutes(file, classes[at - 1].building, classes[at].building)
-        if minute(classes[at - 1], 6) + walk > minute(classes[at], 0) { return false }
+    classes = classes_in(week, timetable)
+    for at, from in classes {
+      for skipped, to in classes[at + 1..] {
+        if from.end + walk_minutes(file, from.building, to.building) > to.start {
+          missed.push(MissedWalk { from, to, is_next_class: skipped == 0 })
+        }
       }
     }
   }
 
-  true
+  missed
+}
+
+fn classes_in(week: Weeks, timetable: [Pick]) -> List<Class> {
+  var classes = List<Class>()
+  for pick in timetable {
+    for meeting in pick.section.meetings {
+      if meeting.weeks != :weekly and meeting.weeks != week { continue }
+      for day in meeting.days {
+        midnight = Int(day) * 1440
+        classes.push(Class {
+          start: midnight + minute(meeting, 0),
+          end: midnight + minute(meeting, 6),
+          building: meeting.building,
+        })
+      }
+    }
+  }
+
+  classes.sorted_by(class => class.start)
 }
 
 // Reads the HH:MM at this offset of the meeting's time.
@@ -95,34 +121,57 @@ fn walk_minutes(file: File, from: Str, to: Str) -> Int {
   if from == to { 0 } else { file.default_walk_minutes else panic("no walk") }
 }
 
-// Times are multiples of 10 minutes within a morning, so gaps often equal a walk exactly.
-pub fn random_meeting(edit rng: random.Rng) -> MeetingEntry {
-  start = 480 + 10 * rng.below(18)
-  end = start + 30 + 10 * rng.below(4)
-  day = rng.below(6)
+// A file's classes are crowded into a few hours, so that they compete.
+type Hours = mornings | around_midnight | one_morning
+
+const buildings: List<Text> = ["A", "B", "C"]
+
+// Times are multiples of 10 minutes, so gaps often equal a walk exactly.
+fn random_meeting(edit rng: random.Rng, hours: Hours) -> MeetingEntry {
+  length = if hours == :mornings { 30 + 10 * rng.below(4) } else { 10 }
+  (day, start) = match hours {
+    :mornings => (rng.below(7), 480 + 10 * rng.below(18))
+    :one_morning => (2, 480 + 10 * rng.below(24))
+    // Sunday night is among these, since no walk goes on from it.
+    :around_midnight => {
+      (night, minute) = ([0, 4, 6][rng.below(3)], 1420 + 10 * rng.below(4))
+      ((night + minute / 1440) % 7, minute % 1440)
+    }
+  }
+
   MeetingEntry {
     days: if rng.below(4) == 0 { [Day.all[day], Day.all[(day + 2) % 7]] } else { [Day.all[day]] },
-    time: "{clock(start)}-{clock(end)}",
-    building: ["A", "B", "C"][rng.below(3)],
+    time: "{clock(start)}-{clock(start + length)}",
+    building: buildings[rng.below(3)],
     weeks: Weeks.all[rng.below(3)],
   }
 }
 
+// A walk may be listed one way, both ways or not at all, and from a building to itself. A long one
+// may be slower than going by way of a third building.
+fn random_walks(edit rng: random.Rng, hours: Hours) -> List<WalkEntry> {
+  lengths = if hours == :one_morning { [0, 0, 0, 120] } else { [0, 10, 10, 30] }
+  var walks = List<WalkEntry>()
+  for from in buildings {
+    for to in buildings {
+      if rng.below(3) == 0 { continue }
+      walks.push(WalkEntry { from, to, minutes: lengths[rng.below(4)] })
+    }
+  }
+
+  walks
+}
+
 fn clock(minute: Int) -> Text { "{(minute / 60).zero_pad(2)}:{(minute % 60).zero_pad(2)}" }
 
-fn random_course(edit rng: random.Rng, name: Str) -> CourseEntry {
+fn random_course(edit rng: random.Rng, name: Str, hours: Hours) -> CourseEntry {
   var components = List<ComponentEntry>()
   for part in 0..1 + rng.below(3) {
     var sections = List<SectionEntry>()
-    earlier = components.flat_map(component => component.sections.map(section => section.name))
     for at in 0..if rng.below(50) == 0 { 0 } else { 1 + rng.below(3) } {
       var section = SectionEntry { name: "s{part}{at}", meetings: [] }
       for _ in 0..[0, 1, 1, 1, 1, 1, 2, 2][rng.below(8)] {
-        section.meetings.push(random_meeting(edit rng))
-      }
-
-      for other in earlier {
-        if rng.below(5) == 0 { section.linked_to.push(other) }
+        section.meetings.push(random_meeting(edit rng, hours))
       }
 
       sections.push(section)
@@ -131,16 +180,39 @@ fn random_course(edit rng: random.Rng, name: Str) -> CourseEntry {
     components.push(ComponentEntry { name: "part{part}", sections })
   }
 
+  add_random_links(edit rng, edit components)
   CourseEntry { name, components }
 }
 
-fn random_move(edit rng: random.Rng, courses: [CourseEntry], name: Str) -> MoveEntry? {
+// A section may link to earlier components and to later ones.
+fn add_random_links(edit rng: random.Rng, edit components: List<ComponentEntry>) {
+  names = components.map(component => component.sections.map(section => section.name))
+  for part, edit component in components {
+    others = (names[..part] + names[part + 1..]).flat_map(it => it)
+    for edit section in component.sections {
+      for other in others {
+        if rng.below(12) == 0 { section.linked_to.push(other) }
+      }
+    }
+  }
+}
+
+fn random_move(
+  edit rng: random.Rng,
+  courses: [CourseEntry],
+  name: Str,
+  hours: Hours,
+) -> MoveEntry? {
   var changes = List<ChangeEntry>()
   for course in courses {
     sections = course.components.flat_map(component => component.sections)
     if sections.is_empty() or rng.below(3) > 0 { continue }
     section = sections[rng.below(sections.size)].name
-    changes.push(ChangeEntry { course: course.name, section, meetings: [random_meeting(edit rng)] })
+    changes.push(ChangeEntry {
+      course: course.name,
+      section,
+      meetings: [random_meeting(edit rng, hours)],
+    })
   }
 
   if changes.is_empty() { none } else { MoveEntry { name, changes } }
@@ -148,18 +220,15 @@ fn random_move(edit rng: random.Rng, courses: [CourseEntry], name: Str) -> MoveE
 
 pub fn random_file(seed: u64) -> File {
   var rng = random.new(seed), courses = List<CourseEntry>()
-  for name in ["W", "X", "Y", "Z"] { courses.push(random_course(edit rng, name)) }
+  hours = Hours.all[rng.below(3)]
+  for name in ["W", "X", "Y", "Z"] { courses.push(random_course(edit rng, name, hours)) }
   var moves = List<MoveEntry>()
   for at in 0..5 {
-    if random_move(edit rng, courses, "m{at}") is some(move) { moves.push(move) }
+    if random_move(edit rng, courses, "m{at}", hours) is some(move) { moves.push(move) }
   }
 
   File {
-    walks: [
-      WalkEntry { from: "A", to: "B", minutes: 10 },
-      WalkEntry { from: "B", to: "C", minutes: 30 },
-      WalkEntry { from: "C", to: "B", minutes: 0 },
-    ],
+    walks: random_walks(edit rng, hours),
     default_walk_minutes: 20,
     courses,
     moves,
@@ -169,4 +238,60 @@ pub fn random_file(seed: u64) -> File {
       ProgramEntry { name: "Third", courses: ["W"] },
     ],
   }
+}
+
+// The rest of this file checks that the drawn files reach the rules that seldom decide anything.
+
+// Returns what's missed in each combination of sections that only a walk rules out.
+fn near_misses(file: File, program: ProgramEntry) -> List<List<MissedWalk>> {
+  var found: List<List<Pick>> = [[]]
+  for picks in options(file, program) {
+    found = found.flat_map(start => picks.map(pick => start + [pick]))
+  }
+
+  found
+    .filter(timetable => timetable.all(pick => has_its_links(file, timetable, pick)))
+    .map(timetable => missed_walks(file, timetable))
+    .filter(missed => not missed.is_empty() and missed.all(it => it.from.end <= it.to.start))
+}
+
+// The seeds that every run of the tests tries, beside those that it draws.
+pub const fixed_seeds: List<u64> = List.filled_by(100, seed => u64(seed))
+
+fn files_where(is_wanted: fn(File) -> Bool) -> Int {
+  fixed_seeds.count(seed => is_wanted(random_file(seed)))
+}
+
+fn files_decided_by(is_of_kind: fn(MissedWalk) -> Bool) -> Int {
+  files_where(
+    file => near_misses(file, file.programs[0]).any(missed => missed.all(it => is_of_kind(it)))
+  )
+}
+
+test "the drawn files have timetables that only one kind of walk rules out" {
+  expect files_decided_by(walk => not walk.is_next_class) >= 5
+  expect files_decided_by(walk => walk.from.start / 1440 != walk.to.start / 1440) >= 5
+  expect files_decided_by(walk => walk.from.building == walk.to.building) >= 5
+}
+
+fn without_links_to_later_components(file: File) -> File {
+  var changed = copy file
+  for edit course in changed.courses {
+    var earlier = List<Text>()
+    for edit component in course.components {
+      for edit section in component.sections { section.linked_to.retain(name => earlier.has(name)) }
+      earlier.extend(component.sections.map(section => section.name))
+    }
+  }
+
+  changed
+}
+
+test "the drawn files have timetables, and links to later components that rule some out" {
+  expect files_where(file => timetables(file, file.programs[0]).size > 1) >= 40
+  expect files_where(file => {
+    program = file.programs[1]
+    unlinked = without_links_to_later_components(file)
+    timetables(file, program).size < timetables(unlinked, program).size
+  }) >= 10
 }
