@@ -11,8 +11,13 @@ import ./office {
 pub data Pick { course: Text, component: Text, section: SectionEntry }
 
 pub fn timetables(file: File, program: ProgramEntry) -> List<List<Pick>> {
+  timetables_from(file, required(file, program).map(component => component.picks))
+}
+
+// Lists the valid ways to pick one section from each list.
+pub fn timetables_from(file: File, lists: [List<Pick>]) -> List<List<Pick>> {
   var found: List<List<Pick>> = [[]]
-  for picks in options(file, program) {
+  for picks in lists {
     found = found
       .flat_map(start => picks.map(pick => start + [pick]))
       .filter(timetable => missed_walks(file, timetable).is_empty())
@@ -21,14 +26,21 @@ pub fn timetables(file: File, program: ProgramEntry) -> List<List<Pick>> {
   found.filter(timetable => timetable.all(pick => has_its_links(file, timetable, pick)))
 }
 
-// Returns the sections to pick from, for each component that the program requires.
-fn options(file: File, program: ProgramEntry) -> List<List<Pick>> {
+// A component that a program requires, with the sections to pick from.
+pub data Required { label: Text, picks: List<Pick> }
+
+pub fn required(file: File, program: ProgramEntry) -> List<Required> {
   file.courses.filter(course => program.courses.has(course.name)).flat_map(course => {
-    course.components.map(component => component.sections.map(section => {
-      Pick { course: course.name, component: component.name, section }
-    }))
+    course.components.map(component => Required {
+      label: "{course.name} {component.name}",
+      picks: component.sections.map(section => {
+        Pick { course: course.name, component: component.name, section }
+      }),
+    })
   })
 }
+
+pub fn Pick.label(self) -> Text { "{@course} {@component} {@section.name}" }
 
 pub fn has_section(timetable: [Pick], course: Str, name: Str) -> Bool {
   timetable.any(pick => pick.course == course and pick.section.name == name)
@@ -56,15 +68,15 @@ pub fn after_move(file: File, move: MoveEntry) -> File {
   moved
 }
 
-// For each section that a pick links to, the timetable has a linked one of that same component.
+// Where a pick links to a component that the timetable has, it has one of the linked sections.
 fn has_its_links(file: File, timetable: [Pick], pick: Pick) -> Bool {
   course = file.courses.first_where(course => course.name == pick.course) else panic("no course")
   links = pick.section.linked_to
   course.components.all(component => {
-    not component.sections.any(section => links.has(section.name)) or timetable.any(other => {
-      other.course == course.name
-        and other.component == component.name
-        and links.has(other.section.name)
+    not component.sections.any(section => links.has(section.name)) or timetable.all(other => {
+      other.course != course.name
+        or other.component != component.name
+        or links.has(other.section.name)
     })
   })
 }
@@ -245,8 +257,8 @@ pub fn random_file(seed: u64) -> File {
 // Returns what's missed in each combination of sections that only a walk rules out.
 fn near_misses(file: File, program: ProgramEntry) -> List<List<MissedWalk>> {
   var found: List<List<Pick>> = [[]]
-  for picks in options(file, program) {
-    found = found.flat_map(start => picks.map(pick => start + [pick]))
+  for component in required(file, program) {
+    found = found.flat_map(start => component.picks.map(pick => start + [pick]))
   }
 
   found

@@ -1,4 +1,6 @@
-import ./office
+import ./meetings { Day }
+import ./model { Pick, Required }
+import ./office { File, ProgramEntry }
 
 fn percent_of(part: u64, whole: u64) -> Text { percent(Nat.from_u64(part), Nat.from_u64(whole)) }
 
@@ -65,4 +67,137 @@ test "with no move that helps, none is recommended" {
   expect ranked_moves(catalog).ends_with("\nNo move is recommended.\n")
   expect ranked_moves(Catalog { ..catalog, moves: [] })
     == "Worst served today: Chemistry, with 1 timetable\n\nNo moves are proposed.\n"
+}
+
+// The rest of these tests read the printed reports of drawn files, and ask the model about them.
+
+fn squeezed_lines(text: Str) -> List<Text> {
+  text.lines().map(line => line.words().list().join(" "))
+}
+
+fn uses(timetable: [Pick], pick: Pick) -> Bool {
+  model.has_section(timetable, pick.course, pick.section.name)
+}
+
+fn expected_summary(file: File) -> List<Text> {
+  listed = file.programs.map(program => (program.name, model.timetables(file, program)))
+  var lines: List<Text> = ["Program Timetables With a free weekday"]
+  for (name, found) in listed.sorted_by(((_, found)) => found.size) {
+    with_free_day = found.count(it => Day.all[..5].any(day => model.is_free(it, day)))
+    lines.push("{name} {found.size.with_commas()} {with_free_day.with_commas()}")
+  }
+
+  everyone = ProgramEntry { name: "All", courses: file.programs.flat_map(it => it.courses) }
+  all_found = listed.flat_map(((_, found)) => found)
+  unusable = model.required(file, everyone)
+    .flat_map(component => component.picks)
+    .filter(pick => not all_found.any(timetable => uses(timetable, pick)))
+  lines.push("")
+  lines.push(
+    if unusable.is_empty() {
+      "Some program can use each section of the required courses."
+    } else {
+      "Sections that no program can use:"
+    }
+  )
+
+  lines
+    + unusable.map(pick => pick.label())
+    + ["", "Not checked, since no program requires them: Z"]
+}
+
+test "the summary has the model's counts, and just the sections that it finds no use for" (
+  seed: u64,
+) {
+  file = model.random_file(seed)
+  expect squeezed_lines(summary(office.build_catalog(file))) == expected_summary(file)
+}
+
+// The components that the reason names can't all be filled beside what's taken, but can without
+// any one of them.
+fn expect_fair_blame(file: File, taken: [List<Pick>], components: [Required], reason: Str) {
+  blamed = components.filter(it => reason.contains(it.label)).map(it => it.picks)
+  expect reason.count(" part") == blamed.size
+  expect model.timetables_from(file, taken + blamed).is_empty()
+  for spared in 0..blamed.size {
+    others = blamed[..spared] + blamed[spared + 1..]
+    expect not model.timetables_from(file, taken + others).is_empty()
+  }
+}
+
+fn expect_detail_as_listed(file: File, program: ProgramEntry, lines: [Text]) {
+  components = model.required(file, program)
+  found = model.timetables(file, program)
+  if found.is_empty() {
+    reason = lines[0].strip_prefix("{program.name} has no timetable: ") else panic("{lines[0]}")
+    expect_fair_blame(file, [], components, reason)
+    return
+  }
+
+  expect lines[0].starts_with("{program.name} has {found.size.with_commas()} timetable")
+  for component in components {
+    for pick in component.picks {
+      count = found.count(timetable => uses(timetable, pick))
+      row = lines.first_where(line => line.starts_with(pick.label())) else panic("no row")
+      rest = row.strip_prefix("{pick.label()} {count.with_commas()} ") else panic("{row}")
+      if count > 0 {
+        expect rest.ends_with("%")
+      } else if model.timetables_from(file, [[pick]]).is_empty() {
+        expect rest == "0% its own meetings clash"
+      } else {
+        expect rest.starts_with("0% ruled out by ")
+        expect_fair_blame(file, [[pick]], components.filter(it => it != component), rest)
+      }
+    }
+  }
+
+  for day in Day.all[..5] {
+    count = found.count(timetable => model.is_free(timetable, day))
+    expect lines.any(line => line.starts_with("{day.label} {count.with_commas()} "))
+  }
+
+  heading = lines.find_last_where(line => line.ends_with(":")) else panic("no timetable is shown")
+  shown = lines[heading + 1..].sorted()
+  expect found.any(timetable => timetable.flat_map(pick => rows_of(pick)).sorted() == shown)
+}
+
+fn rows_of(pick: Pick) -> List<Text> {
+  if pick.section.meetings.is_empty() { return ["no meetings {pick.label()}"] }
+  pick.section.meetings.flat_map(meeting => {
+    weeks = if meeting.weeks == :weekly { "" } else { " {meeting.weeks} weeks" }
+    meeting.days.map(day => "{day.label} {meeting.time} {pick.label()} {meeting.building}{weeks}")
+  })
+}
+
+test "detail has the model's counts and one of its timetables, and blames just enough components" (
+  seed: u64,
+) {
+  file = model.random_file(seed)
+  catalog = office.build_catalog(file)
+  for at, program in catalog.programs {
+    expect_detail_as_listed(file, file.programs[at], squeezed_lines(detail(catalog, [program])))
+  }
+}
+
+test "the move that's named is the one that the model's counts favor" (seed: u64) {
+  file = model.random_file(seed)
+  today = file.programs.map(program => model.timetables(file, program).size)
+  var to_beat = today.sorted()
+  var advice: Text = if file.moves.is_empty() {
+    "No moves are proposed."
+  } else {
+    "No move is recommended."
+  }
+
+  for move in file.moves {
+    after =
+      file.programs.map(program => model.timetables(model.after_move(file, move), program).size)
+    is_safe = every at in 0..today.size { today[at] == 0 or after[at] > 0 }
+    if is_safe and after.sorted() > to_beat {
+      to_beat = after.sorted()
+      advice = "Recommended: {move.name}"
+    }
+  }
+
+  expect ranked_moves(office.build_catalog(file)).lines().last() == advice
 }
