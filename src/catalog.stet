@@ -51,10 +51,13 @@ pub fn Catalog.component_label(self, id: ComponentId) -> Text { "{id.course} {id
 
 pub fn Section.meets_on(self, day: Day) -> Bool { @meetings.any(meeting => meeting.day == day) }
 
+pub spec fn Section.is_clash_free(self, walks: Walks) -> Bool {
+  every j in 0..@meetings.size, i in 0..j { not clash(@meetings[i], @meetings[j], walks) }
+}
+
 // Whether a student can attend all of this section's own meetings.
 pub fn Section.is_attendable(self, walks: Walks) -> Bool {
-  claim result
-    == every j in 0..@meetings.size, i in 0..j { not clash(@meetings[i], @meetings[j], walks) }
+  claim result == @is_clash_free(walks)
 
   for j, meeting in @meetings {
     if @meetings[..j].any(earlier => clash(earlier, meeting, walks)) { return false }
@@ -73,20 +76,48 @@ pub spec fn Section.follows_links_of(self, other: Section) -> Bool {
   }
 }
 
+pub spec fn fit_together(a: Section, b: Section, walks: Walks) -> Bool {
+  is_linked = a.follows_links_of(b) and b.follows_links_of(a)
+  is_clash_free = every x in a.meetings, y in b.meetings { not clash(x, y, walks) }
+  a.component != b.component and is_linked and is_clash_free
+}
+
 // Whether one timetable can hold both sections.
 pub fn can_combine(a: Section, b: Section, walks: Walks) -> Bool {
-  spec is_linked = a.follows_links_of(b) and b.follows_links_of(a)
-  spec is_clash_free = every x in a.meetings, y in b.meetings { not clash(x, y, walks) }
-  claim result == (a.component != b.component and is_linked and is_clash_free)
+  claim result == fit_together(a, b, walks)
 
   if a.component == b.component or a.rules_out(b) or b.rules_out(a) { return false }
   not a.meetings.any(x => b.meetings.any(y => clash(x, y, walks)))
 }
 
-// Whether these sections make a valid timetable for a student who needs these components.
+// What a valid timetable is, for a student who needs these components.
+pub spec fn is_valid_timetable(
+  sections: [Section],
+  components: [ComponentId],
+  walks: Walks,
+) -> Bool {
+  has_one_of_each = every id in components { sections.count(it => it.component == id) == 1 }
+  has_no_others = every section in sections { components.has(section.component) }
+  are_attendable = every section in sections { section.is_clash_free(walks) }
+  go_together = every j in 0..sections.size, i in 0..j {
+    fit_together(sections[i], sections[j], walks)
+  }
+
+  has_one_of_each and has_no_others and are_attendable and go_together
+}
+
 pub fn is_timetable(sections: [Section], components: [ComponentId], walks: Walks) -> Bool {
+  claim result == is_valid_timetable(sections, components, walks)
+
   claim if result {
     every id in components { sections.count(section => section.component == id) == 1 }
+  }
+
+  // No section comes with one that it isn't linked to, whichever of them is listed first.
+  claim if result {
+    every a in sections, link in a.links, b in sections {
+      if b.component == link.component and b.component != a.component { link.sections.has(b.id) }
+    }
   }
 
   // No two of its classes clash, whether they're of one section or of two.

@@ -58,3 +58,12 @@ test "a timetable has one section of each component, and they all go together" {
     expect not is_timetable([a, Section { ..lab, meetings }], needed, Walks {})
   }
 }
+
+test "a timetable follows its links, in whichever order it's listed" {
+  [a, b, unlinked, _, _] = chemistry().sections else panic("there are five sections")
+  lab = Section { ..unlinked, links: [Link { component: a.component, sections: [a.id] }] }
+  needed = [a.component, lab.component]
+  expect is_timetable([a, lab], needed, Walks {})
+  expect not is_timetable([b, lab], needed, Walks {})
+    and not is_timetable([lab, b], needed, Walks {})
+}
