@@ -1,5 +1,7 @@
 // Judges proposed moves. An outcome is each program's number of timetables, in the file's order.
 
+part proofs/ranking
+
 import big { Nat }
 
 pub table Verdict | label: Str {
@@ -22,6 +24,7 @@ fn strands_anyone(today: [Nat], after: [Nat]) -> Bool {
 pub fn ascending(outcome: [Nat]) -> List<Nat> {
   claim is_permutation(result, outcome)
   claim every count in outcome { result[0].value() <= count.value() }
+  claim is_ascending(result)
 
   var counts = copy outcome
   counts.sort_with((a, b) => a.compare(b) < 0)
@@ -31,15 +34,20 @@ pub fn ascending(outcome: [Nat]) -> List<Nat> {
 // Compares the worst-served program in each outcome, then the next worst if those tie, and so on.
 fn is_better(a: [Nat], b: [Nat]) -> Bool {
   require a.size == b.size
+  claim result == improves_on(a, b)
   claim if result { serves_worst_as_well(a, b) } else { serves_worst_as_well(b, a) }
 
   left = ascending(a)
   right = ascending(b)
   for at in 0..left.size {
-    invariant at == 0 or left[0].value() == right[0].value()
-
     order = left[at].compare(right[at])
+    proof if order > 0 { first_difference(a, b, left, right, at) }
+    proof if order < 0 { first_difference(b, a, right, left, at) }
     if order != 0 { return order > 0 }
+  }
+
+  prove every level: Nat { held_to(a, level) == held_to(b, level) } by {
+    same_start(a, b, left, right, left.size, level)
   }
 
   false
@@ -48,6 +56,8 @@ fn is_better(a: [Nat], b: [Nat]) -> Bool {
 pub fn verdict(today: [Nat], after: [Nat]) -> Verdict {
   require after.size == today.size
   claim (result == :strands) == not keeps_all_workable(today, after)
+  claim (result == :better) == (keeps_all_workable(today, after) and improves_on(after, today))
+  claim (result == :worse) == (keeps_all_workable(today, after) and improves_on(today, after))
 
   if strands_anyone(today, after) { return :strands }
   if is_better(after, today) { :better } else if is_better(today, after) { :worse } else { :even }
@@ -56,9 +66,32 @@ pub fn verdict(today: [Nat], after: [Nat]) -> Verdict {
 // Returns the outcomes' positions, best first. Those that strand a program come last.
 pub fn rank(today: [Nat], outcomes: [List<Nat>]) -> List<Size> {
   require outcomes.all(outcome => outcome.size == today.size)
+  claim result.size == outcomes.size and every at in 0..outcomes.size { result.has(at) }
+  claim every j in 0..result.size, i in 0..j {
+    higher = outcomes[result[i]]
+    lower = outcomes[result[j]]
+    if keeps_all_workable(today, lower) {
+      keeps_all_workable(today, higher) and not improves_on(lower, higher)
+    }
+  }
 
   is_unsafe = outcomes.map(outcome => strands_anyone(today, outcome))
   var order = List.filled_by(outcomes.size, at => Size(at))
+  prove every a in outcomes, b in outcomes, c in outcomes {
+    if improves_on(a, c) { improves_on(a, b) or improves_on(b, c) }
+  } by {
+    improves_by_way_of(a, b, c)
+  }
+
+  prove every at in 0..outcomes.size {
+    is_unsafe[at] == not keeps_all_workable(today, outcomes[at])
+  }
+
+  prove every a in outcomes, b in outcomes { is_better(a, b) == improves_on(a, b) }
+  prove is_strict_weak_order(order, (a, b) => {
+    if is_unsafe[a] == is_unsafe[b] { is_better(outcomes[a], outcomes[b]) } else { is_unsafe[b] }
+  })
+
   order.sort_with((a, b) => {
     if is_unsafe[a] == is_unsafe[b] { is_better(outcomes[a], outcomes[b]) } else { is_unsafe[b] }
   })
@@ -88,10 +121,31 @@ pub fn recommend(today: [Nat], outcomes: [List<Nat>]) -> Size? {
     }
   }
 
+  // A move is recommended exactly when a safe one improves on today, and it's the first of the
+  // best.
+  claim if result is some(at) { improves_on(outcomes[at], today) }
+  claim is_first_best(today, outcomes, result)
+
+  // The office is never sent to make a move that helps nobody.
+  claim if result is some(at) {
+    any program in 0..today.size { outcomes[at][program].value() > today[program].value() }
+  }
+
   var best: Size? = none
   for at, outcome in outcomes {
+    // The best so far is the advice for the outcomes that have been seen.
+    invariant is_first_best(today, outcomes[..at], best)
+
     if strands_anyone(today, outcome) { continue }
     to_beat = if best is some(earlier) { outcomes[earlier][..] } else { today }
+    prove every other in outcomes {
+      if improves_on(outcome, to_beat) and not improves_on(other, to_beat) {
+        improves_on(outcome, other)
+      }
+    } by {
+      improves_by_way_of(outcome, other, to_beat)
+    }
+
     if is_better(outcome, to_beat) { best = at }
   }
 
@@ -104,9 +158,45 @@ pub spec fn keeps_all_workable(today: [Nat], after: [Nat]) -> Bool {
   }
 }
 
+// No safe outcome improves on the chosen one, or on today if there's none, and no earlier one ties.
+pub spec fn is_first_best(today: [Nat], outcomes: [List<Nat>], chosen: Size?) -> Bool {
+  every at, other in outcomes {
+    if keeps_all_workable(today, other) {
+      if chosen is some(best) {
+        best < outcomes.size
+          and not improves_on(other, outcomes[best])
+          and (best <= at or improves_on(outcomes[best], other))
+      } else {
+        not improves_on(other, today)
+      }
+    }
+  }
+}
+
 // Every program in `a` has at least as many timetables as the worst served in `b`.
 pub spec fn serves_worst_as_well(a: [Nat], b: [Nat]) -> Bool {
   every count in a {
     any other in b { other.value() <= count.value() }
+  }
+}
+
+pub spec fn is_ascending(counts: [Nat]) -> Bool {
+  every j in 0..counts.size, i in 0..j { counts[i].value() <= counts[j].value() }
+}
+
+// The number of programs that have no more than this many timetables.
+pub spec fn held_to(outcome: [Nat], level: Nat) -> Int {
+  outcome.count(count => count.value() <= level.value())
+}
+
+// At the lowest level where the outcomes differ, `a` leaves fewer programs.
+pub spec fn improves_on(a: [Nat], b: [Nat]) -> Bool {
+  opaque
+  any level: Nat { improves_at(a, b, level) }
+}
+
+pub spec fn improves_at(a: [Nat], b: [Nat], level: Nat) -> Bool {
+  held_to(a, level) < held_to(b, level) and every lower: Nat {
+    if lower.value() < level.value() { held_to(a, lower) == held_to(b, lower) }
   }
 }
