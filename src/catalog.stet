@@ -35,6 +35,37 @@ pub data Catalog {
   moves: List<Move> = [],
 }
 
+// The ids in the catalog agree with each other, and no list has one twice.
+pub spec fn Catalog.is_consistent(self) -> Bool {
+  are_grouped(@sections, @components) and every program in @programs { @offers(program) }
+}
+
+pub spec fn Catalog.offers(self, program: Program) -> Bool {
+  has_no_repeats(program.components)
+    and every id in program.components { Int(id) < @components.size }
+}
+
+// Each section is listed once, under its own component.
+pub spec fn are_grouped(sections: [Section], components: [Component]) -> Bool {
+  are_listed = every at, section in sections {
+    Int(section.id) == at
+      and Int(section.component) < components.size
+      and components[Int(section.component)].sections.has(section.id)
+  }
+
+  are_their_own = every at, component in components {
+    has_no_repeats(component.sections) and every id in component.sections {
+      Int(id) < sections.size and Int(sections[Int(id)].component) == at
+    }
+  }
+
+  are_listed and are_their_own
+}
+
+pub spec fn has_no_repeats<T: Exact>(items: [T]) -> Bool {
+  every j in 0..items.size, i in 0..j { not identical(items[i], items[j]) }
+}
+
 // Returns the sections of a program's courses, as they'd be after these changes.
 pub fn Catalog.sections_of(self, program: Program, changes: [Change]) -> List<Section> {
   program.components.flat_map(component => @components[component].sections).map(id => {

@@ -3,7 +3,8 @@
 import json { Json }
 import scan
 import ./catalog {
-  Catalog, Change, Component, ComponentId, Link, Move, Program, Section, SectionId,
+  Catalog, Change, Component, ComponentId, Link, Move, Program, Section, SectionId, are_grouped,
+  has_no_repeats,
 }
 import ./meetings { Day, Meeting, Minutes, Walks, Weeks, minutes_per_day }
 
@@ -40,7 +41,16 @@ pub data MeetingEntry { days: List<Day>, time: Text, building: Name, weeks: Week
 // Where a course's parts are in the catalog.
 data Course { components: List<ComponentId> = [], sections: Map<Text, SectionId> = Map() }
 
+// Its components are in the catalog, under its title, so no other course has them.
+spec fn Course.is_among(self, components: [Component], title: Str) -> Bool {
+  has_no_repeats(@components) and every id in @components {
+    Int(id) < components.size and components[Int(id)].course == title
+  }
+}
+
 pub fn read_catalog(text: Str) -> Catalog {
+  claim if succeeds { result.is_consistent() }
+
   file = json.decode_strict<File>(text) catch e { fail Mistake { message: with_line(e, text) } }
   build_catalog(file)
 }
@@ -54,8 +64,13 @@ fn with_line(problem: json.Error, text: Str) -> Text {
 }
 
 pub fn build_catalog(file: File) -> Catalog {
+  claim if succeeds { result.is_consistent() }
+
   var catalog = Catalog { walks: read_walks(file) }, courses = Map<Text, Course>()
   for entry in file.courses {
+    invariant are_grouped(catalog.sections, catalog.components) and catalog.programs.is_empty()
+    invariant every title, course in courses { course.is_among(catalog.components, title) }
+
     if courses.has(entry.name) {
       fail Mistake { message: "course {entry.name} is listed twice" }
     }
@@ -64,11 +79,13 @@ pub fn build_catalog(file: File) -> Catalog {
   }
 
   for entry in file.programs {
+    invariant catalog.is_consistent()
+
     if catalog.programs.any(program => program.name == entry.name) {
       fail Mistake { message: "program {entry.name} is listed twice" }
     }
 
-    catalog.programs.push(read_program(entry, courses))
+    catalog.programs.push(read_program(catalog, entry, courses))
   }
 
   if catalog.programs.is_empty() { fail Mistake { message: "there are no programs" } }
@@ -124,6 +141,13 @@ fn check_walks(catalog: Catalog) {
 }
 
 fn add_course(edit catalog: Catalog, entry: CourseEntry) -> Course {
+  proved require are_grouped(catalog.sections, catalog.components)
+  claim if succeeds {
+    are_grouped(catalog.sections, catalog.components)
+      and (old catalog.components).is_prefix_of(catalog.components)
+      and result.is_among(catalog.components, entry.name)
+  }
+
   if entry.components.is_empty() {
     fail Mistake { message: "course {entry.name} has no components" }
   }
@@ -146,6 +170,14 @@ fn add_course(edit catalog: Catalog, entry: CourseEntry) -> Course {
 }
 
 fn add_component(edit catalog: Catalog, edit course: Course, title: Str, entry: ComponentEntry) {
+  proved require are_grouped(catalog.sections, catalog.components)
+  proved require course.is_among(catalog.components, title)
+  claim if succeeds {
+    are_grouped(catalog.sections, catalog.components)
+      and (old catalog.components).is_prefix_of(catalog.components)
+      and course.is_among(catalog.components, title)
+  }
+
   component = ComponentId(catalog.components.size)
   catalog.components.push(Component { course: title, name: entry.name })
   course.components.push(component)
@@ -161,6 +193,9 @@ fn add_component(edit catalog: Catalog, edit course: Course, title: Str, entry: 
 }
 
 fn add_links(edit catalog: Catalog, course: Course, title: Str, entry: SectionEntry) {
+  proved require are_grouped(catalog.sections, catalog.components)
+  claim are_grouped(catalog.sections, catalog.components)
+
   id = course.sections.get(entry.name) else panic("the course's sections were all added")
   var targets = Map<ComponentId, List<SectionId>>()
   for name in entry.linked_to {
@@ -210,13 +245,22 @@ fn parse_time(text: Str) -> Minutes? {
   if minute >= 60 { none } else { Minutes.of(hour * 60 + minute) }
 }
 
-fn read_program(entry: ProgramEntry, courses: Map<Text, Course>) -> Program {
+// Only the claims read `catalog`.
+fn read_program(catalog: Catalog, entry: ProgramEntry, courses: Map<Text, Course>) -> Program {
+  proved require every title, course in courses { course.is_among(catalog.components, title) }
+  claim if succeeds { catalog.offers(result) }
+
   if entry.courses.is_empty() {
     fail Mistake { message: "program {entry.name} requires no courses" }
   }
 
   var components = List<ComponentId>()
   for at, name in entry.courses {
+    invariant has_no_repeats(components)
+    invariant every id in components {
+      Int(id) < catalog.components.size and entry.courses[..at].has(catalog.components[id].course)
+    }
+
     label = "program {entry.name} requires {name}"
     course = courses.get(name) else fail Mistake { message: "{label}, which isn't a course" }
     if entry.courses[..at].has(name) { fail Mistake { message: "{label} twice" } }
