@@ -1,5 +1,7 @@
 // What the university offers and requires, and which sections one student can combine.
 
+part proofs/catalog
+
 import ./meetings { Day, Meeting, Walks, clash }
 
 pub type SectionId = index of Catalog.sections
@@ -66,8 +68,40 @@ pub spec fn has_no_repeats<T: Exact>(items: [T]) -> Bool {
   every j in 0..items.size, i in 0..j { not identical(items[i], items[j]) }
 }
 
+pub spec fn Section.after(self, changes: [Change]) -> Section {
+  at = changes.find_where(change => change.section == @id) else return self
+  Section { ..self, meetings: changes[at].meetings }
+}
+
+// Every section in the university, as it would be after these changes.
+pub spec fn Catalog.sections_after(self, changes: [Change]) -> [Section] {
+  @sections.map(section => section.after(changes))
+}
+
+// `chosen` has each of the offered sections of these components once, and no others.
+pub spec fn is_selection(chosen: [Section], offered: [Section], components: [ComponentId]) -> Bool {
+  are_required = every section in chosen {
+    Int(section.id) < offered.size
+      and section == offered[Int(section.id)]
+      and components.has(section.component)
+  }
+
+  are_complete = every at, section in offered {
+    Int(section.id) == at
+      and if components.has(section.component) {
+        any other in chosen { other.id == section.id }
+      }
+  }
+
+  chosen.all_distinct(section => section.id) and are_required and are_complete
+}
+
 // Returns the sections of a program's courses, as they'd be after these changes.
 pub fn Catalog.sections_of(self, program: Program, changes: [Change]) -> List<Section> {
+  proved require @is_consistent() and @offers(program)
+  claim is_selection(result, @sections_after(changes), program.components)
+
+  proof each_is_listed_once(self, program.components)
   program.components.flat_map(component => @components[component].sections).map(id => {
     change = changes.first_where(it => it.section == id) else return @sections[id]
     Section { ..@sections[id], meetings: change.meetings }

@@ -2,7 +2,10 @@
 
 import big { Nat }
 import bitset { BitSet }
-import ./catalog { Catalog, Change, ComponentId, Program, Section, can_combine, is_timetable }
+import ./catalog {
+  Catalog, Change, ComponentId, Program, Section, can_combine, fit_together, has_no_repeats,
+  is_selection, is_timetable,
+}
 import ./counter { Counter, Graph, without }
 import ./meetings { Day, Walks, weekdays }
 
@@ -13,12 +16,22 @@ pub type Choices {
   walks: Walks,
   attendable: BitSet,
   counter: Counter,
+  offered: ProofOnly<List<Section>>,  // all of the university's sections
 }
+  claim is_selection(@sections, @offered, @components)
+  claim is_graph_of(@counter.graph, @components, @sections, @walks)
+  claim every at: Int {
+    @attendable.has(at) == (0 <= at < @sections.size and @sections[at].is_clash_free(@walks))
+  }
 
 // How many of a program's timetables use a section.
 pub data Share { section: Section, count: Nat }
 
 pub fn Choices.new(catalog: Catalog, program: Program, changes: [Change] = []) -> Choices {
+  proved require catalog.is_consistent() and catalog.offers(program)
+  claim result.offered == catalog.sections_after(changes)
+  claim result.components == program.components and identical(result.walks, catalog.walks)
+
   sections = in_counting_order(catalog.sections_of(program, changes))
   attendable = positions_where(sections, section => section.is_attendable(catalog.walks))
   graph = graph_of(program.components, sections, catalog.walks)
@@ -28,6 +41,7 @@ pub fn Choices.new(catalog: Catalog, program: Program, changes: [Change] = []) -
     walks: catalog.walks,
     attendable,
     counter: Counter(graph),
+    offered: proof_only(catalog.sections_after(changes)),
   }
 }
 
@@ -87,7 +101,27 @@ pub fn Choices.obstacle_to(edit self, section: Section) -> List<ComponentId> {
   @counter.obstacle(open).map(it => @components[it]).filter(id => id != section.component)
 }
 
+// The graph has these components and sections, in this order, with every conflict and no other.
+spec fn is_graph_of(
+  graph: Graph,
+  components: [ComponentId],
+  sections: [Section],
+  walks: Walks,
+) -> Bool {
+  graph.is_well_formed()
+    and has_no_repeats(components)
+    and graph.members.size == components.size
+    and graph.component_of.size == sections.size
+    and (every at, section in sections { components[graph.component_of[at]] == section.component })
+    and every a in 0..sections.size, b in 0..sections.size {
+      graph.conflicts[a].has(b) == not fit_together(sections[a], sections[b], walks)
+    }
+}
+
 fn graph_of(components: [ComponentId], sections: [Section], walks: Walks) -> Graph {
+  proved require has_no_repeats(components)
+  claim is_graph_of(result, components, sections, walks)
+
   // The counter is told of every conflict, and of no other.
   claim result.conflicts.size == sections.size
   claim every a in 0..sections.size, b in 0..sections.size {
@@ -119,6 +153,8 @@ fn positions_where(sections: [Section], is_wanted: fn(Section) -> Bool) -> BitSe
 // The counter sweeps through the week. Once it's past a class, it only matters which component that
 // filled and not when, so many different starts lead to the same subproblem.
 fn in_counting_order(sections: [Section]) -> List<Section> {
+  claim is_permutation(result, sections)
+
   days = days_in_counting_order(sections)
   sections.sorted_by(section => {
     starts = section.meetings.map(meeting => {

@@ -16,6 +16,21 @@ pub data Graph {
   conflicts: List<BitSet>,
 }
 
+// The three lists agree, conflicts are mutual, and a component's sections conflict with each other.
+pub spec fn Graph.is_well_formed(self) -> Bool {
+  size = @component_of.size
+  @conflicts.size == size
+    and (every component in @component_of { component < @members.size })
+    and (every component in 0..@members.size, section: Int {
+      @members[component].has(section)
+        == (0 <= section < size and @component_of[section] == component)
+    })
+    and every a in 0..size, b in 0..size {
+      @conflicts[a].has(b) == @conflicts[b].has(a)
+        and (@component_of[a] != @component_of[b] or @conflicts[a].has(b))
+    }
+}
+
 // A solved subproblem. A step only leads to earlier nodes.
 data Node { count: Nat, step: Step }
 type NodeId = index of Counter.nodes

@@ -9,6 +9,8 @@ import ./choices { Choices }
 pub data Forecast { today: List<Nat>, outcomes: List<List<Nat>> }
 
 pub fn forecast(catalog: Catalog) -> Forecast {
+  proved require catalog.is_consistent()
+
   today = parallel.map(catalog.programs, program => total(catalog, program, []))
 
   // Only a program that requires a changed section is counted again.
@@ -30,6 +32,8 @@ pub fn forecast(catalog: Catalog) -> Forecast {
 }
 
 fn total(catalog: Catalog, program: Program, changes: [Change]) -> Nat {
+  proved require catalog.is_consistent() and catalog.offers(program)
+
   var choices = Choices(catalog, program, changes)
   choices.total()
 }

@@ -13,6 +13,8 @@ data Row { program: Text, total: Nat, with_free_day: Nat, usable: List<SectionId
 
 // Lists the programs, with the worst served first, and then the sections that none of them can use.
 pub fn summary(catalog: Catalog) -> Text {
+  proved require catalog.is_consistent()
+
   var rows = parallel.map(catalog.programs, program => {
     var choices = Choices(catalog, program)
     usable = choices.shares().filter(it => not it.count.is_zero()).map(it => it.section.id)
@@ -60,10 +62,14 @@ fn unusable_sections(catalog: Catalog, usable: Set<SectionId>) -> Text {
 
 // Describes each of these programs in full.
 pub fn detail(catalog: Catalog, programs: [Program]) -> Text {
+  proved require catalog.is_consistent() and every program in programs { catalog.offers(program) }
+
   parallel.map(programs, program => program_detail(catalog, program)).join("\n")
 }
 
 fn program_detail(catalog: Catalog, program: Program) -> Text {
+  proved require catalog.is_consistent() and catalog.offers(program)
+
   var choices = Choices(catalog, program)
   total = choices.total()
   example = choices.example() else return no_timetable(catalog, program, choices.obstacle())
@@ -151,6 +157,8 @@ fn class_row(meeting: Meeting, label: Str) -> List<Text> {
 
 // Lists the proposed moves, best first, and ends with the one to make.
 pub fn ranked_moves(catalog: Catalog) -> Text {
+  proved require catalog.is_consistent()
+
   moves.Forecast { today, outcomes } = moves.forecast(catalog)
   var text = "Worst served today: {worst_served(catalog, today)}\n\n"
   for place, at in ranking.rank(today, outcomes) {
