@@ -58,6 +58,9 @@ pub fn Choices.leaving_a_weekday_free(edit self) -> Nat { @leaving_any_free(week
 // Adds those that leave the first day free to those that leave a later one, less those that do
 // both.
 fn Choices.leaving_any_free(edit self, days: [Day], open: BitSet) -> Nat {
+  proved require @counter.graph.covers(open)
+  claim identical(@counter.graph, old @counter.graph)
+
   day = days.first() else return Nat.zero()
   later = @leaving_any_free(days[1..], open)
   other_days = @avoiding(day, open)

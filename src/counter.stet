@@ -5,6 +5,8 @@
 // set falls into groups with no conflict between them, it counts each alone and multiplies. Every
 // subproblem is remembered, so a repeated one is counted once.
 
+part proofs/counter
+
 import big { Nat }
 import bitset { BitSet }
 
@@ -40,8 +42,19 @@ const impossible = NodeId(0)
 const complete = NodeId(1)
 
 pub type Counter { pub readonly graph: Graph, nodes: List<Node>, known: Map<List<u64>, NodeId> }
+  claim @graph.is_well_formed()
+  claim @nodes.size >= 2 and @nodes[1].count.value() == 1
+  claim every at, node in @nodes { (node.count.value() == 0) == (at == 0) }
+
+  // A remembered subproblem has its own answer.
+  claim every key, id in @known {
+    answers(@graph, @nodes, id, @graph.subproblem(BitSet.of_words(key)))
+  }
 
 pub fn Counter.new(take graph: Graph) -> Counter {
+  proved require graph.is_well_formed()
+  claim identical(result.graph, graph)
+
   nodes: List<Node> = [
     Node { count: Nat.zero(), step: :end },
     Node { count: Nat.from_u64(1), step: :end },
@@ -52,12 +65,17 @@ pub fn Counter.new(take graph: Graph) -> Counter {
 
 // Counts the timetables that have one of these sections for every component.
 pub fn Counter.count(edit self, open: BitSet) -> Nat {
+  proved require @graph.covers(open)
+  claim result.value() == @graph.ways(@graph.whole_problem(open))
+
   root = @root(open)
   @nodes[root].count
 }
 
 // Returns how many of those timetables use each section, from one pass back over the subproblems.
 pub fn Counter.uses_by_section(edit self, open: BitSet) -> List<Nat> {
+  proved require @graph.covers(open)
+
   root = Int(@root(open))
   var usage = List.filled(@graph.component_of.size, Nat.zero())
 
@@ -88,6 +106,9 @@ fn increase(edit total: Nat, amount: Nat) { total = total.add(amount) }
 
 // Returns the sections of one of those timetables, if there are any.
 pub fn Counter.example(edit self, open: BitSet) -> List<Size>? {
+  proved require @graph.covers(open)
+  claim (result is none) == (@graph.ways(@graph.whole_problem(open)) == 0)
+
   root = @root(open)
   if root == impossible { return none }
   var sections = List<Size>(), pending: List<NodeId> = [root]
@@ -110,6 +131,8 @@ pub fn Counter.example(edit self, open: BitSet) -> List<Size>? {
 // Given sections that make no timetable, returns some components that can't all be filled from
 // them, but could be without any one.
 pub fn Counter.obstacle(edit self, open: BitSet) -> List<Size> {
+  proved require @graph.covers(open)
+
   if @graph.members.find_where(members => not open.has_any(members)) is some(empty) {
     return [empty]
   }
@@ -124,10 +147,20 @@ pub fn Counter.obstacle(edit self, open: BitSet) -> List<Size> {
 }
 
 fn Counter.root(edit self, open: BitSet) -> NodeId {
+  proved require @graph.covers(open)
+  claim answers(@graph, @nodes, result, @graph.whole_problem(open))
+
+  proof root_is_whole(@graph, open)
   if @graph.members.all(members => open.has_any(members)) { @solve(open) } else { impossible }
 }
 
 fn Counter.solve(edit self, open: BitSet) -> NodeId {
+  proved require @graph.covers(open)
+  claim answers(@graph, @nodes, result, @graph.subproblem(open))
+  claim (old @nodes).is_prefix_of(@nodes) and identical(@graph, old @graph)
+
+  proof nothing_open(@graph, @graph.subproblem(open), @graph.size())
+  proof key_stands_for(@graph, open)
   first = open.first_from(0) else return complete
   if @known.get(open.key()) is some(node) { return node }
   group = @graph.group_of(first, open)
@@ -142,6 +175,11 @@ fn Counter.solve(edit self, open: BitSet) -> NodeId {
 }
 
 fn Counter.split(edit self, group: BitSet, open: BitSet) -> NodeId {
+  proved require @graph.covers(open) and @graph.is_group(group, open)
+  claim answers(@graph, @nodes, result, @graph.subproblem(open))
+  claim (old @nodes).is_prefix_of(@nodes) and identical(@graph, old @graph)
+
+  proof groups_multiply(@graph, group, without(open, group), open)
   first = @solve(group)
   if first == impossible { return impossible }
   rest = @solve(without(open, group))
@@ -149,6 +187,11 @@ fn Counter.split(edit self, group: BitSet, open: BitSet) -> NodeId {
 }
 
 fn Counter.choose(edit self, section: Size, open: BitSet) -> NodeId {
+  proved require @graph.covers(open) and open.has(section)
+  claim answers(@graph, @nodes, result, @graph.subproblem(open))
+  claim (old @nodes).is_prefix_of(@nodes) and identical(@graph, old @graph)
+
+  proof taken_or_skipped(@graph, @graph.subproblem(open), section, @graph.size())
   taken = if @graph.after_taking(section, open) is some(rest) { @solve(rest) } else { impossible }
   skipped = if @graph.after_skipping(section, open) is some(rest) {
     @solve(rest)
@@ -160,6 +203,9 @@ fn Counter.choose(edit self, section: Size, open: BitSet) -> NodeId {
 }
 
 fn Counter.add_node(edit self, take count: Nat, step: Step) -> NodeId {
+  claim Int(result) < @nodes.size and @nodes[result].count.value() == count.value()
+  claim (old @nodes).is_prefix_of(@nodes)
+
   if count.is_zero() { return impossible }
   @nodes.push(Node { count, step })
   NodeId(@nodes.size - 1)
@@ -167,8 +213,20 @@ fn Counter.add_node(edit self, take count: Nat, step: Step) -> NodeId {
 
 // Returns the open sections that a chain of conflicts connects to this one.
 fn Graph.group_of(self, section: Size, open: BitSet) -> BitSet {
+  claim @is_group(result, open)
+
   var unreached = without(open, @conflicts[section]), unvisited = without(open, unreached)
   while not unreached.is_empty() and unvisited.first_from(0) is some(next) {
+    invariant every at: Int {
+      if unreached.has(at) { open.has(at) }
+    }
+
+    invariant every a in 0..@conflicts.size, b: Int {
+      if open.has(a) and not unreached.has(a) and not unvisited.has(a) and unreached.has(b) {
+        not @conflicts[a].has(b)
+      }
+    }
+
     unvisited.remove(next)
     if not unreached.has_any(@conflicts[next]) { continue }
     unvisited.add_all(unreached)
@@ -182,12 +240,22 @@ fn Graph.group_of(self, section: Size, open: BitSet) -> BitSet {
 // Finds a section that's the last one open in its component. Taking it at once ends dead ends
 // early.
 fn Graph.only_option(self, open: BitSet) -> Size? {
+  claim if result is some(section) { open.has(section) }
+
   members = try @members.first_where(members => open.count_shared(members) == 1)
   members.iter().first_where(section => open.has(section))
 }
 
 // These return none if a component would be left with no section, and so drop out of the set.
 fn Graph.after_taking(self, section: Size, open: BitSet) -> BitSet? {
+  proved require @is_well_formed() and @covers(open) and open.has(section)
+  spec problem = @taking(@subproblem(open), section)
+  claim if result is some(rest) {
+    @covers(rest) and @subproblem(rest) == problem
+  } else {
+    @is_dead_end(problem)
+  }
+
   rest = without(open, @conflicts[section])
   for component, members in @members {
     if component == @component_of[section] { continue }
@@ -198,12 +266,22 @@ fn Graph.after_taking(self, section: Size, open: BitSet) -> BitSet? {
 }
 
 fn Graph.after_skipping(self, section: Size, open: BitSet) -> BitSet? {
+  proved require @is_well_formed() and @covers(open) and open.has(section)
+  spec problem = @subproblem(open).skipping(section)
+  claim if result is some(rest) {
+    @covers(rest) and @subproblem(rest) == problem
+  } else {
+    @is_dead_end(problem)
+  }
+
   var rest = copy open
   rest.remove(section)
   if rest.has_any(@members[@component_of[section]]) { rest } else { none }
 }
 
 pub fn without(set: BitSet, removed: BitSet) -> BitSet {
+  claim every at: Int { result.has(at) == (set.has(at) and not removed.has(at)) }
+
   var rest = copy set
   rest.remove_all(removed)
   rest

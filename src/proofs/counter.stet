@@ -1,0 +1,267 @@
+// What the counter counts, and why it may choose, split and remember as it does.
+
+part of counter
+
+// Which sections may still be taken, and which components still need one.
+pub spec data Problem { open: List<Bool>, needed: List<Bool> }
+
+pub spec fn Graph.size(self) -> Int { @component_of.size }
+
+pub spec fn Graph.covers(self, open: BitSet) -> Bool {
+  every section: Int {
+    if open.has(section) { section < @size() }
+  }
+}
+
+pub spec fn Graph.fits(self, problem: Problem) -> Bool {
+  problem.open.size == @size() and problem.needed.size == @members.size
+}
+
+pub spec fn Graph.whole_problem(self, open: BitSet) -> Problem {
+  opaque
+
+  claim @fits(result)
+  claim every section in 0..@size() { result.open[section] == open.has(section) }
+  claim every component in 0..@members.size { result.needed[component] }
+
+  Problem {
+    open: range_list(0, @size()).map(section => open.has(section)),
+    needed: @members.map(_ => true),
+  }
+}
+
+spec fn Graph.subproblem(self, open: BitSet) -> Problem {
+  opaque
+
+  claim @fits(result)
+  claim every section in 0..@size() { result.open[section] == open.has(section) }
+  claim every component in 0..@members.size {
+    result.needed[component] == @has_option(result.open, component)
+  }
+
+  flags = range_list(0, @size()).map(section => open.has(section))
+  Problem {
+    open: flags,
+    needed: range_list(0, @members.size).map(component => @has_option(flags, component)),
+  }
+}
+
+pub spec fn Graph.has_option(self, open: [Bool], component: Int) -> Bool {
+  any section in 0..min(open.size, @size()) {
+    open[section] and @component_of[section] == component
+  }
+}
+
+pub spec fn Problem.skipping(self, section: Int) -> Problem {
+  opaque
+
+  claim result.open.size == @open.size and result.needed == @needed
+  claim every other in 0..@open.size { result.open[other] == (@open[other] and other != section) }
+
+  Problem {
+    ..self,
+    open: range_list(0, @open.size).map(other => @open[other] and other != section),
+  }
+}
+
+pub spec fn Graph.taking(self, problem: Problem, section: Int) -> Problem {
+  opaque
+
+  require @is_well_formed(), @fits(problem), 0 <= section < @size()
+  claim @fits(result)
+  claim every other in 0..@size() {
+    result.open[other] == (problem.open[other] and not @conflicts[section].has(other))
+  }
+
+  claim every component in 0..@members.size {
+    result.needed[component] == (problem.needed[component] and component != @component_of[section])
+  }
+
+  Problem {
+    open: range_list(0, @size())
+      .map(other => problem.open[other] and not @conflicts[section].has(other)),
+    needed: problem.needed.with_item_at(@component_of[section], false),
+  }
+}
+
+// The number of ways to solve the problem with just the sections below `end`.
+pub spec fn Graph.ways_below(self, problem: Problem, end: Int) -> Int {
+  decreases end
+  require @is_well_formed(), @fits(problem), 0 <= end <= @size()
+  claim result >= 0
+
+  if end == 0 {
+    return if problem.needed.has(true) { 0 } else { 1 }
+  }
+
+  last = end - 1
+  can_take = problem.open[last] and problem.needed[@component_of[last]]
+  @ways_below(problem, last) + if can_take { @ways_below(@taking(problem, last), last) } else { 0 }
+}
+
+pub spec fn Graph.ways(self, problem: Problem) -> Int {
+  require @is_well_formed(), @fits(problem)
+
+  @ways_below(problem, @size())
+}
+
+spec fn answers(graph: Graph, nodes: [Node], id: NodeId, problem: Problem) -> Bool {
+  require graph.is_well_formed(), graph.fits(problem)
+
+  Int(id) < nodes.size and nodes[Int(id)].count.value() == graph.ways(problem)
+}
+
+spec fn Graph.is_dead_end(self, problem: Problem) -> Bool {
+  any component in 0..problem.needed.size {
+    problem.needed[component] and not @has_option(problem.open, component)
+  }
+}
+
+// No section in the group conflicts with an open one outside it.
+spec fn Graph.is_group(self, group: BitSet, open: BitSet) -> Bool {
+  (every at: Int {
+    if group.has(at) { open.has(at) }
+  })
+    and every a in 0..@conflicts.size, b: Int {
+      if group.has(a) and open.has(b) and not group.has(b) { not @conflicts[a].has(b) }
+    }
+}
+
+proof fn key_stands_for(graph: Graph, open: BitSet) {
+  claim graph.subproblem(BitSet.of_words(open.key())) == graph.subproblem(open)
+}
+
+pub proof fn nothing_open(graph: Graph, problem: Problem, end: Int) {
+  decreases end
+  require graph.is_well_formed(), graph.fits(problem), 0 <= end <= graph.size()
+  claim if every section in 0..end { not problem.open[section] } {
+    graph.ways_below(problem, end) == if problem.needed.has(true) { 0 } else { 1 }
+  }
+
+  if end > 0 { nothing_open(graph, problem, end - 1) }
+}
+
+proof fn no_option(graph: Graph, problem: Problem, component: Int, end: Int) {
+  decreases end
+  require graph.is_well_formed(), graph.fits(problem), 0 <= end <= graph.size()
+  require 0 <= component < graph.members.size, problem.needed[component]
+  require not graph.has_option(problem.open, component)
+  claim graph.ways_below(problem, end) == 0
+
+  if end > 0 {
+    no_option(graph, problem, component, end - 1)
+    if problem.open[end - 1] {
+      no_option(graph, graph.taking(problem, end - 1), component, end - 1)
+    }
+  }
+}
+
+proof fn dead_end(graph: Graph, problem: Problem) {
+  about graph.is_dead_end(problem)
+
+  require graph.is_well_formed(), graph.fits(problem), graph.is_dead_end(problem)
+
+  claim graph.ways(problem) == 0
+
+  prove every component in 0..graph.members.size {
+    if problem.needed[component] and not graph.has_option(problem.open, component) {
+      graph.ways(problem) == 0
+    }
+  } by {
+    no_option(graph, problem, component, graph.size())
+  }
+}
+
+proof fn root_is_whole(graph: Graph, open: BitSet) {
+  require graph.is_well_formed()
+  claim if every members in graph.members { open.has_any(members) } {
+    graph.subproblem(open) == graph.whole_problem(open)
+  } else {
+    graph.is_dead_end(graph.whole_problem(open))
+  }
+}
+
+// Sections from `end` on make no difference.
+proof fn same_below(graph: Graph, a: Problem, b: Problem, end: Int) {
+  decreases end
+  require graph.is_well_formed(), graph.fits(a), graph.fits(b), 0 <= end <= graph.size()
+  require every component in 0..graph.members.size { a.needed[component] == b.needed[component] }
+  require every section in 0..end { a.open[section] == b.open[section] }
+  claim graph.ways_below(a, end) == graph.ways_below(b, end)
+
+  if end > 0 {
+    same_below(graph, a, b, end - 1)
+    same_below(graph, graph.taking(a, end - 1), graph.taking(b, end - 1), end - 1)
+  }
+}
+
+// Any open section can be decided first.
+pub proof fn taken_or_skipped(graph: Graph, problem: Problem, section: Int, end: Int) {
+  decreases end
+  require graph.is_well_formed(), graph.fits(problem), 0 <= section < end <= graph.size()
+
+  spec taken = graph.taking(problem, section)
+  spec skipped = problem.skipping(section)
+  spec can_take = problem.open[section] and problem.needed[graph.component_of[section]]
+  claim graph.ways_below(problem, end)
+    == graph.ways_below(skipped, end) + if can_take { graph.ways_below(taken, end) } else { 0 }
+
+  last = end - 1
+  if section == last {
+    same_below(graph, problem, skipped, last)
+  } else {
+    after_last = graph.taking(problem, last)
+    taken_or_skipped(graph, problem, section, last)
+    taken_or_skipped(graph, after_last, section, last)
+    same_below(graph, after_last.skipping(section), graph.taking(skipped, last), last)
+    same_below(graph, graph.taking(after_last, section), graph.taking(taken, last), last)
+  }
+}
+
+// `a` and `b` share out the whole's sections and components, with no conflict between them.
+spec fn Graph.divides(self, whole: Problem, a: Problem, b: Problem) -> Bool {
+  @is_well_formed()
+    and @fits(whole)
+    and @fits(a)
+    and @fits(b)
+    and (every at in 0..@size() {
+      whole.open[at] == (a.open[at] or b.open[at])
+        and not (a.open[at] and b.needed[@component_of[at]])
+        and not (b.open[at] and a.needed[@component_of[at]])
+    })
+    and (every at in 0..@members.size { whole.needed[at] == (a.needed[at] or b.needed[at]) })
+    and every x in 0..@size(), y in 0..@size() {
+      if a.open[x] and b.open[y] { not @conflicts[x].has(y) }
+    }
+}
+
+proof fn parts_multiply(graph: Graph, whole: Problem, a: Problem, b: Problem, end: Int) {
+  decreases end
+  require graph.divides(whole, a, b), 0 <= end <= graph.size()
+  claim graph.ways_below(whole, end) == graph.ways_below(a, end) * graph.ways_below(b, end)
+
+  if end > 0 {
+    last = end - 1
+    parts_multiply(graph, whole, a, b, last)
+    if a.open[last] {
+      parts_multiply(graph, graph.taking(whole, last), graph.taking(a, last), b, last)
+    } else if b.open[last] {
+      parts_multiply(graph, graph.taking(whole, last), a, graph.taking(b, last), last)
+    }
+  }
+}
+
+proof fn groups_multiply(graph: Graph, group: BitSet, rest: BitSet, open: BitSet) {
+  require graph.is_well_formed(), graph.is_group(group, open)
+  require every at: Int { rest.has(at) == (open.has(at) and not group.has(at)) }
+  claim graph.ways(graph.subproblem(open))
+    == graph.ways(graph.subproblem(group)) * graph.ways(graph.subproblem(rest))
+
+  parts_multiply(
+    graph,
+    graph.subproblem(open),
+    graph.subproblem(group),
+    graph.subproblem(rest),
+    graph.size(),
+  )
+}
