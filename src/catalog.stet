@@ -171,6 +171,26 @@ pub spec fn is_valid_timetable(
   has_one_of_each and has_no_others and are_attendable and go_together
 }
 
+// What's counted: each subset of the offered sections that's a valid timetable, listed once. Those
+// in `taken` are in every subset.
+pub spec fn valid_timetables(
+  offered: [Section],
+  components: [ComponentId],
+  walks: Walks,
+  taken: [Section],
+) -> [List<Section>] {
+  decreases offered.size
+  claim every timetable in result { is_valid_timetable(timetable, components, walks) }
+
+  if offered.size == 0 {
+    return if is_valid_timetable(taken, components, walks) { [taken] } else { [] }
+  }
+
+  others = offered[..offered.size - 1]
+  valid_timetables(others, components, walks, taken)
+    + valid_timetables(others, components, walks, taken + [offered[offered.size - 1]])
+}
+
 pub fn is_timetable(sections: [Section], components: [ComponentId], walks: Walks) -> Bool {
   claim result == is_valid_timetable(sections, components, walks)
 

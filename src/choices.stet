@@ -1,12 +1,14 @@
 // The timetables that are open to one program's students.
 
+part proofs/choices
+
 import big { Nat }
 import bitset { BitSet }
 import ./catalog {
   Catalog, Change, ComponentId, Program, Section, can_combine, fit_together, has_no_repeats,
-  is_selection, is_timetable,
+  is_selection, is_timetable, is_valid_timetable, valid_timetables,
 }
-import ./counter { Counter, Graph, without }
+import ./counter { Counter, Graph, Problem, nothing_open, taken_or_skipped, without }
 import ./meetings { Day, Walks, weekdays }
 
 // The counter knows a section by its position in `sections`.
@@ -45,7 +47,16 @@ pub fn Choices.new(catalog: Catalog, program: Program, changes: [Change] = []) -
   }
 }
 
-pub fn Choices.total(edit self) -> Nat { @counter.count(@attendable) }
+pub spec fn Choices.timetables(self) -> [List<Section>] {
+  valid_timetables(@offered, @components, @walks, [])
+}
+
+pub fn Choices.total(edit self) -> Nat {
+  claim result.value() == @timetables().size
+
+  proof counts_every_timetable(self)
+  @counter.count(@attendable)
+}
 
 // Counts the timetables with no class on this day, in any week.
 pub fn Choices.leaving_free(edit self, day: Day) -> Nat {
@@ -84,7 +95,9 @@ pub fn Choices.shares(edit self) -> List<Share> {
 // Returns one of the timetables, if there are any.
 pub fn Choices.example(edit self) -> List<Section>? {
   claim if result is some(timetable) { is_timetable(timetable, @components, @walks) }
+  claim (result is none) == (@timetables().size == 0)
 
+  proof counts_every_timetable(self)
   positions = try @counter.example(@attendable)
   timetable = positions.map(at => @sections[at])
   if not is_timetable(timetable, @components, @walks) { panic("counted an invalid timetable") }
