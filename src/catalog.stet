@@ -191,6 +191,10 @@ pub spec fn valid_timetables(
     + valid_timetables(others, components, walks, taken + [offered[offered.size - 1]])
 }
 
+pub spec fn Catalog.timetable_count(self, program: Program, changes: [Change]) -> Int {
+  valid_timetables(@sections_after(changes), program.components, @walks, []).size
+}
+
 pub fn is_timetable(sections: [Section], components: [ComponentId], walks: Walks) -> Bool {
   claim result == is_valid_timetable(sections, components, walks)
 

@@ -2,37 +2,87 @@
 
 import big { Nat }
 import parallel
-import ./catalog { Catalog, Change, Program }
+import ./catalog { Catalog, Change, Move, Program, other_changes_leave_the_count }
 import ./choices { Choices }
 
 // Each program's number of timetables, today and after each move.
 pub data Forecast { today: List<Nat>, outcomes: List<List<Nat>> }
 
+pub spec fn are_counts(counts: [Nat], catalog: Catalog, changes: [Change]) -> Bool {
+  counts.size == catalog.programs.size and every at, program in catalog.programs {
+    counts[at].value() == catalog.timetable_count(program, changes)
+  }
+}
+
+spec fn is_untouched(catalog: Catalog, program: Program, move: Move) -> Bool {
+  catalog.timetable_count(program, move.changes) == catalog.timetable_count(program, [])
+}
+
 pub fn forecast(catalog: Catalog) -> Forecast {
   proved require catalog.is_consistent()
+  claim are_counts(result.today, catalog, [])
+  claim result.outcomes.size == catalog.moves.size
+  claim every at, move in catalog.moves { are_counts(result.outcomes[at], catalog, move.changes) }
 
   today = parallel.map(catalog.programs, program => total(catalog, program, []))
-
-  // Only a program that requires a changed section is counted again.
-  var recounts = List<(Size, Size)>()
-  for move_at, move in catalog.moves {
-    changed = move.changes.map(change => catalog.sections[change.section].component)
-    for program_at, program in catalog.programs {
-      if changed.any(id => program.components.has(id)) { recounts.push((move_at, program_at)) }
-    }
-  }
-
+  recounts = recounts_for(catalog)
   totals = parallel.map(recounts, ((move_at, program_at)) => {
     total(catalog, catalog.programs[program_at], catalog.moves[move_at].changes)
   })
 
-  var outcomes = List.filled(catalog.moves.size, today)
+  prove every at, (m, p) in recounts {
+    totals[at].value() == catalog.timetable_count(catalog.programs[p], catalog.moves[m].changes)
+  }
+
+  Forecast { today, outcomes: filled_in(catalog.moves.size, today, recounts, totals) }
+}
+
+// Gives each move today's counts, apart from those that were counted again.
+fn filled_in(
+  move_count: Size,
+  today: List<Nat>,
+  recounts: [(Size, Size)],
+  totals: [Nat],
+) -> List<List<Nat>> {
+  claim result.size == move_count and every outcome in result { outcome.size == today.size }
+  claim every m in 0..move_count, p in 0..today.size {
+    if recounts.has((m, p)) {
+      any at in 0..recounts.size { recounts[at] == (m, p) and result[m][p] == totals[at] }
+    } else {
+      result[m][p] == today[p]
+    }
+  }
+
+  var outcomes = List.filled(move_count, today)
   for at, (move_at, program_at) in recounts { outcomes[move_at][program_at] = totals[at] }
-  Forecast { today, outcomes }
+  outcomes
+}
+
+// Pairs each move's position with that of each program that requires a section that it changes.
+fn recounts_for(catalog: Catalog) -> List<(Size, Size)> {
+  proved require catalog.is_consistent()
+  claim every m, move in catalog.moves, p, program in catalog.programs {
+    result.has((m, p)) or is_untouched(catalog, program, move)
+  }
+
+  var recounts = List<(Size, Size)>()
+  for move_at, move in catalog.moves {
+    changed = move.changes.map(change => catalog.sections[change.section].component)
+    for program_at, program in catalog.programs {
+      if changed.any(id => program.components.has(id)) {
+        recounts.push((move_at, program_at))
+      } else {
+        proof other_changes_leave_the_count(catalog, program, move.changes)
+      }
+    }
+  }
+
+  recounts
 }
 
 fn total(catalog: Catalog, program: Program, changes: [Change]) -> Nat {
   proved require catalog.is_consistent() and catalog.offers(program)
+  claim result.value() == catalog.timetable_count(program, changes)
 
   var choices = Choices(catalog, program, changes)
   choices.total()

@@ -3,7 +3,7 @@
 import big { Nat }
 import parallel
 import unicode
-import ./catalog { Catalog, ComponentId, Program, Section, SectionId }
+import ./catalog { Catalog, ComponentId, Move, Program, Section, SectionId }
 import ./moves
 import ./ranking
 import ./meetings { Meeting, Minutes, weekdays }
@@ -169,10 +169,26 @@ pub fn ranked_moves(catalog: Catalog) -> Text {
   }
 
   text + match ranking.recommend(today, outcomes) {
-    some(best) => "Recommended: {catalog.moves[best].name}\n"
+    some(best) => recommendation(catalog, catalog.moves[best])
     none if outcomes.is_empty() => "No moves are proposed.\n"
     none => "No move is recommended.\n"
   }
+}
+
+fn recommendation(catalog: Catalog, move: Move) -> Text {
+  // Whatever chose the move, every program that has a valid timetable still has one after it.
+  proved require every program in catalog.programs {
+    if catalog.timetable_count(program, []) > 0 {
+      catalog.timetable_count(program, move.changes) > 0
+    }
+  }
+
+  // Some program has more of them.
+  proved require any program in catalog.programs {
+    catalog.timetable_count(program, move.changes) > catalog.timetable_count(program, [])
+  }
+
+  "Recommended: {move.name}\n"
 }
 
 fn worst_served(catalog: Catalog, outcome: [Nat]) -> Text {

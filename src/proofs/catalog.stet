@@ -18,3 +18,67 @@ proof fn each_is_listed_once(catalog: Catalog, components: [ComponentId]) {
     each_is_listed_once(catalog, components[..components.size - 1])
   }
 }
+
+proof fn none_with_an_extra(
+  offered: [Section],
+  components: [ComponentId],
+  walks: Walks,
+  taken: [Section],
+) {
+  decreases offered.size
+  require any section in taken { not components.has(section.component) }
+  claim valid_timetables(offered, components, walks, taken).size == 0
+
+  if offered.size > 0 {
+    others = offered[..offered.size - 1]
+    none_with_an_extra(others, components, walks, taken)
+    none_with_an_extra(others, components, walks, taken + [offered[offered.size - 1]])
+  }
+}
+
+proof fn only_required_sections_matter(
+  a: [Section],
+  b: [Section],
+  components: [ComponentId],
+  walks: Walks,
+  taken: [Section],
+) {
+  decreases a.size
+  require a.size == b.size
+  require every at in 0..a.size {
+    a[at] == b[at] or not (components.has(a[at].component) or components.has(b[at].component))
+  }
+
+  claim valid_timetables(a, components, walks, taken).size
+    == valid_timetables(b, components, walks, taken).size
+
+  if a.size > 0 {
+    last = a.size - 1
+    only_required_sections_matter(a[..last], b[..last], components, walks, taken)
+    if a[last] == b[last] {
+      only_required_sections_matter(a[..last], b[..last], components, walks, taken + [a[last]])
+    } else {
+      none_with_an_extra(a[..last], components, walks, taken + [a[last]])
+      none_with_an_extra(b[..last], components, walks, taken + [b[last]])
+    }
+  }
+}
+
+// Changes to sections that a program doesn't require leave it as many timetables as it had.
+pub proof fn other_changes_leave_the_count(catalog: Catalog, program: Program, changes: [Change]) {
+  require catalog.is_consistent()
+  require every change in changes {
+    Int(change.section) < catalog.sections.size
+      and not program.components.has(catalog.sections[change.section].component)
+  }
+
+  claim catalog.timetable_count(program, changes) == catalog.timetable_count(program, [])
+
+  only_required_sections_matter(
+    catalog.sections_after(changes),
+    catalog.sections_after([]),
+    program.components,
+    catalog.walks,
+    [],
+  )
+}
