@@ -58,23 +58,45 @@ pub fn Choices.total(edit self) -> Nat {
   @counter.count(@attendable)
 }
 
+pub spec fn is_free(timetable: [Section], day: Day) -> Bool {
+  every section in timetable, meeting in section.meetings { meeting.day != day }
+}
+
+pub spec fn has_free_day(timetable: [Section], days: [Day]) -> Bool {
+  any day in days { is_free(timetable, day) }
+}
+
 // Counts the timetables with no class on this day, in any week.
 pub fn Choices.leaving_free(edit self, day: Day) -> Nat {
-  @counter.count(@avoiding(day, @attendable))
+  claim result.value() == @timetables().count(timetable => is_free(timetable, day))
+
+  open = @avoiding(day, @attendable)
+  proof counts_every_timetable(self)
+  proof counts_those_within(self, open)
+  @counter.count(open)
 }
 
 // Counts the timetables that leave at least one weekday free.
-pub fn Choices.leaving_a_weekday_free(edit self) -> Nat { @leaving_any_free(weekdays, @attendable) }
+pub fn Choices.leaving_a_weekday_free(edit self) -> Nat {
+  claim result.value()
+    == @timetables().count(it => has_free_day(it, [:mon, :tue, :wed, :thu, :fri]))
+
+  proof counts_every_timetable(self)
+  @leaving_any_free(weekdays, @attendable)
+}
 
 // Adds those that leave the first day free to those that leave a later one, less those that do
 // both.
 fn Choices.leaving_any_free(edit self, days: [Day], open: BitSet) -> Nat {
-  proved require @counter.graph.covers(open)
-  claim identical(@counter.graph, old @counter.graph)
+  proved require @are_attendable(open)
+  claim result.value() == @count_with_free_day(days, open)
+  claim identical(self, Choices { ..old self, counter: @counter })
 
   day = days.first() else return Nat.zero()
   later = @leaving_any_free(days[1..], open)
   other_days = @avoiding(day, open)
+  proof counts_those_within(self, other_days)
+  proof first_day_or_later(self, days, open, other_days)
   first = @counter.count(other_days)
   if first.is_zero() { return later }
   both = @leaving_any_free(days[1..], other_days)
@@ -82,6 +104,15 @@ fn Choices.leaving_any_free(edit self, days: [Day], open: BitSet) -> Nat {
 }
 
 fn Choices.avoiding(self, day: Day, open: BitSet) -> BitSet {
+  claim every at: Int {
+    if result.has(at) { open.has(at) }
+  }
+
+  claim every timetable in @timetables() {
+    is_within(timetable, @sections, result)
+      == (is_within(timetable, @sections, open) and is_free(timetable, day))
+  }
+
   without(open, positions_where(@sections, section => section.meets_on(day)))
 }
 

@@ -165,3 +165,24 @@ proof fn counts_every_timetable(choices: Choices) {
 
   counts_those_within(choices, choices.attendable)
 }
+
+spec fn Choices.count_with_free_day(self, days: [Day], open: BitSet) -> Int {
+  @timetables().count(it => is_within(it, @sections, open) and has_free_day(it, days))
+}
+
+proof fn first_day_or_later(choices: Choices, days: [Day], open: BitSet, other_days: BitSet) {
+  require days.size > 0
+  require every it in choices.timetables() {
+    is_within(it, choices.sections, other_days)
+      == (is_within(it, choices.sections, open) and is_free(it, days[0]))
+  }
+
+  spec first = choices.count_within(other_days)
+  spec later = choices.count_with_free_day(days[1..], open)
+  spec both = choices.count_with_free_day(days[1..], other_days)
+  claim choices.count_with_free_day(days, open) == first + later - both and 0 <= both <= first
+
+  prove every it in choices.timetables() {
+    has_free_day(it, days) == (is_free(it, days[0]) or has_free_day(it, days[1..]))
+  }
+}
