@@ -8,7 +8,7 @@ import ./catalog {
   Catalog, Change, ComponentId, Program, Section, can_combine, fit_together, has_no_repeats,
   is_selection, is_timetable, is_valid_timetable, valid_timetables,
 }
-import ./counter { Counter, Graph, Problem, nothing_open, taken_or_skipped, without }
+import ./counter { Counter, Graph, Problem, nothing_open, taken_or_skipped, without, without_one }
 import ./meetings { Day, Walks, weekdays }
 
 // The counter knows a section by its position in `sections`.
@@ -118,7 +118,18 @@ fn Choices.avoiding(self, day: Day, open: BitSet) -> BitSet {
 
 // Lists every section of the program's courses, in the file's order.
 pub fn Choices.shares(edit self) -> List<Share> {
+  claim is_selection(result.map(share => share.section), @offered, @components)
+  claim every share in result {
+    share.count.value() == @timetables().count(timetable => timetable.has(share.section))
+  }
+
   counts = @counter.uses_by_section(@attendable)
+  prove every at, section in @sections {
+    counts[at].value() == @timetables().count(timetable => timetable.has(section))
+  } by {
+    uses_are_timetables(self, at)
+  }
+
   shares = List.filled_by(counts.size, at => Share { section: @sections[at], count: counts[at] })
   shares.sorted_by(share => Int(share.section.id))
 }

@@ -5,7 +5,7 @@
 // set falls into groups with no conflict between them, it counts each alone and multiplies. Every
 // subproblem is remembered, so a repeated one is counted once.
 
-part proofs/counter
+part proofs/counter, proofs/uses
 
 import big { Nat }
 import bitset { BitSet }
@@ -34,7 +34,7 @@ pub spec fn Graph.is_well_formed(self) -> Bool {
 }
 
 // A solved subproblem. A step only leads to earlier nodes.
-data Node { count: Nat, step: Step }
+data Node { count: Nat, step: Step, tally: ProofOnly<Tally> = proof_only(Tally { uses: [] }) }
 type NodeId = index of Counter.nodes
 type Step = end | choice(section: Size, taken: NodeId, skipped: NodeId) | split(NodeId, NodeId)
 
@@ -45,6 +45,8 @@ pub type Counter { pub readonly graph: Graph, nodes: List<Node>, known: Map<List
   claim @graph.is_well_formed()
   claim @nodes.size >= 2 and @nodes[1].count.value() == 1
   claim every at, node in @nodes { (node.count.value() == 0) == (at == 0) }
+
+  claim are_tallied(@nodes, @graph.size())
 
   // A remembered subproblem has its own answer.
   claim every key, id in @known {
@@ -75,6 +77,9 @@ pub fn Counter.count(edit self, open: BitSet) -> Nat {
 // Returns how many of those timetables use each section, from one pass back over the subproblems.
 pub fn Counter.uses_by_section(edit self, open: BitSet) -> List<Nat> {
   proved require @graph.covers(open)
+  claim result.size == @graph.size() and every section, count in result {
+    count.value() == @graph.uses(@graph.whole_problem(open), section)
+  }
 
   root = Int(@root(open))
   var usage = List.filled(@graph.component_of.size, Nat.zero())
@@ -82,24 +87,56 @@ pub fn Counter.uses_by_section(edit self, open: BitSet) -> List<Nat> {
   // For each node, the number of ways to fill all the components outside its subproblem.
   var outside = List.filled(root + 1, Nat.zero())
   outside[root] = Nat.from_u64(1)
-  for at in reverse 0..=root {
+  prove every section in 0..usage.size, end in 0..=root {
+    pending_uses(@nodes, outside, section, end) == 0
+  }
+
+  for at in reverse 0..root + 1 {
+    invariant usage.size == @graph.size() and outside.size == root + 1
+    invariant every section, count in usage {
+      count.value() + pending_uses(@nodes, outside, section, at) == @nodes[root].uses(section)
+    }
+
+    spec before = outside
+    spec found = usage
     ways = replace(edit outside[at], Nat.zero())
+    proof one_weight_changes(@nodes, before, outside, at, at)
     if ways.is_zero() { continue }
     match @nodes[at].step {
       :end => {}
       :choice(section, taken, skipped) => {
         increase(edit usage[section], ways.mul(taken.count))
-        increase(edit outside[Int(taken)], ways)
-        increase(edit outside[Int(skipped)], ways)
+        @pass_down(edit outside, taken, ways)
+        @pass_down(edit outside, skipped, ways)
       }
       :split(group, rest) => {
-        increase(edit outside[Int(group)], ways.mul(rest.count))
-        increase(edit outside[Int(rest)], ways.mul(group.count))
+        @pass_down(edit outside, group, ways.mul(rest.count))
+        @pass_down(edit outside, rest, ways.mul(group.count))
       }
+    }
+
+    prove every section, count in usage {
+      count.value() + pending_uses(@nodes, outside, section, at)
+        == found[section].value()
+          + pending_uses(@nodes, before, section, at)
+          + ways.value() * @nodes[at].step.uses(@nodes, section)
     }
   }
 
   usage
+}
+
+fn Counter.pass_down(self, edit outside: List<Nat>, to: NodeId, ways: Nat) {
+  proved require Int(to) < outside.size <= @nodes.size
+  claim outside.size == old outside.size
+  claim every section in 0..@graph.size(), end in Int(to) + 1..=outside.size {
+    pending_uses(@nodes, outside, section, end)
+      == pending_uses(@nodes, old outside, section, end) + ways.value() * @nodes[to].uses(section)
+  } by {
+    one_weight_changes(@nodes, old outside, outside, Int(to), end)
+  }
+
+  increase(edit outside[Int(to)], ways)
 }
 
 fn increase(edit total: Nat, amount: Nat) { total = total.add(amount) }
@@ -160,6 +197,7 @@ fn Counter.solve(edit self, open: BitSet) -> NodeId {
   claim (old @nodes).is_prefix_of(@nodes) and identical(@graph, old @graph)
 
   proof nothing_open(@graph, @graph.subproblem(open), @graph.size())
+  proof nothing_to_use(@graph, @graph.subproblem(open))
   proof key_stands_for(@graph, open)
   first = open.first_from(0) else return complete
   if @known.get(open.key()) is some(node) { return node }
@@ -192,6 +230,7 @@ fn Counter.choose(edit self, section: Size, open: BitSet) -> NodeId {
   claim (old @nodes).is_prefix_of(@nodes) and identical(@graph, old @graph)
 
   proof taken_or_skipped(@graph, @graph.subproblem(open), section, @graph.size())
+  proof uses_after_choosing(@graph, @graph.subproblem(open), section)
   taken = if @graph.after_taking(section, open) is some(rest) { @solve(rest) } else { impossible }
   skipped = if @graph.after_skipping(section, open) is some(rest) {
     @solve(rest)
@@ -203,11 +242,17 @@ fn Counter.choose(edit self, section: Size, open: BitSet) -> NodeId {
 }
 
 fn Counter.add_node(edit self, take count: Nat, step: Step) -> NodeId {
+  proved require step.leads_below(@nodes.size)
   claim Int(result) < @nodes.size and @nodes[result].count.value() == count.value()
+  claim every section in 0..@graph.size() {
+    @nodes[result].uses(section)
+      == if count.value() == 0 { 0 } else { step.uses(old @nodes, section) }
+  }
+
   claim (old @nodes).is_prefix_of(@nodes)
 
   if count.is_zero() { return impossible }
-  @nodes.push(Node { count, step })
+  @nodes.push(Node { count, step, tally: proof_only(step.tally(@nodes, @graph.size())) })
   NodeId(@nodes.size - 1)
 }
 
@@ -274,8 +319,7 @@ fn Graph.after_skipping(self, section: Size, open: BitSet) -> BitSet? {
     @is_dead_end(problem)
   }
 
-  var rest = copy open
-  rest.remove(section)
+  rest = without_one(open, section)
   if rest.has_any(@members[@component_of[section]]) { rest } else { none }
 }
 
@@ -284,5 +328,13 @@ pub fn without(set: BitSet, removed: BitSet) -> BitSet {
 
   var rest = copy set
   rest.remove_all(removed)
+  rest
+}
+
+pub fn without_one(set: BitSet, removed: Int) -> BitSet {
+  claim every at: Int { result.has(at) == (set.has(at) and at != removed) }
+
+  var rest = copy set
+  rest.remove(removed)
   rest
 }

@@ -186,3 +186,19 @@ proof fn first_day_or_later(choices: Choices, days: [Day], open: BitSet, other_d
     has_free_day(it, days) == (is_free(it, days[0]) or has_free_day(it, days[1..]))
   }
 }
+
+proof fn uses_are_timetables(choices: Choices, at: Int) {
+  require 0 <= at < choices.sections.size
+
+  spec graph = choices.counter.graph
+  claim graph.uses(graph.whole_problem(choices.attendable), at)
+    == choices.timetables().count(timetable => timetable.has(choices.sections[at]))
+
+  others = without_one(choices.attendable, at)
+  counts_every_timetable(choices)
+  counts_those_within(choices, others)
+  prove graph.whole_problem(others) == graph.whole_problem(choices.attendable).skipping(at)
+  prove every it in choices.timetables() {
+    is_within(it, choices.sections, others) != it.has(choices.sections[at])
+  }
+}

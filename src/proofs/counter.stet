@@ -105,10 +105,21 @@ pub spec fn Graph.ways(self, problem: Problem) -> Int {
   @ways_below(problem, @size())
 }
 
+// The number of those ways that would be lost without this section.
+pub spec fn Graph.uses(self, problem: Problem, section: Int) -> Int {
+  require @is_well_formed(), @fits(problem)
+
+  @ways(problem) - @ways(problem.skipping(section))
+}
+
 spec fn answers(graph: Graph, nodes: [Node], id: NodeId, problem: Problem) -> Bool {
   require graph.is_well_formed(), graph.fits(problem)
 
-  Int(id) < nodes.size and nodes[Int(id)].count.value() == graph.ways(problem)
+  Int(id) < nodes.size
+    and nodes[Int(id)].count.value() == graph.ways(problem)
+    and every section in 0..graph.size() {
+      nodes[Int(id)].uses(section) == graph.uses(problem, section)
+    }
 }
 
 spec fn Graph.is_dead_end(self, problem: Problem) -> Bool {
@@ -256,6 +267,19 @@ proof fn groups_multiply(graph: Graph, group: BitSet, rest: BitSet, open: BitSet
   require every at: Int { rest.has(at) == (open.has(at) and not group.has(at)) }
   claim graph.ways(graph.subproblem(open))
     == graph.ways(graph.subproblem(group)) * graph.ways(graph.subproblem(rest))
+  claim every section in 0..graph.size() {
+    graph.uses(graph.subproblem(open), section)
+      == graph.uses(graph.subproblem(group), section) * graph.ways(graph.subproblem(rest))
+        + graph.uses(graph.subproblem(rest), section) * graph.ways(graph.subproblem(group))
+  } by {
+    uses_after_splitting(
+      graph,
+      graph.subproblem(open),
+      graph.subproblem(group),
+      graph.subproblem(rest),
+      section,
+    )
+  }
 
   parts_multiply(
     graph,
