@@ -2,7 +2,9 @@
 
 part proofs/catalog
 
-import ./meetings { Day, Meeting, Walks, clash }
+import ./meetings {
+  Day, Meeting, Minutes, Walks, arrives_on_time, clash, is_in_class, runs_in_week,
+}
 
 pub type SectionId = index of Catalog.sections
 pub type ComponentId = index of Catalog.components
@@ -223,4 +225,37 @@ pub fn is_timetable(sections: [Section], components: [ComponentId], walks: Walks
   components.all(id => sections.count(section => section.component == id) == 1)
     and sections.all(section => components.has(section.component) and section.is_attendable(walks))
     and every j in 0..sections.size, i in 0..j { can_combine(sections[i], sections[j], walks) }
+}
+
+// What a student can count on in any counted timetable, of any two of its classes.
+pub proof fn counted_timetables_can_be_lived(
+  catalog: Catalog,
+  program: Program,
+  changes: [Change],
+  timetable: [Section],
+  a: (Size, Size),
+  b: (Size, Size),
+) {
+  require valid_timetables(catalog.sections_after(changes), program.components, catalog.walks, [])
+    .has(timetable)
+  require a != b,
+    timetable.get(a.0) is some(x) and a.1 < x.meetings.size,
+    timetable.get(b.0) is some(y) and b.1 < y.meetings.size
+
+  spec first = timetable[a.0].meetings[a.1]
+  spec second = timetable[b.0].meetings[b.1]
+
+  // I'm never due in both at once.
+  claim every week: u8, day: Day, minute: Minutes {
+    not (is_in_class(first, week, day, minute) and is_in_class(second, week, day, minute))
+  }
+
+  // In a week that has both, I can walk from the earlier one to the later.
+  claim every week: u8 {
+    if runs_in_week(first, week)
+        and runs_in_week(second, week)
+        and (Int(first.day), first.start) <= (Int(second.day), second.start) {
+      arrives_on_time(first, second, catalog.walks)
+    }
+  }
 }

@@ -26,6 +26,9 @@ pub type Choices {
     @attendable.has(at) == (0 <= at < @sections.size and @sections[at].is_clash_free(@walks))
   }
 
+  // Asking a question changes nothing but what the counter remembers.
+  claim every method { identical(self, Choices { ..old self, counter: @counter }) }
+
 // How many of a program's timetables use a section.
 pub data Share { section: Section, count: Nat }
 
@@ -137,6 +140,10 @@ pub fn Choices.shares(edit self) -> List<Share> {
 // Returns one of the timetables, if there are any.
 pub fn Choices.example(edit self) -> List<Section>? {
   claim if result is some(timetable) { is_timetable(timetable, @components, @walks) }
+  claim if result is some(timetable) {
+    every section in timetable { @offered.has(section) }
+  }
+
   claim (result is none) == (@timetables().size == 0)
 
   proof counts_every_timetable(self)
