@@ -201,3 +201,26 @@ test "the move that's named is the one that the model's counts favor" (seed: u64
 
   expect ranked_moves(office.build_catalog(file)).lines().last() == advice
 }
+
+fn expected_worst_served(file: File) -> Text {
+  counts = file.programs.map(program => (program.name, model.timetables(file, program).size))
+  fewest = counts.map(it => it.1).sorted()[0]
+  names = match counts.filter(it => it.1 == fewest).map(it => it.0) {
+    [a, b, c] => "{a}, {b} and {c}"
+    fewer => fewer.join(" and ")
+  }
+
+  "{names}, with {fewest.with_noun("timetable", "timetables")}"
+}
+
+test "each move is printed with the programs that the model finds worst served after it" (
+  seed: u64,
+) {
+  file = model.random_file(seed)
+  lines = squeezed_lines(ranked_moves(office.build_catalog(file)))
+  expect lines[0] == "Worst served today: {expected_worst_served(file)}"
+  for move in file.moves {
+    at = lines.find_where(line => line.contains(". {move.name}: ")) else panic("it isn't listed")
+    expect lines[at + 1] == "Worst served: {expected_worst_served(model.after_move(file, move))}"
+  }
+}
