@@ -227,7 +227,8 @@ pub fn is_timetable(sections: [Section], components: [ComponentId], walks: Walks
     and every j in 0..sections.size, i in 0..j { can_combine(sections[i], sections[j], walks) }
 }
 
-// What a student can count on in any counted timetable, of any two of its classes.
+// What a student can count on, of any two classes in a counted timetable. Each class is given as
+// its section's position and then its own.
 pub proof fn counted_timetables_can_be_lived(
   catalog: Catalog,
   program: Program,

@@ -6,7 +6,7 @@ import big { Nat }
 import bitset { BitSet }
 import ./catalog {
   Catalog, Change, ComponentId, Program, Section, can_combine, fit_together, has_no_repeats,
-  is_selection, is_timetable, is_valid_timetable, valid_timetables,
+  is_selection, is_timetable, valid_timetables,
 }
 import ./counter { Counter, Graph, Problem, nothing_open, taken_or_skipped, without, without_one }
 import ./meetings { Day, Walks, weekdays }

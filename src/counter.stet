@@ -45,7 +45,6 @@ pub type Counter { pub readonly graph: Graph, nodes: List<Node>, known: Map<List
   claim @graph.is_well_formed()
   claim @nodes.size >= 2 and @nodes[1].count.value() == 1
   claim every at, node in @nodes { (node.count.value() == 0) == (at == 0) }
-
   claim are_tallied(@nodes, @graph.size())
 
   // A remembered subproblem has its own answer.
@@ -93,6 +92,8 @@ pub fn Counter.uses_by_section(edit self, open: BitSet) -> List<Nat> {
 
   for at in reverse 0..root + 1 {
     invariant usage.size == @graph.size() and outside.size == root + 1
+
+    // What's been found and what's still in the nodes below add up to the root's uses.
     invariant every section, count in usage {
       count.value() + pending_uses(@nodes, outside, section, at) == @nodes[root].uses(section)
     }
@@ -126,6 +127,7 @@ pub fn Counter.uses_by_section(edit self, open: BitSet) -> List<Nat> {
   usage
 }
 
+// Adds to the ways of filling the components outside a node's subproblem.
 fn Counter.pass_down(self, edit outside: List<Nat>, to: NodeId, ways: Nat) {
   proved require Int(to) < outside.size <= @nodes.size
   claim outside.size == old outside.size
@@ -197,7 +199,6 @@ fn Counter.solve(edit self, open: BitSet) -> NodeId {
   claim (old @nodes).is_prefix_of(@nodes) and identical(@graph, old @graph)
 
   proof nothing_open(@graph, @graph.subproblem(open), @graph.size())
-  proof nothing_to_use(@graph, @graph.subproblem(open))
   proof key_stands_for(@graph, open)
   first = open.first_from(0) else return complete
   if @known.get(open.key()) is some(node) { return node }
@@ -262,10 +263,7 @@ fn Graph.group_of(self, section: Size, open: BitSet) -> BitSet {
 
   var unreached = without(open, @conflicts[section]), unvisited = without(open, unreached)
   while not unreached.is_empty() and unvisited.first_from(0) is some(next) {
-    invariant every at: Int {
-      if unreached.has(at) { open.has(at) }
-    }
-
+    // Nothing that's unreached conflicts with a section that has been visited.
     invariant every a in 0..@conflicts.size, b: Int {
       if open.has(a) and not unreached.has(a) and not unvisited.has(a) and unreached.has(b) {
         not @conflicts[a].has(b)

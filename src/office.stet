@@ -68,9 +68,6 @@ pub fn build_catalog(file: File) -> Catalog {
 
   var catalog = Catalog { walks: read_walks(file) }, courses = Map<Text, Course>()
   for entry in file.courses {
-    invariant are_grouped(catalog.sections, catalog.components) and catalog.programs.is_empty()
-    invariant every title, course in courses { course.is_among(catalog.components, title) }
-
     if courses.has(entry.name) {
       fail Mistake { message: "course {entry.name} is listed twice" }
     }
@@ -79,8 +76,6 @@ pub fn build_catalog(file: File) -> Catalog {
   }
 
   for entry in file.programs {
-    invariant catalog.is_consistent()
-
     if catalog.programs.any(program => program.name == entry.name) {
       fail Mistake { message: "program {entry.name} is listed twice" }
     }
@@ -256,7 +251,7 @@ fn read_program(catalog: Catalog, entry: ProgramEntry, courses: Map<Text, Course
 
   var components = List<ComponentId>()
   for at, name in entry.courses {
-    invariant has_no_repeats(components)
+    // Those so far are of earlier courses, so this course's can't repeat them.
     invariant every id in components {
       Int(id) < catalog.components.size and entry.courses[..at].has(catalog.components[id].course)
     }

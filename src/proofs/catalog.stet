@@ -1,3 +1,5 @@
+// Why a program's sections are each listed once, and why no others affect its timetables.
+
 part of catalog
 
 proof fn each_is_listed_once(catalog: Catalog, components: [ComponentId]) {
@@ -59,7 +61,6 @@ proof fn only_required_sections_matter(
       only_required_sections_matter(a[..last], b[..last], components, walks, taken + [a[last]])
     } else {
       none_with_an_extra(a[..last], components, walks, taken + [a[last]])
-      none_with_an_extra(b[..last], components, walks, taken + [b[last]])
     }
   }
 }

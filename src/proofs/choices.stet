@@ -23,6 +23,7 @@ spec fn Choices.completions(self, open: BitSet, taken: [Section], end: Int) -> I
     .count(it => is_within(it, @sections, open))
 }
 
+// Nothing that has been taken so far stops these from being part of a timetable within `open`.
 spec fn Choices.is_fair_start(self, open: BitSet, taken: [Section]) -> Bool {
   is_within(taken, @sections, open)
     and every j in 0..taken.size, i in 0..j { fit_together(taken[i], taken[j], @walks) }
@@ -42,20 +43,12 @@ spec fn Choices.is_left(self, problem: Problem, open: BitSet, taken: [Section], 
     }
 }
 
-proof fn completions_add_up(choices: Choices, open: BitSet, taken: [Section], end: Int) {
-  require 0 < end <= choices.offered.size
-  claim choices.completions(open, taken, end)
-    == choices.completions(open, taken, end - 1)
-      + choices.completions(open, taken + [choices.offered[end - 1]], end - 1)
-}
-
 proof fn bad_start(choices: Choices, open: BitSet, taken: [Section], end: Int) {
   decreases end
   require 0 <= end <= choices.offered.size, not choices.is_fair_start(open, taken)
   claim choices.completions(open, taken, end) == 0
 
   if end > 0 {
-    completions_add_up(choices, open, taken, end)
     bad_start(choices, open, taken, end - 1)
     bad_start(choices, open, taken + [choices.offered[end - 1]], end - 1)
   }
@@ -78,10 +71,10 @@ proof fn all_decided(choices: Choices, problem: Problem, open: BitSet, taken: [S
   prove every id in choices.components { taken.count(it => it.component == id) <= 1 } by {
     at_most_one_of(taken, id)
   }
-
-  prove is_valid_timetable(taken, choices.components, choices.walks) == not problem.needed.has(true)
 }
 
+// Goes through the offered sections as valid_timetables does. The counter's order may differ, since
+// any of its sections can be decided first.
 proof fn ways_are_completions(
   choices: Choices,
   problem: Problem,
@@ -99,7 +92,6 @@ proof fn ways_are_completions(
     all_decided(choices, problem, open, taken)
   } else {
     next = choices.offered[end - 1]
-    completions_add_up(choices, open, taken, end)
     if range_list(0, choices.sections.size)
           .find_where(at => problem.open[at] and choices.sections[at].id == next.id)
         is some(at) {
@@ -109,10 +101,6 @@ proof fn ways_are_completions(
       ways_are_completions(choices, problem.skipping(at), open, taken, end - 1)
       ways_are_completions(choices, graph.taking(problem, at), open, taken + [next], end - 1)
     } else {
-      prove every at, section in choices.sections {
-        not (problem.open[at] and section.id == next.id)
-      }
-
       bad_start(choices, open, taken + [next], end - 1)
       ways_are_completions(choices, problem, open, taken, end - 1)
     }
@@ -187,6 +175,7 @@ proof fn first_day_or_later(choices: Choices, days: [Day], open: BitSet, other_d
   }
 }
 
+// Closing a section loses exactly the timetables that have it.
 proof fn uses_are_timetables(choices: Choices, at: Int) {
   require 0 <= at < choices.sections.size
 

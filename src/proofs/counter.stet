@@ -17,6 +17,7 @@ pub spec fn Graph.fits(self, problem: Problem) -> Bool {
   problem.open.size == @size() and problem.needed.size == @members.size
 }
 
+// What a caller asks: one open section for every component.
 pub spec fn Graph.whole_problem(self, open: BitSet) -> Problem {
   opaque
 
@@ -30,6 +31,7 @@ pub spec fn Graph.whole_problem(self, open: BitSet) -> Problem {
   }
 }
 
+// What the counter solves: one open section for each component that has any.
 spec fn Graph.subproblem(self, open: BitSet) -> Problem {
   opaque
 
@@ -84,7 +86,8 @@ pub spec fn Graph.taking(self, problem: Problem, section: Int) -> Problem {
   }
 }
 
-// The number of ways to solve the problem with just the sections below `end`.
+// The number of ways to solve the problem with just the sections below `end`. This is the plain
+// count, which skips or takes each section in turn, and splits and remembers nothing.
 pub spec fn Graph.ways_below(self, problem: Problem, end: Int) -> Int {
   decreases end
   require @is_well_formed(), @fits(problem), 0 <= end <= @size()
@@ -112,6 +115,7 @@ pub spec fn Graph.uses(self, problem: Problem, section: Int) -> Int {
   @ways(problem) - @ways(problem.skipping(section))
 }
 
+// The node has the problem's count, and its uses of each section.
 spec fn answers(graph: Graph, nodes: [Node], id: NodeId, problem: Problem) -> Bool {
   require graph.is_well_formed(), graph.fits(problem)
 
@@ -138,6 +142,7 @@ spec fn Graph.is_group(self, group: BitSet, open: BitSet) -> Bool {
     }
 }
 
+// Two sets with one key are the same subproblem, so they may share an answer.
 proof fn key_stands_for(graph: Graph, open: BitSet) {
   claim graph.subproblem(BitSet.of_words(open.key())) == graph.subproblem(open)
 }
@@ -218,9 +223,7 @@ pub proof fn taken_or_skipped(graph: Graph, problem: Problem, section: Int, end:
     == graph.ways_below(skipped, end) + if can_take { graph.ways_below(taken, end) } else { 0 }
 
   last = end - 1
-  if section == last {
-    same_below(graph, problem, skipped, last)
-  } else {
+  if section < last {
     after_last = graph.taking(problem, last)
     taken_or_skipped(graph, problem, section, last)
     taken_or_skipped(graph, after_last, section, last)
@@ -262,6 +265,7 @@ proof fn parts_multiply(graph: Graph, whole: Problem, a: Problem, b: Problem, en
   }
 }
 
+// A component's sections all conflict, so a group never has just some of them.
 proof fn groups_multiply(graph: Graph, group: BitSet, rest: BitSet, open: BitSet) {
   require graph.is_well_formed(), graph.is_group(group, open)
   require every at: Int { rest.has(at) == (open.has(at) and not group.has(at)) }

@@ -24,7 +24,6 @@ proof fn first_difference(a: [Nat], b: [Nat], left: [Nat], right: [Nat], at: Int
 
   same_start(a, b, left, right, at, right[at])
   prove held_to(left[at..], right[at]) == 0 and held_to(right[at..], right[at]) > 0
-  prove improves_at(a, b, right[at])
 }
 
 // If two outcomes differ at some level, there's a lowest one where they do.

@@ -36,6 +36,7 @@ spec fn Step.tally(self, nodes: [Node], size: Int) -> Tally {
   Tally { uses: range_list(0, size).map(section => @uses(nodes, section)) }
 }
 
+// Each node's tally follows from those of the earlier nodes that its step leads to.
 spec fn are_tallied(nodes: [Node], size: Int) -> Bool {
   every at, node in nodes {
     node.step.leads_below(at)
@@ -80,13 +81,6 @@ proof fn no_ways_no_uses(graph: Graph, problem: Problem, section: Int) {
   taken_or_skipped(graph, problem, section, graph.size())
 }
 
-proof fn nothing_to_use(graph: Graph, problem: Problem) {
-  require graph.is_well_formed(), graph.fits(problem)
-  claim every section in 0..graph.size() {
-    problem.open[section] or graph.uses(problem, section) == 0
-  }
-}
-
 proof fn uses_after_choosing(graph: Graph, problem: Problem, chosen: Int) {
   require graph.is_well_formed(), graph.fits(problem), 0 <= chosen < graph.size()
   require problem.open[chosen], problem.needed[graph.component_of[chosen]]
@@ -112,7 +106,6 @@ proof fn uses_after_splitting(graph: Graph, whole: Problem, a: Problem, b: Probl
   claim graph.uses(whole, section)
     == graph.uses(a, section) * graph.ways(b) + graph.uses(b, section) * graph.ways(a)
 
-  parts_multiply(graph, whole, a, b, graph.size())
   parts_multiply(
     graph,
     whole.skipping(section),
@@ -120,5 +113,4 @@ proof fn uses_after_splitting(graph: Graph, whole: Problem, a: Problem, b: Probl
     b.skipping(section),
     graph.size(),
   )
-  prove graph.uses(a, section) == 0 or graph.uses(b, section) == 0
 }
