@@ -65,13 +65,24 @@ Counts are exact at any size. Unrelated components are counted apart and multipl
 Time and memory grow exponentially with the number of components that compete for the same hours in one program. Fifteen, with up to 30 sections each, took 2 seconds. Eighteen took 20 seconds and 3 GB, for 954 billion timetables.
 
 ## How far to trust it
+The proofs start from the catalog that's read from the file, and end at the numbers that the reports are given. They hold at any size, of a run that finishes, and don't limit its time or memory.
+
 **Proved:**
 - Two meetings clash exactly when they run in the same week and a student can't walk from either to the other in time. So classes in different weeks never clash, and overlapping classes in the same week always do. Looking up the walk's length is only tested.
-- The counter is told that two sections conflict exactly when they're of one component, break a link or have meetings that clash.
-- Given the counts, the recommended move never leaves a workable program with no timetable, and never lowers the smallest count. No other safe move raises the smallest count further, and if none is recommended, no safe move raises it at all.
+- Every counted timetable has exactly one section of each required component, no other sections, and follows its links. It never has a student in two places at once, and leaves time to walk from each class to every later one that week.
+- The counts are exact. Every such timetable is counted once in its program's total, in the share of each of its sections, under each day that it leaves free, and among those with a free weekday.
+- Each move's count for each program is the number of such timetables once that move is made. That includes the programs that aren't counted again.
+- The move that's printed as recommended leaves a timetable to every program that has one, and gives some program more.
+- A move is chosen exactly when a safe one is better than today, judged by the worst-served program, then the next worst, and so on. No safe move is better than the chosen one, and no earlier one ties with it.
+- Each move's verdict follows that same comparison. The ranking has every move once, with the safe ones first and from best to worst.
+- A catalog that's read lists each section once, under its own component, and no program requires a component twice. The counts rely on that.
 
-**Checked on every run:** the timetable that `detail` prints has exactly one section of each required component, follows its links and has no clash.
+**Checked on every run:** the timetable that `detail` prints has exactly one section of each required component, follows its links and has no clash. It's proved that this check accepts just the valid timetables.
 
 **Only tested:**
-- The counting itself, and so that every counted timetable is valid. Totals, shares, free days and the counts after a move are compared with a plain model that lists every timetable of small random universities. Large inputs are checked against a formula, and for shares that add up.
-- The order of the ranking, how ties are broken, the reasons given for unused sections, reading the file and printing the reports.
+- That the catalog says what the file does: its times, walks, links, requirements and moves. Also the refusal of a file with a mistake.
+- Printing the reports, which includes the percentages, naming the worst served, and gathering the shares into the list of sections that nobody can use.
+- The components that are blamed for an unused section, or for a program with no timetable.
+- The order of moves that tie in the ranking, and of those that are ruled out.
+
+The tests compare the counts, the unusable sections, the blame, the shown timetable and the advice with a plain model that lists every timetable of small random universities. Those have walks past midnight, within a building and between classes that aren't neighbors, and links in both directions. Large inputs are checked against a formula, and for shares that add up.
