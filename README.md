@@ -73,7 +73,7 @@ The proofs start from the catalog that's read from the file, and end at the numb
 - The counts are exact. Every such timetable is counted once in its program's total, in the share of each of its sections, under each day that it leaves free, and among those with a free weekday.
 - Each move's count for each program is the number of such timetables once that move is made. That includes the programs that aren't counted again.
 - The move that's printed as recommended leaves a timetable to every program that has one, and gives some program more.
-- A move is chosen exactly when a safe one is better than today, judged by the worst-served program, then the next worst, and so on. No safe move is better than the chosen one, and no earlier one ties with it.
+- A move is chosen exactly when a safe one is better than today, judged by the worst-served program, then the next worst, and so on. No safe move is better than the chosen one, and no earlier safe one ties with it.
 - Each move's verdict follows that same comparison. The ranking has every move once, with the safe ones first and from best to worst.
 - A catalog that's read lists each section once, under its own component, and no program requires a component twice. The counts rely on that.
 
