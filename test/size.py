@@ -47,6 +47,13 @@ def course(rng, name, lectures, groups):
     return {"name": name, "components": components}
 
 
+def walks(rng):
+    return [
+        {"from": a, "to": b, "minutes": rng.randint(2, 12)}
+        for a in BUILDINGS for b in BUILDINGS if a < b
+    ]
+
+
 def university():
     """Has 1,000 courses, 200 programs of five courses each, and 200 moves."""
     rng = random.Random(1)
@@ -57,21 +64,36 @@ def university():
         for program in programs
     ]
     return {
-        "walks": [
-            {"from": a, "to": b, "minutes": rng.randint(2, 12)}
-            for a in BUILDINGS for b in BUILDINGS if a < b
-        ],
+        "walks": walks(rng),
         "courses": [course(rng, name, rng.randint(2, 4), rng.randint(4, 12)) for name in names],
         "programs": programs,
         "moves": [{"name": f"M{n}", "changes": [change]} for n, change in enumerate(changes)],
     }
 
 
-def run(command, file):
+def tight_program(rng, course_count, lectures, groups, commitments):
+    """Has one program, which begins with a one-section course for each (days, start, length)."""
+    file = {"walks": walks(rng)}
+    flexible = [course(rng, f"C{n}", lectures, groups) for n in range(course_count)]
+    fixed = [
+        {"name": f"FIXED{n}", "components": [
+            {"name": "class", "sections": [{"name": "A", "meetings": [meeting(rng, *when)]}]},
+        ]}
+        for n, when in enumerate(commitments)
+    ]
+    file["courses"] = fixed + flexible
+    file["programs"] = [{"name": "P0", "courses": [it["name"] for it in file["courses"]]}]
+    return file
+
+
+PLACEMENT = (["tue", "thu"], 8 * 60, 9 * 60)
+
+
+def run(command, file, seconds=None):
     start = time.monotonic()
     done = subprocess.run(
         [os.environ["PROGRAM"], command, "-"],
-        input=json.dumps(file), stdout=subprocess.PIPE, text=True, check=True,
+        input=json.dumps(file), stdout=subprocess.PIPE, text=True, check=True, timeout=seconds,
     )
     print(f"{command} of {len(file['courses'])} courses took {time.monotonic() - start:.1f} s")
     return done.stdout
@@ -135,6 +157,13 @@ def test_the_recommended_move_helps_and_strands_nobody():
     assert sorted(row[0] for row in after.values()) > sorted(row[0] for row in before.values())
 
 
+def test_the_sections_that_a_placement_rules_out_are_soon_explained():
+    report = run("detail", tight_program(random.Random(1), 6, 6, 24, [PLACEMENT]), seconds=15)
+    unused = re.findall(r"^C\d+ \w+ \w+ +0 +0%(.*)$", report, re.M)
+    assert len(unused) > 200 and all(reason.startswith("  ruled out by ") for reason in unused)
+
+
 test_counts_match_a_formula()
 test_each_components_shares_add_up_to_the_total()
 test_the_recommended_move_helps_and_strands_nobody()
+test_the_sections_that_a_placement_rules_out_are_soon_explained()
