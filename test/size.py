@@ -163,7 +163,25 @@ def test_the_sections_that_a_placement_rules_out_are_soon_explained():
     assert len(unused) > 200 and all(reason.startswith("  ruled out by ") for reason in unused)
 
 
+def test_a_program_that_is_quick_to_count_is_quick_to_explain():
+    """Each is held down by a few fixed classes, and has far more timetables without any one."""
+    reports = []
+    for seed in range(60):
+        rng = random.Random(seed)
+        half_days = [([day], 60 * rng.choice([8, 12]), 300) for day in ["mon", "wed", "fri"]]
+        clash = [(["mon"], 9 * 60, 50)] * 2
+        commitments = [[PLACEMENT], half_days, clash][seed % 3]
+        sizes = rng.randint(5, 7), rng.randint(5, 8), rng.choice([12, 20, 24])
+        file = tight_program(rng, *sizes, commitments)
+        start = time.monotonic()
+        run("summary", file)
+        reports.append(run("detail", file, seconds=5 + 5 * (time.monotonic() - start)))
+    for explanation in ["ruled out by", "can't be taken together"]:
+        assert sum(explanation in report for report in reports) >= 10, explanation
+
+
 test_counts_match_a_formula()
 test_each_components_shares_add_up_to_the_total()
 test_the_recommended_move_helps_and_strands_nobody()
 test_the_sections_that_a_placement_rules_out_are_soon_explained()
+test_a_program_that_is_quick_to_count_is_quick_to_explain()
