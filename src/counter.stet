@@ -179,10 +179,36 @@ pub fn Counter.obstacle(edit self, open: BitSet) -> List<Size> {
   var kept = copy open, components = List<Size>()
   for component in 0..@graph.members.size {
     fewer = without(kept, @graph.members[component])
-    if @solve(fewer) == impossible { kept = fewer } else { components.push(component) }
+    if @is_solvable(fewer) { components.push(component) } else { kept = fewer }
   }
 
   components
+}
+
+// Stops at the first way that it finds. Leaving out one component can open so many that counting
+// them would take minutes, even where the whole program is counted at once.
+fn Counter.is_solvable(edit self, open: BitSet) -> Bool {
+  proved require @graph.covers(open)
+  claim result == (@graph.ways(@graph.subproblem(open)) > 0)
+  claim identical(@nodes, old @nodes) and identical(@graph, old @graph)
+
+  proof nothing_open(@graph, @graph.subproblem(open), @graph.size())
+  proof key_stands_for(@graph, open)
+  first = open.first_from(0) else return true
+  if @known.get(open.key()) is some(node) { return node != impossible }
+  group = @graph.group_of(first, open)
+  is_found = if group.has_all(open) {
+    section = @graph.scarcest_option(open)
+    proof taken_or_skipped(@graph, @graph.subproblem(open), section, @graph.size())
+    (@graph.after_taking(section, open) is some(rest) and @is_solvable(rest))
+      or (@graph.after_skipping(section, open) is some(others) and @is_solvable(others))
+  } else {
+    proof groups_multiply(@graph, group, without(open, group), open)
+    @is_solvable(group) and @is_solvable(without(open, group))
+  }
+
+  if not is_found { @known.put(copy open.key(), impossible) }
+  is_found
 }
 
 fn Counter.root(edit self, open: BitSet) -> NodeId {
@@ -287,6 +313,15 @@ fn Graph.only_option(self, open: BitSet) -> Size? {
 
   members = try @members.first_where(members => open.count_shared(members) == 1)
   members.iter().first_where(section => open.has(section))
+}
+
+// Returns an open section of the component that has the fewest, where a dead end shows soonest.
+fn Graph.scarcest_option(self, open: BitSet) -> Size {
+  claim open.has(result)
+
+  members = @members.min_by(members => (not open.has_any(members), open.count_shared(members)))
+    else panic("there's a component")
+  members.iter().first_where(section => open.has(section)) else panic("a section is open")
 }
 
 // These return none if a component would be left with no section, and so drop out of the set.
