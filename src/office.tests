@@ -81,6 +81,10 @@ test "nothing may be listed twice" {
     == "the walk from Town to Hill is listed twice"
 }
 
+test "a link can't name a section twice" {
+  expect mistake(`["A"]`, `["A", "A"]`) == "section CHEM L1 is linked to A twice"
+}
+
 test "an empty course, program or file is refused" {
   expect mistake(`]}]}]}]`, `]}]}]}, {"name": "BIO", "components": []}]`)
     == "course BIO has no components"
