@@ -1,3 +1,5 @@
+import ./model
+
 const sample = """
   \{
     "walks": [\{"from": "Town", "to": "Hill", "minutes": 15}],
@@ -83,6 +85,38 @@ test "nothing may be listed twice" {
 
 test "a link can't name a section twice" {
   expect mistake(`["A"]`, `["A", "A"]`) == "section CHEM L1 is linked to A twice"
+}
+
+// For each list within the tree, returns a copy of the tree that has that list's first item twice.
+// Meetings have no names, and one that's repeated just clashes with itself.
+fn with_one_repeat(tree: json.Tree) -> List<json.Tree> {
+  var copies = List<json.Tree>()
+  match tree {
+    :list(items) => for at, item in items {
+      if at == 0 and item.get("time") is none { copies.push(:list(items + [item])) }
+      for changed in with_one_repeat(item) {
+        copies.push(:list(items[..at] + [changed] + items[at + 1..]))
+      }
+    }
+    :object(fields) => for at, name in fields.names {
+      for changed in with_one_repeat(fields.values[at]) {
+        var object = copy tree
+        _ = object.put(name, changed)
+        copies.push(object)
+      }
+    }
+    else => {}
+  }
+
+  copies
+}
+
+test "a repeat in any of a drawn file's lists is refused" (seed: u64) {
+  text = json.encode(model.random_file(seed))
+  expect read_catalog(text) succeeds
+  for tree in with_one_repeat(json.Tree.read_json(text) else panic("it's JSON")) {
+    expect read_catalog(tree.json()) fails Mistake { .. }
+  }
 }
 
 test "an empty course, program or file is refused" {
