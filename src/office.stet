@@ -193,8 +193,9 @@ fn add_links(edit catalog: Catalog, course: Course, title: Str, entry: SectionEn
 
   id = course.sections.get(entry.name) else panic("the course's sections were all added")
   var targets = Map<ComponentId, List<SectionId>>()
-  for name in entry.linked_to {
+  for at, name in entry.linked_to {
     label = "section {title} {entry.name} is linked to {name}"
+    if entry.linked_to[..at].has(name) { fail Mistake { message: "{label} twice" } }
     target = course.sections.get(name)
       else fail Mistake { message: "{label}, which isn't a section of that course" }
     component = catalog.sections[target].component
