@@ -60,9 +60,9 @@ It exits with 1 for a mistake in the file, 2 for a wrong command or a file that 
 - `walks`, `default_walk_minutes`, `linked_to` and `moves` are optional.
 
 ## Speed
-Counts are exact at any size. Unrelated components are counted apart and multiplied, repeated subproblems are reused, and programs are shared among the cores. On four cores, a made-up university of 1,000 courses, 200 programs and 200 moves takes about a second for each command.
+Counts are exact at any size. Unrelated components are counted apart and multiplied, repeated subproblems are reused, and programs are shared among the cores. On four cores, a made-up university of 1,000 courses, 200 programs and 200 moves takes about a second for each command. A move is counted again for each program that requires its course, so `moves` took 26 seconds when each move touched a third of the programs.
 
-Time and memory grow exponentially with the number of components that compete for the same hours in one program. Fifteen, with up to 30 sections each, took 2 seconds. Eighteen took 20 seconds and 3 GB, for 954 billion timetables.
+Time and memory grow exponentially with the number of components that compete for the same hours in one program. Fifteen, with up to 30 sections each, took 2 seconds. Eighteen took 20 seconds and 3 GB, for 954 billion timetables. Explaining a dead end usually adds little to that.
 
 ## How far to trust it
 The proofs start from the catalog that's read from the file, and end at the numbers that the reports are given. They hold at any size, of a run that finishes, and don't limit its time or memory.
@@ -85,4 +85,4 @@ The proofs start from the catalog that's read from the file, and end at the numb
 - The components that are blamed for an unused section, or for a program with no timetable.
 - The order of moves that tie in the ranking, and of those that are ruled out.
 
-The tests compare the counts, the unusable sections, the blame, the shown timetable and the advice with a plain model that lists every timetable of small random universities. Those have walks past midnight, within a building and between classes that aren't neighbors, and links in both directions. Large inputs are checked against a formula, and for shares that add up.
+The tests compare the counts, the unusable sections, the blame, the shown timetable and the advice with a plain model that lists every timetable of small random universities. Those have walks past midnight, within a building and between classes that aren't neighbors, and links in both directions. Large inputs are checked against a formula, and for shares that add up. Drawn programs that are quick to count have to be quick to explain.
