@@ -1,13 +1,8 @@
 # Notes
 
 ## Open questions about the spec
-- **Who proposes the moves?** The office does, in its file. The command ranks those, and invents none, since it knows nothing of rooms or teachers.
-- **Who is worst served?** The program with the fewest timetables once the move is made, which may not be the one that has the fewest today. The number of students in a program isn't known, so it isn't weighed.
-- **What is a day free for work?** A weekday with no class in odd weeks or in even ones, since a job wants the same day each week.
 - **Should a misspelled building be caught when there's a default walk?** It isn't. If the 40-minute walk is listed to "farm" and the class is in "Farm", the default applies with no warning, and timetables that can't be walked are counted. Refusing a walk to a building that has no class would catch that, but would also refuse a table of the whole campus.
 - **Can a move cancel a section?** No. A section with no meetings fits any timetable, so a move that gives it none looks like a gain, and can be recommended. Such a move could be refused, or taken to cancel the section.
-- **Does a walk have to fit between two classes that have a third between them?** Yes, and no quicker route through other buildings is inferred. That's right if the middle class is online. But where the listed or default walk takes longer than the middle class and its gaps, it rules out a timetable that a student could keep.
-- **Does a walk go on from Sunday night into Monday?** No, since classes in different weeks never clash. So a class that ends at 24:00 on Sunday goes with one at 00:00 on Monday, however far apart they are. On other nights, the walk has to fit.
 
 ## Rules that must always hold
 1. Every timetable that's counted has exactly one section of each component that my program requires, and a lab only with a lecture that it's linked to.
@@ -19,12 +14,16 @@
 
 ## Other rules
 - A gap that's exactly as long as the walk is enough.
+- The direct walk has to fit between two classes even with a third between them.
+- No walk is checked from Sunday night into Monday. On other nights, the walk has to fit.
 - Times are on the 24-hour clock, so 1:00 is at night.
 - A section whose own meetings clash, or a component with no sections, isn't a mistake in the file. Nobody can take it, and the reports say so.
 - Two sections that meet at the same times are still two choices.
 - A section is unusable if some program requires its course and no program's timetable has it. Courses that no program requires are listed apart, and not judged.
 - The components named as the cause of a dead end are enough to cause it, and none can be left out. There may be other causes.
-- Saturday and Sunday don't count as free days, though classes may meet on them.
+- A free day is a weekday with no class in odd weeks or in even ones. Saturday and Sunday don't count, though classes may meet on them.
+- The office proposes the moves. The command ranks those, and invents none.
+- The worst-served program has the fewest timetables once the move is made, and may not be the one that has the fewest today. Its number of students isn't weighed.
 - A move that leaves the worst-served program as it is can be recommended for what it does for the next worst. A recommended move may cost a better-served program some timetables.
 - Programs or moves that tie stay in the file's order.
 - A share is shown as 0% or 100% only if it's exactly that.
