@@ -11,6 +11,7 @@
 4. The numbers are exact. Every valid timetable is counted once, in the total, in the share of each of its sections and under each day that it leaves free.
 5. A move is never recommended if it leaves a program that had a timetable with none.
 6. The recommended move is an improvement, and no other safe move does more for the worst-served program.
+7. If I list my buildings, no count rests on a building that isn't on my list.
 
 ## Other rules
 - A gap that's exactly as long as the walk is enough.
@@ -28,3 +29,4 @@
 - Programs or moves that tie stay in the file's order.
 - A share is shown as 0% or 100% only if it's exactly that.
 - Names are compared exactly. An unknown field, a repeated name, a program with no courses and a course with no components are all refused.
+- `"buildings": null` is refused, as any other null list is, and doesn't turn the check off.

@@ -34,6 +34,7 @@ It exits with 1 for a mistake in the file, 2 for a wrong command or a file that 
 ## The office's file
 ```json
 {
+  "buildings": ["Main", "Science", "Library"],
   "walks": [{"from": "Main", "to": "Science", "minutes": 10}],
   "default_walk_minutes": 15,
   "courses": [{"name": "CHEM101", "components": [
@@ -56,10 +57,11 @@ It exits with 1 for a mistake in the file, 2 for a wrong command or a file that 
 - `days` are `mon` to `sun`. `weeks` is `odd`, `even` or, if it's left out, `weekly`.
 - `linked_to` names sections of the same course. For each component that it mentions, this section's students have to take one of those named. The other components stay free.
 - A walk takes as long on the way back, unless that's listed too. Every two buildings need a walk, unless there's a `default_walk_minutes`. Staying in a building takes no time, unless a walk from it to itself is listed.
+- If there's a list of `buildings`, even an empty one, every building in a walk, a section's meetings or a move's meetings has to be on it, spelled exactly the same. It may have buildings that nothing uses, and it changes no count.
 - The direct walk has to fit between two classes even with a third between them. So a long walk can rule out a week that a student could keep by way of the middle class's building.
 - No walk is checked from Sunday night into Monday. A class that ends at 24:00 on Sunday goes with one at 00:00 on Monday, however far apart they are.
 - A move replaces all the meetings of each section that it changes, so a swap is one move with two changes. Each move is judged alone.
-- `walks`, `default_walk_minutes`, `linked_to` and `moves` are optional.
+- `buildings`, `walks`, `default_walk_minutes`, `linked_to` and `moves` are optional.
 
 ## Speed
 Counts are exact at any size. Unrelated components are counted apart and multiplied, repeated subproblems are reused, and programs are shared among the cores. On four cores, a made-up university of 1,000 courses, 200 programs and 200 moves takes about a second for each command. A move is counted again for each program that requires its course, so `moves` took 26 seconds when each move touched a third of the programs.

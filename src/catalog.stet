@@ -49,6 +49,19 @@ pub spec fn Catalog.offers(self, program: Program) -> Bool {
     and every id in program.components { Int(id) < @components.size }
 }
 
+// Some class meets there, today or after one of the moves.
+pub spec fn Catalog.has_class_in(self, building: Str) -> Bool {
+  is_used_today = any section in @sections, meeting in section.meetings {
+    meeting.building == building
+  }
+
+  is_proposed = any move in @moves, change in move.changes, meeting in change.meetings {
+    meeting.building == building
+  }
+
+  is_used_today or is_proposed
+}
+
 // Each section is listed once, under its own component.
 pub spec fn are_grouped(sections: [Section], components: [Component]) -> Bool {
   are_listed = every at, section in sections {

@@ -112,3 +112,93 @@ const ranked = """
 test "moves ranks the tempting move last, since it strands Biology" with scenarios {
   with_example(() => expect run_command("moves science.json") == CommandResult { stdout: ranked })
 }
+
+// Soil section A starts at the farm ten minutes after chemistry ends in Main.
+const agriculture = """
+  "courses": [
+    \{"name": "CHEM", "components": [\{"name": "lecture", "sections": [
+      \{"name": "A", "meetings": [\{"days": ["mon"], "time": "09:00-09:50", "building": "Main"}]}]}]},
+    \{"name": "SOIL", "components": [\{"name": "lecture", "sections": [
+      \{"name": "A", "meetings": [\{"days": ["mon"], "time": "10:00-12:00", "building": "Farm"}]},
+      \{"name": "B", "meetings": [\{"days": ["tue"], "time": "10:00-12:00", "building": "Farm"}]}]}]}],
+  "programs": [\{"name": "Agriculture", "courses": ["CHEM", "SOIL"]}]
+  """
+
+const default_walk = `"default_walk_minutes": 10`
+const two_buildings = `"buildings": ["Main", "Farm"]`
+
+fn file_of(fields: [Str]) -> Text { "\{{fields.join(", ")}}" }
+
+fn walks_from_main(walks: [(Str, Int)]) -> Text {
+  entries = walks.map(((to, minutes)) => {
+    "\{\"from\": \"Main\", \"to\": \"{to}\", \"minutes\": {minutes}}"
+  })
+
+  `"walks": [` + entries.join(", ") + "]"
+}
+
+fn meeting(day: Str, time: Str, building: Str) -> Text {
+  "\{\"days\": [\"{day}\"], \"time\": \"{time}\", \"building\": \"{building}\"}"
+}
+
+fn move_of_soil_a(name: Str, meetings: Str) -> Text {
+  change = `{"course": "SOIL", "section": "A", "meetings": [` + meetings + "]}"
+  `"moves": [{"name": "` + name + `", "changes": [` + change + "]}]"
+}
+
+fn expect_refusal(file: Str, message: Str) {
+  with_example(() => {
+    for command in ["summary", "detail", "moves"] {
+      expect run_command("{command} -", input: file)
+        == CommandResult { exit_code: 1, stderr: "timetables: {message}\n" }
+    }
+  })
+}
+
+fn expect_report(command: Str, file: Str, report: Str) {
+  with_example(() => {
+    expect run_command("{command} -", input: file) == CommandResult { stdout: report }
+  })
+}
+
+const only_soil_b = """
+  Program      Timetables  With a free weekday
+  Agriculture           1                    1
+
+  Sections that no program can use:
+    SOIL lecture A
+
+  """
+
+test "a section can't meet in a building that isn't on the list" with scenarios {
+  misspelled = agriculture.replace(`"Farm"}]},`, `"Fram"}]},`)
+  expect_refusal(
+    file_of([default_walk, two_buildings, walks_from_main([("Farm", 40)]), misspelled]),
+    "section SOIL A: Fram isn't listed in buildings",
+  )
+}
+
+test "a move can't use a building that isn't on the list" with scenarios {
+  move = move_of_soil_a("Bring soil closer", meeting("mon", "10:00-12:00", "Annex"))
+  expect_refusal(
+    file_of([default_walk, two_buildings, walks_from_main([("Farm", 40)]), agriculture, move]),
+    "move Bring soil closer changes SOIL A: Annex isn't listed in buildings",
+  )
+}
+
+test "an office that lists its buildings can keep the walks of the whole campus" with scenarios {
+  campus = `"buildings": ["Main", "Farm", "Library", "Gym"]`
+  walks = walks_from_main([("Farm", 40), ("Library", 5)])
+  expect_report("summary", file_of([default_walk, campus, walks, agriculture]), only_soil_b)
+}
+
+test "the direct walk has to fit past a class in between, but not into Monday" with scenarios {
+  chemistry_a = meeting("mon", "09:00-09:50", "Main")
+  later = [meeting("mon", "10:00-10:50", "Hall"), meeting("sun", "23:00-24:00", "Main")]
+  courses = agriculture
+    .replace(chemistry_a, "{chemistry_a}, {later.join(", ")}")
+    .replace(meeting("mon", "10:00-12:00", "Farm"), meeting("mon", "11:00-12:00", "Farm"))
+    .replace(meeting("tue", "10:00-12:00", "Farm"), meeting("mon", "00:00-01:00", "Farm"))
+  walks = walks_from_main([("Farm", 90)])
+  expect_report("summary", file_of([default_walk, walks, courses]), only_soil_b)
+}

@@ -240,6 +240,7 @@ pub fn random_file(seed: u64) -> File {
   }
 
   File {
+    buildings: some(some(["C", "Unused", "A", "B"])),
     walks: random_walks(edit rng, hours),
     default_walk_minutes: 20,
     courses,

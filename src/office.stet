@@ -18,6 +18,7 @@ fn is_printable(name: Str) -> Bool {
 }
 
 pub data File {
+  buildings: List<Name>?? = none,  // tells a null, which is refused, from a missing list
   walks: List<WalkEntry> = [],
   default_walk_minutes: Minutes? = none,
   courses: List<CourseEntry>,
@@ -48,6 +49,16 @@ spec fn Course.is_among(self, components: [Component], title: Str) -> Bool {
   }
 }
 
+// No walk, section or move has a building that isn't listed.
+spec fn names_only(listed: [Name], walks: [WalkEntry], catalog: Catalog) -> Bool {
+  are_walks_known = every walk in walks { listed.has(walk.from) and listed.has(walk.to) }
+  are_walks_known and every building: Text {
+    if catalog.has_class_in(building) {
+      any name in listed { name == building }
+    }
+  }
+}
+
 pub fn read_catalog(text: Str) -> Catalog {
   claim if succeeds { result.is_consistent() }
 
@@ -65,6 +76,11 @@ fn with_line(problem: json.Error, text: Str) -> Text {
 
 pub fn build_catalog(file: File) -> Catalog {
   claim if succeeds { result.is_consistent() }
+
+  // If the office lists its buildings, no count rests on any other, today or after a move.
+  claim if succeeds and file.buildings is some(some(listed)) {
+    names_only(listed, file.walks, result)
+  }
 
   var catalog = Catalog { walks: read_walks(file) }, courses = Map<Text, Course>()
   for entry in file.courses {
@@ -92,6 +108,12 @@ pub fn build_catalog(file: File) -> Catalog {
     catalog.moves.push(read_move(entry, courses))
   }
 
+  match file.buildings {
+    some(some(listed)) => check_buildings(read_buildings(listed), file.walks, catalog)
+    some(none) => fail Mistake { message: "buildings has to be a list, and not null" }
+    none => {}
+  }
+
   check_walks(catalog)
   catalog
 }
@@ -113,6 +135,60 @@ fn read_walks(file: File) -> Walks {
   }
 
   walks
+}
+
+fn read_buildings(listed: [Name]) -> Set<Text> {
+  claim if succeeds {
+    every building: Text {
+      result.has(building) == any name in listed { name == building }
+    }
+  }
+
+  var known = Set<Text>()
+  for name in listed {
+    if not known.add(name) { fail Mistake { message: "building {name} is listed twice" } }
+  }
+
+  known
+}
+
+fn check_buildings(known: Set<Text>, walks: [WalkEntry], catalog: Catalog) {
+  spec are_walks_known = every walk in walks { known.has(walk.from) and known.has(walk.to) }
+  spec are_classes_known = every building: Text {
+    if catalog.has_class_in(building) { known.has(building) }
+  }
+
+  claim succeeds == (are_walks_known and are_classes_known)
+
+  for walk in walks {
+    check_listed(known, [walk.from, walk.to], "the walk from {walk.from} to {walk.to}")
+  }
+
+  for section in catalog.sections {
+    label = "section {section_name(catalog, section.id)}"
+    check_listed(known, section.meetings.map(it => it.building), label)
+  }
+
+  for move in catalog.moves {
+    for change in move.changes {
+      label = "move {move.name} changes {section_name(catalog, change.section)}"
+      check_listed(known, change.meetings.map(it => it.building), label)
+    }
+  }
+}
+
+fn check_listed(known: Set<Text>, buildings: [Text], label: Str) {
+  claim succeeds == every building in buildings { known.has(building) }
+
+  if buildings.first_where(it => not known.has(it)) is some(unknown) {
+    fail Mistake { message: "{label}: {unknown} isn't listed in buildings" }
+  }
+}
+
+// Names a section as the file does, without its component.
+fn section_name(catalog: Catalog, id: SectionId) -> Text {
+  section = catalog.sections[id]
+  "{catalog.components[section.component].course} {section.name}"
 }
 
 // A guess at a missing walk would change the counts unnoticed, as would a misspelled building.

@@ -15,7 +15,11 @@ const sample = """
 // Returns what's wrong with the sample, once a part of it is replaced.
 fn mistake(part: Str, replacement: Str) -> Text {
   expect sample.count(part) == 1
-  _ = read_catalog(sample.replace(part, replacement)) catch e { return e.message }
+  mistake_in(sample.replace(part, replacement))
+}
+
+fn mistake_in(text: Str) -> Text {
+  _ = read_catalog(text) catch e { return e.message }
   "nothing"
 }
 
@@ -163,4 +167,56 @@ test "a move's building needs its walks too" {
     unscheduled.replace("[]", `[{"days": ["mon"], "time": "09:00-10:00", "building": "Farm"}]`)
   expect mistake_in_moves(move_of(at_farm))
     == "no walk is listed between Hill and Farm, and there's no default_walk_minutes"
+}
+
+fn mistake_with_buildings(buildings: Str) -> Text {
+  mistake(`"walks"`, `"buildings": ` + buildings + `, "walks"`)
+}
+
+test "a listed building needs no class and no walk" {
+  expect mistake_with_buildings(`["Hill", "Gym", "Town"]`) == "nothing"
+}
+
+test "the list of buildings is checked even if it's empty, or there's no default walk" {
+  expect mistake_with_buildings("[]")
+    == "the walk from Town to Hill: Town isn't listed in buildings"
+  expect mistake_with_buildings(`["Town", "hill"]`)
+    == "the walk from Town to Hill: Hill isn't listed in buildings"
+  expect mistake(`"walks": [{"from": "Town", "to": "Hill", "minutes": 15}]`, `"buildings": []`)
+    == "section CHEM L1: Hill isn't listed in buildings"
+}
+
+test "the buildings are a list of names, with none twice" {
+  expect mistake_with_buildings(`["Town", "Hill", "Town"]`) == "building Town is listed twice"
+  expect mistake_with_buildings(`["Town", "Hill", " "]`)
+    == `line 2: "buildings[2]": can't be blank or have control characters`
+  expect mistake_with_buildings("null") == "buildings has to be a list, and not null"
+}
+
+// For each of these fields in the file, returns the file's JSON with that one value misspelled.
+fn with_one_typo(file: File, fields: [Str]) -> List<Text> {
+  text = json.encode(file)
+  var copies = List<Text>()
+  for field in fields {
+    start = "\"{field}\":\""
+    parts = text.split_text(start).list()
+    for at in 1..parts.size {
+      copies.push("{parts[..at].join(start)}{start}typo{parts[at..].join(start)}")
+    }
+  }
+
+  copies
+}
+
+test "a typo in any building of a drawn file that lists them is refused by name" (seed: u64) {
+  default_walk_minutes: Minutes? = each(some(20), none)
+  file = File { ..model.random_file(seed), default_walk_minutes }
+  for text in with_one_typo(file, ["from", "to", "building"]) {
+    expect mistake_in(text).contains(": typo")
+  }
+}
+
+test "the list of buildings changes nothing that's read" (seed: u64) {
+  file = model.random_file(seed)
+  expect build_catalog(file) == build_catalog(File { ..file, buildings: none })
 }
