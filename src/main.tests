@@ -202,3 +202,11 @@ test "the direct walk has to fit past a class in between, but not into Monday" w
   walks = walks_from_main([("Farm", 90)])
   expect_report("summary", file_of([default_walk, walks, courses]), only_soil_b)
 }
+
+test "a walk to a misspelled building isn't passed over for the default" with scenarios {
+  expect_refusal(
+    file_of([default_walk, walks_from_main([("farm", 40)]), agriculture]),
+    "the walk from Main to farm: no class meets in farm. "
+      + "If it's spelled right, listing buildings allows such a walk",
+  )
+}
