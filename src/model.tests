@@ -50,6 +50,15 @@ pub fn is_free(timetable: [Pick], day: Day) -> Bool {
   timetable.all(pick => pick.section.meetings.all(meeting => not meeting.days.has(day)))
 }
 
+// Whether some class meets at both ends of every walk. Any section counts, and so does any move.
+pub fn has_classes_for_its_walks(file: File) -> Bool {
+  sections = file.courses.flat_map(it => it.components).flat_map(it => it.sections)
+  changes = file.moves.flat_map(it => it.changes)
+  meetings = sections.flat_map(it => it.meetings) + changes.flat_map(it => it.meetings)
+  used = meetings.map(it => it.building)
+  file.walks.all(walk => used.has(walk.from) and used.has(walk.to))
+}
+
 // The file as the office would write it once the move was made.
 pub fn after_move(file: File, move: MoveEntry) -> File {
   var moved = copy file

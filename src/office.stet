@@ -82,6 +82,13 @@ pub fn build_catalog(file: File) -> Catalog {
     names_only(listed, file.walks, result)
   }
 
+  // Otherwise, the default never stands in for a walk to a building that only the walks name.
+  claim if succeeds and file.buildings is none and file.default_walk_minutes is not none {
+    every walk in file.walks {
+      result.has_class_in(walk.from) and result.has_class_in(walk.to)
+    }
+  }
+
   var catalog = Catalog { walks: read_walks(file) }, courses = Map<Text, Course>()
   for entry in file.courses {
     if courses.has(entry.name) {

@@ -220,3 +220,18 @@ test "the list of buildings changes nothing that's read" (seed: u64) {
   file = model.random_file(seed)
   expect build_catalog(file) == build_catalog(File { ..file, buildings: none })
 }
+
+// Each file has a walk to "typoA", so a typo in one meeting can be what gives that walk its class.
+test "with a default and no list, a drawn file is read just if its walks all have classes" (
+  seed: u64,
+) {
+  var file = File { ..model.random_file(seed), buildings: none }
+  file.walks.push(WalkEntry { from: "B", to: "typoA", minutes: 40 })
+  for text in with_one_typo(file, ["from", "to", "building"]) {
+    if model.has_classes_for_its_walks(json.decode<File>(text)) {
+      expect mistake_in(text) == "nothing"
+    } else {
+      expect mistake_in(text).contains("listing buildings")
+    }
+  }
+}
