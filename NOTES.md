@@ -1,7 +1,6 @@
 # Notes
 
 ## Open questions about the spec
-- **Should a misspelled building be caught when there's a default walk?** It isn't. If the 40-minute walk is listed to "farm" and the class is in "Farm", the default applies with no warning, and timetables that can't be walked are counted. Refusing a walk to a building that has no class would catch that, but would also refuse a table of the whole campus.
 - **Can a move cancel a section?** No. A section with no meetings fits any timetable, so a move that gives it none looks like a gain, and can be recommended. Such a move could be refused, or taken to cancel the section.
 
 ## Rules that must always hold
@@ -12,6 +11,7 @@
 5. A move is never recommended if it leaves a program that had a timetable with none.
 6. The recommended move is an improvement, and no other safe move does more for the worst-served program.
 7. If I list my buildings, no count rests on a building that isn't on my list.
+8. A walk that I listed is never passed over for the default because it names a building that appears nowhere but in the walks.
 
 ## Other rules
 - A gap that's exactly as long as the walk is enough.

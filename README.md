@@ -58,6 +58,8 @@ It exits with 1 for a mistake in the file, 2 for a wrong command or a file that 
 - `linked_to` names sections of the same course. For each component that it mentions, this section's students have to take one of those named. The other components stay free.
 - A walk takes as long on the way back, unless that's listed too. Every two buildings need a walk, unless there's a `default_walk_minutes`. Staying in a building takes no time, unless a walk from it to itself is listed.
 - If there's a list of `buildings`, even an empty one, every building in a walk, a section's meetings or a move's meetings has to be on it, spelled exactly the same. It may have buildings that nothing uses, and it changes no count.
+- With a `default_walk_minutes` and no `buildings`, both ends of each listed walk have to be buildings where some class meets, in any section or any move. To keep a table of the whole campus, list `buildings`.
+- **With a default walk and no `buildings`, a building that's misspelled in a meeting can still go unnoticed,** and its walks then take the default. List `buildings` to catch that.
 - The direct walk has to fit between two classes even with a third between them. So a long walk can rule out a week that a student could keep by way of the middle class's building.
 - No walk is checked from Sunday night into Monday. A class that ends at 24:00 on Sunday goes with one at 00:00 on Monday, however far apart they are.
 - A move replaces all the meetings of each section that it changes, so a swap is one move with two changes. Each move is judged alone.

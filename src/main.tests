@@ -210,3 +210,18 @@ test "a walk to a misspelled building isn't passed over for the default" with sc
       + "If it's spelled right, listing buildings allows such a walk",
   )
 }
+
+test "a walk may end where only a move would put a class" with scenarios {
+  walks = walks_from_main([("Farm", 40), ("Annex", 5)])
+  move = move_of_soil_a("Bring soil closer", meeting("mon", "09:55-11:55", "Annex"))
+  expect_report("moves", file_of([default_walk, walks, agriculture, move]), """
+    Worst served today: Agriculture, with 1 timetable
+
+    1. Bring soil closer: better than today
+       Worst served: Agriculture, with 2 timetables
+       Agriculture  1  ->  2
+
+    Recommended: Bring soil closer
+
+    """)
+}

@@ -118,7 +118,7 @@ pub fn build_catalog(file: File) -> Catalog {
   match file.buildings {
     some(some(listed)) => check_buildings(read_buildings(listed), file.walks, catalog)
     some(none) => fail Mistake { message: "buildings has to be a list, and not null" }
-    none => {}
+    none => if file.default_walk_minutes is not none { check_walk_ends(file.walks, catalog) }
   }
 
   check_walks(catalog)
@@ -198,15 +198,39 @@ fn section_name(catalog: Catalog, id: SectionId) -> Text {
   "{catalog.components[section.component].course} {section.name}"
 }
 
-// A guess at a missing walk would change the counts unnoticed, as would a misspelled building.
-fn check_walks(catalog: Catalog) {
-  if catalog.walks.unlisted is not none { return }
+// A walk to a building with no class may be misspelled, and the default would then take its place.
+fn check_walk_ends(walks: [WalkEntry], catalog: Catalog) {
+  claim succeeds == every walk in walks {
+    catalog.has_class_in(walk.from) and catalog.has_class_in(walk.to)
+  }
+
+  in_use = buildings_in_use(catalog)
+  for walk in walks {
+    if [walk.from, walk.to].first_where(it => not in_use.has(it)) is some(unknown) {
+      fail Mistake {
+        message: "the walk from {walk.from} to {walk.to}: no class meets in {unknown}. "
+          + "If it's spelled right, listing buildings allows such a walk",
+      }
+    }
+  }
+}
+
+fn buildings_in_use(catalog: Catalog) -> Set<Text> {
+  claim every building: Text { result.has(building) == catalog.has_class_in(building) }
+
   var buildings = Set<Text>()
   for section in catalog.sections { buildings.extend(section.meetings.map(it => it.building)) }
   for change in catalog.moves.flat_map(move => move.changes) {
     buildings.extend(change.meetings.map(it => it.building))
   }
 
+  buildings
+}
+
+// A guess at a missing walk would change the counts unnoticed, as would a misspelled building.
+fn check_walks(catalog: Catalog) {
+  if catalog.walks.unlisted is not none { return }
+  buildings = buildings_in_use(catalog)
   for from in buildings {
     for to in buildings {
       if catalog.walks.minutes(from, to) is none {

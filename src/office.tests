@@ -44,8 +44,18 @@ test "a walk is as long on the way back, unless that's listed too" {
 test "a missing walk is refused, unless there's a default" {
   expect mistake(`"to": "Hill"`, `"to": "Hil"`)
     == "no walk is listed between Hill and Town, and there's no default_walk_minutes"
-  expect mistake(`"Hill", "minutes": 15}]`, `"Hil", "minutes": 15}], "default_walk_minutes": 5`)
+  expect mistake(`{"from": "Town", "to": "Hill", "minutes": 15}]`, `], "default_walk_minutes": 5`)
     == "nothing"
+}
+
+test "with a default, a walk has to end where a class meets" {
+  expect mistake(`"Hill", "minutes": 15}]`, `"Hil", "minutes": 15}], "default_walk_minutes": 5`)
+    == "the walk from Town to Hil: no class meets in Hil. "
+      + "If it's spelled right, listing buildings allows such a walk"
+}
+
+test "with no default and no list, a walk may end where no class meets" {
+  expect mistake(`15}`, `15}, {"from": "Town", "to": "Library", "minutes": 5}`) == "nothing"
 }
 
 test parse_times {
@@ -216,18 +226,25 @@ test "a typo in any building of a drawn file that lists them is refused by name"
   }
 }
 
-test "the list of buildings changes nothing that's read" (seed: u64) {
+test "a file that can do without its list of buildings is read the same without it" (seed: u64) {
   file = model.random_file(seed)
-  expect build_catalog(file) == build_catalog(File { ..file, buildings: none })
+  unlisted = File { ..file, buildings: none }
+  if model.has_classes_for_its_walks(file) {
+    expect build_catalog(unlisted) == build_catalog(file)
+  } else {
+    expect build_catalog(unlisted) fails Mistake { .. }
+  }
 }
 
-// Each file has a walk to "typoA", so a typo in one meeting can be what gives that walk its class.
 test "with a default and no list, a drawn file is read just if its walks all have classes" (
   seed: u64,
 ) {
   var file = File { ..model.random_file(seed), buildings: none }
+  in_walks = with_one_typo(file, ["from", "to"])
+
+  // A typo in one meeting, of any section or move, can be what gives this walk its class.
   file.walks.push(WalkEntry { from: "B", to: "typoA", minutes: 40 })
-  for text in with_one_typo(file, ["from", "to", "building"]) {
+  for text in in_walks + with_one_typo(file, ["building"]) {
     if model.has_classes_for_its_walks(json.decode<File>(text)) {
       expect mistake_in(text) == "nothing"
     } else {
