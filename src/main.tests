@@ -225,3 +225,27 @@ test "a walk may end where only a move would put a class" with scenarios {
 
     """)
 }
+
+test "cancelling a section is refused, and not recommended as a gain" with scenarios {
+  clashing = agriculture.replace(
+    meeting("mon", "10:00-12:00", "Farm"),
+    meeting("mon", "09:00-12:00", "Farm"),
+  )
+  expect_refusal(
+    file_of([default_walk, clashing, move_of_soil_a("Cancel SOIL A", "")]),
+    "move Cancel SOIL A changes SOIL A to have no meetings, but a move can't cancel a section",
+  )
+}
+
+test "a section may have no meetings, and a move may give it some" with scenarios {
+  walks = walks_from_main([("Farm", 40), ("Library", 5)])
+  unscheduled = agriculture.replace(meeting("mon", "10:00-12:00", "Farm"), "")
+  move = move_of_soil_a("Teach soil in person", meeting("wed", "10:00-12:00", "Farm"))
+  expect_report("summary", file_of([walks, unscheduled, move]), """
+    Program      Timetables  With a free weekday
+    Agriculture           2                    2
+
+    Some program can use each section of the required courses.
+
+    """)
+}
