@@ -25,8 +25,9 @@ pub data Section {
 
 pub data Program { name: Text, components: List<ComponentId> }
 
-// Replaces all of a section's meetings.
-pub data Change { section: SectionId, meetings: List<Meeting> }
+// Replaces all of a section's meetings. With none, the section would fit any timetable, so
+// cancelling it would look like a gain.
+pub data Change { section: SectionId, meetings: List<Meeting> } where not meetings.is_empty()
 
 // Changes that would be made together, such as the two halves of a swap.
 pub data Move { name: Text, changes: List<Change> }

@@ -252,3 +252,16 @@ test "with a default and no list, a drawn file is read just if its walks all hav
     }
   }
 }
+
+test "any change of a drawn file is refused by name, once its meetings are taken away" (seed: u64) {
+  file = model.random_file(seed)
+  for move_at, move in file.moves {
+    for change_at, change in move.changes {
+      var emptied = copy file
+      emptied.moves[move_at].changes[change_at].meetings = []
+      expect mistake_in(json.encode(emptied))
+        == "move {move.name} changes {change.course} {change.section} to have no meetings, "
+          + "but a move can't cancel a section"
+    }
+  }
+}
