@@ -1,7 +1,7 @@
 # Notes
 
 ## Open questions about the spec
-- **Can a move cancel a section?** No. A section with no meetings fits any timetable, so a move that gives it none looks like a gain, and can be recommended. Such a move could be refused, or taken to cancel the section.
+None.
 
 ## Rules that must always hold
 1. Every timetable that's counted has exactly one section of each component that my program requires, and a lab only with a lecture that it's linked to.
@@ -12,6 +12,7 @@
 6. The recommended move is an improvement, and no other safe move does more for the worst-served program.
 7. If I list my buildings, no count rests on a building that isn't on my list.
 8. A walk that I listed is never passed over for the default because it names a building that appears nowhere but in the walks.
+9. No move that leaves a section it changes without meetings is ever ranked or recommended.
 
 ## Other rules
 - A gap that's exactly as long as the walk is enough.

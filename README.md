@@ -63,6 +63,7 @@ It exits with 1 for a mistake in the file, 2 for a wrong command or a file that 
 - The direct walk has to fit between two classes even with a third between them. So a long walk can rule out a week that a student could keep by way of the middle class's building.
 - No walk is checked from Sunday night into Monday. A class that ends at 24:00 on Sunday goes with one at 00:00 on Monday, however far apart they are.
 - A move replaces all the meetings of each section that it changes, so a swap is one move with two changes. Each move is judged alone.
+- A move can't cancel a section, so a change with no meetings is refused. A section that's listed under its course with no meetings fits any timetable, and a move may give it some.
 - `buildings`, `walks`, `default_walk_minutes`, `linked_to` and `moves` are optional.
 
 ## Speed

@@ -386,7 +386,12 @@ fn read_move(entry: MoveEntry, courses: Map<Text, Course>) -> Move {
       fail Mistake { message: "{label} twice" }
     }
 
-    changes.push(Change { section, meetings: read_meetings(change.meetings, label) })
+    meetings = read_meetings(change.meetings, label)
+    if meetings.is_empty() {
+      fail Mistake { message: "{label} to have no meetings, but a move can't cancel a section" }
+    }
+
+    changes.push(Change { section, meetings })
   }
 
   Move { name: entry.name, changes }

@@ -152,7 +152,10 @@ test "a name can't be blank, or garble a report" {
     == `line 8: "programs[0].name": can't be blank or have control characters`
 }
 
-const unscheduled = `{"course": "CHEM", "section": "A", "meetings": []}`
+const to_friday = """
+  \{"course": "CHEM", "section": "A",
+    "meetings": [\{"days": ["fri"], "time": "09:00-10:00", "building": "Town"}]}
+  """
 
 fn mistake_in_moves(moves: Str) -> Text {
   mistake(`"programs"`, `"moves": [` + moves + `], "programs"`)
@@ -161,21 +164,18 @@ fn mistake_in_moves(moves: Str) -> Text {
 fn move_of(changes: Str) -> Text { `{"name": "M", "changes": [` + changes + "]}" }
 
 test "a move has to change sections that exist, once each" {
-  expect mistake_in_moves(move_of(unscheduled)) == "nothing"
+  expect mistake_in_moves(move_of(to_friday)) == "nothing"
   expect mistake_in_moves(move_of("")) == "move M has no changes"
-  expect mistake_in_moves("{move_of(unscheduled)}, {move_of(unscheduled)}")
-    == "move M is listed twice"
-  expect mistake_in_moves(move_of("{unscheduled}, {unscheduled}")) == "move M changes CHEM A twice"
-  expect mistake_in_moves(move_of(unscheduled.replace(`"A"`, `"B"`)))
+  expect mistake_in_moves("{move_of(to_friday)}, {move_of(to_friday)}") == "move M is listed twice"
+  expect mistake_in_moves(move_of("{to_friday}, {to_friday}")) == "move M changes CHEM A twice"
+  expect mistake_in_moves(move_of(to_friday.replace(`"A"`, `"B"`)))
     == "move M changes CHEM B, which isn't a section"
-  expect mistake_in_moves(move_of(unscheduled.replace("CHEM", "BIO")))
+  expect mistake_in_moves(move_of(to_friday.replace("CHEM", "BIO")))
     == "move M changes BIO A, which isn't a section"
 }
 
 test "a move's building needs its walks too" {
-  at_farm =
-    unscheduled.replace("[]", `[{"days": ["mon"], "time": "09:00-10:00", "building": "Farm"}]`)
-  expect mistake_in_moves(move_of(at_farm))
+  expect mistake_in_moves(move_of(to_friday.replace("Town", "Farm")))
     == "no walk is listed between Hill and Farm, and there's no default_walk_minutes"
 }
 
