@@ -227,7 +227,11 @@ test "a typo in any building of a drawn file that lists them is refused by name"
 }
 
 test "a file that can do without its list of buildings is read the same without it" (seed: u64) {
-  file = model.random_file(seed)
+  var file = model.random_file(seed)
+  if each(false, true) {
+    file.walks.push(WalkEntry { from: "Unused", to: "A", minutes: 5 })
+  }
+
   unlisted = File { ..file, buildings: none }
   if model.has_classes_for_its_walks(file) {
     expect build_catalog(unlisted) == build_catalog(file)

@@ -132,6 +132,15 @@ def test_counts_match_a_formula():
     assert summary(file) == {"P0": (math.perm(30, 10), with_free_day)}
 
 
+def test_a_whole_campus_of_buildings_changes_no_count():
+    file = {**university(), "default_walk_minutes": 10}
+    before = summary(file)
+    sheds = [f"Shed {n}" for n in range(100_000)]
+    file["buildings"] = sheds + BUILDINGS
+    file["walks"] += [{"from": BUILDINGS[0], "to": shed, "minutes": 30} for shed in sheds]
+    assert len(before) == 200 and summary(file) == before
+
+
 def test_each_components_shares_add_up_to_the_total():
     file = university()
     totals = summary(file)
@@ -181,6 +190,7 @@ def test_a_program_that_is_quick_to_count_is_quick_to_explain():
 
 
 test_counts_match_a_formula()
+test_a_whole_campus_of_buildings_changes_no_count()
 test_each_components_shares_add_up_to_the_total()
 test_the_recommended_move_helps_and_strands_nobody()
 test_the_sections_that_a_placement_rules_out_are_soon_explained()
