@@ -72,7 +72,7 @@ Counts are exact at any size. Unrelated components are counted apart and multipl
 Time and memory grow exponentially with the number of components that compete for the same hours in one program. Fifteen, with up to 30 sections each, took 2 seconds. Eighteen took 20 seconds and 3 GB, for 954 billion timetables. Explaining a dead end usually adds little to that.
 
 ## How far to trust it
-The proofs start from the catalog that's read from the file, and end at the numbers that the reports are given. They hold at any size, of a run that finishes, and don't limit its time or memory.
+Most of the proofs start from the catalog that's read from the file, and they end at the numbers that the reports are given. They hold at any size, of a run that finishes, and don't limit its time or memory.
 
 **Proved:**
 - Two meetings clash exactly when they run in the same week and a student can't walk from either to the other in time. So classes in different weeks never clash, and overlapping classes in the same week always do. Looking up the walk's length is only tested.
@@ -83,11 +83,15 @@ The proofs start from the catalog that's read from the file, and end at the numb
 - A move is chosen exactly when a safe one is better than today, judged by the worst-served program, then the next worst, and so on. No safe move is better than the chosen one, and no earlier safe one ties with it.
 - Each move's verdict follows that same comparison. The ranking has every move once, with the safe ones first and from best to worst.
 - A catalog that's read lists each section once, under its own component, and no program requires a component twice. The counts rely on that.
+- If a file that lists its buildings is accepted, both ends of each of its walks are on the list, and so is the building of every class in the catalog, today or after a move.
+- If a file with a default walk and no such list is accepted, some class in the catalog meets at each end of each of its walks, today or after a move. Neither of these two checks refuses a file that keeps its rule.
 
 **Checked on every run:** the timetable that `detail` prints has exactly one section of each required component, follows its links and has no clash. It's proved that this check accepts just the valid timetables.
 
+**Ruled out by a type:** a move can't hold a change with no meetings, so no such move is ranked or recommended.
+
 **Only tested:**
-- That the catalog says what the file does: its times, walks, links, requirements and moves. Also the refusal of a file with a mistake.
+- That the catalog says what the file does: its times, walks, links, requirements and moves. Also the refusal of a file with any other mistake, and every refusal's message and exit code.
 - Printing the reports, which includes the percentages, naming the worst served, and gathering the shares into the list of sections that nobody can use.
 - The components that are blamed for an unused section, or for a program with no timetable.
 - The order of moves that tie in the ranking, and of those that are ruled out.
