@@ -185,8 +185,6 @@ fn check_buildings(known: Set<Text>, walks: [WalkEntry], catalog: Catalog) {
 }
 
 fn check_listed(known: Set<Text>, buildings: [Text], label: Str) {
-  claim succeeds == every building in buildings { known.has(building) }
-
   if buildings.first_where(it => not known.has(it)) is some(unknown) {
     fail Mistake { message: "{label}: {unknown} isn't listed in buildings" }
   }
