@@ -21,6 +21,7 @@ pub data Section {
   name: Text,
   meetings: List<Meeting>,
   links: List<Link> = [],
+  teachers: List<Text> = [],
 }
 
 pub data Program { name: Text, components: List<ComponentId> }

@@ -19,8 +19,14 @@ pub const weekdays: List<Day> = [:mon, :tue, :wed, :thu, :fri]
 
 pub type Weeks = weekly | odd | even
 
-pub data Meeting { day: Day, weeks: Weeks, start: Minutes, end: Minutes, building: Text }
-  where start < end
+pub data Meeting {
+  day: Day,
+  weeks: Weeks,
+  start: Minutes,
+  end: Minutes,
+  building: Text,
+  room: Text? = none,
+} where start < end
 
 // Walking times, by the building that's left and then the one that's reached.
 pub data Walks {

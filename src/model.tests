@@ -248,7 +248,7 @@ pub fn random_file(seed: u64) -> File {
     if random_move(edit rng, courses, "m{at}", hours) is some(move) { moves.push(move) }
   }
 
-  File {
+  var file = File {
     buildings: some(some(["C", "Unused", "A", "B"])),
     walks: random_walks(edit rng, hours),
     default_walk_minutes: 20,
@@ -259,6 +259,33 @@ pub fn random_file(seed: u64) -> File {
       ProgramEntry { name: "Second", courses: ["X", "Y"] },
       ProgramEntry { name: "Third", courses: ["W"] },
     ],
+  }
+
+  add_rooms_and_teachers(edit rng, edit file)
+  file
+}
+
+// Each building has rooms of the same two names.
+fn add_random_rooms(edit rng: random.Rng, edit meetings: List<MeetingEntry>) {
+  for edit meeting in meetings {
+    if rng.below(4) > 0 { meeting.room = "r{rng.below(2)}" }
+  }
+}
+
+fn add_rooms_and_teachers(edit rng: random.Rng, edit file: File) {
+  for edit course in file.courses {
+    for edit component in course.components {
+      for edit section in component.sections {
+        add_random_rooms(edit rng, edit section.meetings)
+        for teacher in 0..3 {
+          if rng.below(4) == 0 { section.teachers.push("t{teacher}") }
+        }
+      }
+    }
+  }
+
+  for edit move in file.moves {
+    for edit change in move.changes { add_random_rooms(edit rng, edit change.meetings) }
   }
 }
 

@@ -32,12 +32,24 @@ pub data WalkEntry { from: Name, to: Name, minutes: Minutes }
 pub data ProgramEntry { name: Name, courses: List<Name> }
 pub data CourseEntry { name: Name, components: List<ComponentEntry> }
 pub data ComponentEntry { name: Name, sections: List<SectionEntry> }
-pub data SectionEntry { name: Name, meetings: List<MeetingEntry>, linked_to: List<Name> = [] }
 pub data MoveEntry { name: Name, changes: List<ChangeEntry> }
 pub data ChangeEntry { course: Name, section: Name, meetings: List<MeetingEntry> }
 
+pub data SectionEntry {
+  name: Name,
+  meetings: List<MeetingEntry>,
+  linked_to: List<Name> = [],
+  teachers: List<Name> = [],
+}
+
 // The same class on each of several days. `time` is written as "09:00-09:50".
-pub data MeetingEntry { days: List<Day>, time: Text, building: Name, weeks: Weeks = :weekly }
+pub data MeetingEntry {
+  days: List<Day>,
+  time: Text,
+  building: Name,
+  room: Name? = none,
+  weeks: Weeks = :weekly,
+}
 
 // Where a course's parts are in the catalog.
 data Course { components: List<ComponentId> = [], sections: Map<Text, SectionId> = Map() }
@@ -286,7 +298,8 @@ fn add_component(edit catalog: Catalog, edit course: Course, title: Str, entry: 
     if course.sections.has(section.name) { fail Mistake { message: "{label} is listed twice" } }
     id = SectionId(catalog.sections.size)
     meetings = read_meetings(section.meetings, label)
-    catalog.sections.push(Section { id, component, name: section.name, meetings })
+    teachers = read_teachers(section.teachers, label)
+    catalog.sections.push(Section { id, component, name: section.name, meetings, teachers })
     catalog.components[component].sections.push(id)
     course.sections[section.name] = id
   }
@@ -314,6 +327,17 @@ fn add_links(edit catalog: Catalog, course: Course, title: Str, entry: SectionEn
   catalog.sections[id].links = targets.map((component, sections) => Link { component, sections })
 }
 
+fn read_teachers(names: [Name], label: Str) -> List<Text> {
+  var teachers = Set<Text>()
+  for name in names {
+    if not teachers.add(name) {
+      fail Mistake { message: "{label}: teacher {name} is listed twice" }
+    }
+  }
+
+  teachers.keys()
+}
+
 fn read_meetings(entries: [MeetingEntry], label: Str) -> List<Meeting> {
   var meetings = List<Meeting>()
   for entry in entries {
@@ -326,7 +350,14 @@ fn read_meetings(entries: [MeetingEntry], label: Str) -> List<Meeting> {
     if entry.days.is_empty() { fail Mistake { message: "{label}: a meeting has no days" } }
     for at, day in entry.days {
       if entry.days[..at].has(day) { fail Mistake { message: "{label}: {day} is listed twice" } }
-      meetings.push(Meeting { day, weeks: entry.weeks, start, end, building: entry.building })
+      meetings.push(Meeting {
+        day,
+        weeks: entry.weeks,
+        start,
+        end,
+        building: entry.building,
+        room: entry.room,
+      })
     }
   }
 

@@ -34,6 +34,27 @@ test "reads sections, with a meeting for each day, and their links" {
   expect catalog.programs[0].components == [lab.component, lecture.component]
 }
 
+test "reads a meeting's room and a section's teachers" {
+  staffed = sample
+    .replace(`"building": "Town"`, `"building": "Town", "room": "2"`)
+    .replace(`"weeks": "odd"`, `"weeks": "odd", "room": null`)
+    .replace(`"name": "A"`, `"name": "A", "teachers": ["Roe", "Doe"]`)
+  [lab, lecture] = read_catalog(staffed).sections else panic("there are two sections")
+  expect lecture.teachers == ["Roe", "Doe"] and lecture.meetings.all(it => it.room == "2")
+  expect lab.teachers.is_empty() and lab.meetings[0].room is none
+}
+
+test "rooms and teachers are names, and no section has a teacher twice" {
+  expect mistake(`"name": "A"`, `"name": "A", "teachers": ["Roe", "Doe", "Roe"]`)
+    == "section CHEM A: teacher Roe is listed twice"
+  expect mistake(
+    `"name": "A"`,
+    each(`"teachers": [" "], "name": "A"`, `"teachers": ["a\nb"], "name": "A"`),
+  ).ends_with(`teachers[0]": can't be blank or have control characters`)
+  expect mistake(`"weeks": "odd"`, `"room": ""`)
+    .ends_with(`room": can't be blank or have control characters`)
+}
+
 test "a walk is as long on the way back, unless that's listed too" {
   expect read_catalog(sample).walks.minutes("Hill", "Town") == 15
   both_ways = sample.replace(`15}`, `15}, {"from": "Hill", "to": "Town", "minutes": 9}`)
