@@ -86,6 +86,19 @@ pub fn clash(a: Meeting, b: Meeting, walks: Walks) -> Bool {
   share_a_week(a.weeks, b.weeks) and not can_follow(a, b, walks) and not can_follow(b, a, walks)
 }
 
+// Whether both meetings need one room at once. A room is known by its building and its name.
+pub fn compete_for_a_room(a: Meeting, b: Meeting) -> Bool {
+  spec are_in_one_room = a.building == b.building and a.room is some(room) and b.room == room
+  claim result
+    == (are_in_one_room and any week: u8, day: Day, minute: Minutes {
+      is_in_class(a, week, day, minute) and is_in_class(b, week, day, minute)
+    })
+
+  overlap =
+    a.day == b.day and a.start < b.end and b.start < a.end and share_a_week(a.weeks, b.weeks)
+  overlap and a.room is not none and a.room == b.room and a.building == b.building
+}
+
 pub spec fn is_in_class(meeting: Meeting, week: u8, day: Day, minute: Int) -> Bool {
   runs_in_week(meeting, week) and meeting.day == day and meeting.start <= minute < meeting.end
 }

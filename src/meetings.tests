@@ -44,3 +44,19 @@ test "a walk can go on past midnight" {
   expect clash(monday(1380, 1430, "Town"), early, hillside())
   expect not clash(monday(1380, 1425, "Town"), early, hillside())
 }
+
+test "a room is wanted twice only at overlapping times in one week, and in one building" {
+  first = Meeting { ..monday(540, 600, "Town", :odd), room: "1" }
+  expect compete_for_a_room(first, Meeting { ..first, start: 599, end: 660, weeks: :weekly })
+  expect not compete_for_a_room(
+    first,
+    each(
+      Meeting { ..first, start: 600, end: 660 },
+      Meeting { ..first, day: :tue },
+      Meeting { ..first, weeks: :even },
+      Meeting { ..first, building: "Hill" },
+      Meeting { ..first, room: "2" },
+    ),
+  )
+  expect not compete_for_a_room(monday(540, 600, "Town"), monday(540, 600, "Town"))
+}

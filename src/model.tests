@@ -77,6 +77,54 @@ pub fn after_move(file: File, move: MoveEntry) -> File {
   moved
 }
 
+// Every section in the university, in the file's order.
+fn all_picks(file: File) -> List<Pick> {
+  everyone = ProgramEntry { name: "All", courses: file.courses.map(course => course.name) }
+  required(file, everyone).flat_map(component => component.picks)
+}
+
+// Names each two sections that are double-booked, in the file's order.
+pub fn double_bookings(file: File) -> List<Text> {
+  picks = all_picks(file)
+  var pairs = List<Text>()
+  for at, a in picks {
+    for b in picks[at + 1..] {
+      if need_one_room(a, b) or need_one_teacher(file, a, b) {
+        pairs.push("{a.label()} and {b.label()}")
+      }
+    }
+  }
+
+  pairs
+}
+
+pub fn new_double_bookings(file: File, move: MoveEntry) -> List<Text> {
+  before = double_bookings(file)
+  double_bookings(after_move(file, move)).filter(pair => not before.has(pair))
+}
+
+// Pairs each class of one section with each of the other's that's in the same week.
+fn class_pairs(a: Pick, b: Pick) -> List<(Class, Class)> {
+  [Weeks.odd, :even].flat_map(week => {
+    classes_in(week, [a]).flat_map(x => classes_in(week, [b]).map(y => (x, y)))
+  })
+}
+
+fn need_one_room(a: Pick, b: Pick) -> Bool {
+  class_pairs(a, b).any(((x, y)) => {
+    is_one_room = x.room is some(room) and y.room == room and x.building == y.building
+    is_one_room and max(x.start, y.start) < min(x.end, y.end)
+  })
+}
+
+fn need_one_teacher(file: File, a: Pick, b: Pick) -> Bool {
+  Set.of(a.section.teachers).has_any(Set.of(b.section.teachers))
+    and class_pairs(a, b).any(((x, y)) => {
+      (from, to) = if x.start <= y.start { (x, y) } else { (y, x) }
+      from.end + walk_minutes(file, from.building, to.building) > to.start
+    })
+}
+
 // Where a pick links to a component that the timetable has, it has one of the linked sections.
 fn has_its_links(file: File, timetable: [Pick], pick: Pick) -> Bool {
   course = file.courses.first_where(course => course.name == pick.course) else panic("no course")
@@ -91,7 +139,7 @@ fn has_its_links(file: File, timetable: [Pick], pick: Pick) -> Bool {
 }
 
 // Times count from the start of Monday.
-data Class { start: Int, end: Int, building: Text }
+data Class { start: Int, end: Int, building: Text, room: Text? }
 data MissedWalk { from: Class, to: Class, is_next_class: Bool }
 
 // Lays out each week of a fortnight, and tries the walk from every class to every later one.
@@ -122,6 +170,7 @@ fn classes_in(week: Weeks, timetable: [Pick]) -> List<Class> {
           start: midnight + minute(meeting, 0),
           end: midnight + minute(meeting, 6),
           building: meeting.building,
+          room: meeting.room.map(name => "{name}"),
         })
       }
     }
@@ -343,4 +392,33 @@ test "the drawn files have timetables, and links to later components that rule s
     unlinked = without_links_to_later_components(file)
     timetables(file, program).size < timetables(unlinked, program).size
   }) >= 10
+}
+
+fn without_teachers(file: File) -> File {
+  var changed = copy file
+  for edit course in changed.courses {
+    for edit component in course.components {
+      for edit section in component.sections { section.teachers = [] }
+    }
+  }
+
+  changed
+}
+
+fn files_with_a_move(is_wanted: fn(File, MoveEntry) -> Bool) -> Int {
+  files_where(file => file.moves.any(move => is_wanted(file, move)))
+}
+
+test "the drawn moves double-book rooms, teachers only by a walk, and several pairs at once" {
+  expect files_with_a_move((file, move) => {
+    not new_double_bookings(without_teachers(file), move).is_empty()
+  }) >= 10
+
+  expect files_with_a_move((file, move) => {
+    no_walks = File { ..file, walks: [], default_walk_minutes: 0 }
+    new_double_bookings(no_walks, move).is_empty()
+      and not new_double_bookings(file, move).is_empty()
+  }) >= 10
+
+  expect files_with_a_move((file, move) => new_double_bookings(file, move).size > 2) >= 10
 }
