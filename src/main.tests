@@ -1,4 +1,10 @@
+import json
 import server/scenarios { CommandResult, run_command }
+import ./meetings { Day }
+import ./office {
+  ChangeEntry, ComponentEntry, CourseEntry, File, MeetingEntry, MoveEntry, ProgramEntry,
+  SectionEntry,
+}
 
 const science: [u8] = embed "../examples/science.json"
 
@@ -246,6 +252,77 @@ test "a section may have no meetings, and a move may give it some" with scenario
     Agriculture           2                    2
 
     Some program can use each section of the required courses.
+
+    """)
+}
+
+// These write a file's parts. A class is in Main from 09:00 to 09:50, unless it says otherwise.
+
+fn class(days: [Day], room: Text? = none, time: Str = "09:00-09:50") -> MeetingEntry {
+  MeetingEntry { days, time, building: "Main", room }
+}
+
+fn section(name: Str, only: MeetingEntry, teachers: [Text] = []) -> SectionEntry {
+  SectionEntry { name, meetings: [only], teachers: teachers.map(it => it) }
+}
+
+fn course(name: Str, component: Str, sections: [SectionEntry]) -> CourseEntry {
+  CourseEntry { name, components: [ComponentEntry { name: component, sections }] }
+}
+
+fn move(name: Str, changes: [(Str, Str, MeetingEntry)]) -> MoveEntry {
+  MoveEntry {
+    name,
+    changes: changes.map(it => ChangeEntry { course: it.0, section: it.1, meetings: [it.2] }),
+  }
+}
+
+const agriculture_program = ProgramEntry { name: "Agriculture", courses: ["CHEM", "SOIL"] }
+
+test "a move is ruled out for a new double-booking, but a swap or a joint class isn't"
+    with scenarios {
+  file = File {
+    courses: [
+      course("CHEM", "lab", [section("L1", class([:mon], "1"), ["T1"])]),
+      course("SOIL", "lab", [section("S1", class([:tue], "1")), section("S2", class([:mon], "2"))]),
+      course("GEO", "lab", [section("G1", class([:mon], "1"), ["T1"])]),
+      course("ART", "lecture", [section("A", class([:wed], "3"), ["T1"])]),
+    ],
+    programs: [agriculture_program],
+    moves: [
+      move("Chemistry on Wednesday", [("CHEM", "L1", class([:wed], "1"))]),
+      move("Soil into the joint class's room", [("SOIL", "S1", class([:mon], "1"))]),
+      move("Swap the soil labs", [
+        ("SOIL", "S1", class([:mon], "2")),
+        ("SOIL", "S2", class([:tue], "1")),
+      ]),
+      move("Joint class on Thursday", [
+        ("CHEM", "L1", class([:thu], "1")),
+        ("GEO", "G1", class([:thu], "1")),
+      ]),
+    ],
+  }
+
+  expect_report("moves", json.encode(file), """
+    Worst served today: Agriculture, with 1 timetable
+
+    1. Joint class on Thursday: better than today
+       Worst served: Agriculture, with 2 timetables
+       Agriculture  1  ->  2
+
+    2. Swap the soil labs: no better than today
+       Worst served: Agriculture, with 1 timetable
+       No program's count changes.
+
+    3. Chemistry on Wednesday: ruled out, since it double-books CHEM lab L1 and ART lecture A
+       Worst served: Agriculture, with 2 timetables
+       Agriculture  1  ->  2
+
+    4. Soil into the joint class's room: ruled out, since it takes away a program's last timetable
+       Worst served: Agriculture, with 0 timetables
+       Agriculture  1  ->  0
+
+    Recommended: Joint class on Thursday
 
     """)
 }

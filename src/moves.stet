@@ -2,11 +2,13 @@
 
 import big { Nat }
 import parallel
+import ./bookings { first_new_double_booking }
 import ./catalog { Catalog, Change, Move, Program, other_changes_leave_the_count }
 import ./choices { Choices }
+import ./ranking { Outcome }
 
-// Each program's number of timetables, today and after each move.
-pub data Forecast { today: List<Nat>, outcomes: List<List<Nat>> }
+// Each program's number of timetables today, and each move's outcome.
+pub data Forecast { today: List<Nat>, outcomes: List<Outcome> }
 
 pub spec fn are_counts(counts: [Nat], catalog: Catalog, changes: [Change]) -> Bool {
   counts.size == catalog.programs.size and every at, program in catalog.programs {
@@ -22,7 +24,9 @@ pub fn forecast(catalog: Catalog) -> Forecast {
   proved require catalog.is_consistent()
   claim are_counts(result.today, catalog, [])
   claim result.outcomes.size == catalog.moves.size
-  claim every at, move in catalog.moves { are_counts(result.outcomes[at], catalog, move.changes) }
+  claim every at, move in catalog.moves {
+    are_counts(result.outcomes[at].counts, catalog, move.changes)
+  }
 
   today = parallel.map(catalog.programs, program => total(catalog, program, []))
   recounts = recounts_for(catalog)
@@ -34,7 +38,13 @@ pub fn forecast(catalog: Catalog) -> Forecast {
     totals[at].value() == catalog.timetable_count(catalog.programs[p], catalog.moves[m].changes)
   }
 
-  Forecast { today, outcomes: filled_in(catalog.moves.size, today, recounts, totals) }
+  counts = filled_in(catalog.moves.size, today, recounts, totals)
+  outcomes = parallel.filled_by(catalog.moves.size, at => Outcome {
+    counts: counts[at],
+    double_booking: first_new_double_booking(catalog, catalog.moves[at].changes),
+  })
+
+  Forecast { today, outcomes }
 }
 
 // Gives each move today's counts, apart from those that were counted again.

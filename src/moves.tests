@@ -11,7 +11,7 @@ test "each outcome is what the model counts in a file that has the move made" (s
   found = forecast(office.build_catalog(file))
   today = model_totals(file)
   outcomes = file.moves.map(move => model_totals(model.after_move(file, move)))
-  expect found == Forecast { today, outcomes }
+  expect found.today == today and found.outcomes.map(outcome => outcome.counts) == outcomes
 
   if ranking.recommend(found.today, found.outcomes) is some(best) {
     for at, count in today { expect count.is_zero() or not outcomes[best][at].is_zero() }

@@ -1,15 +1,16 @@
-// Judges proposed moves. An outcome is each program's number of timetables, in the file's order.
+// Judges proposed moves by their outcomes.
 
 part proofs/ranking
 
 import big { Nat }
+import ./bookings { Pair }
 
-pub table Verdict | label: Str {
-  better          | "better than today"
-  even            | "no better than today"
-  worse           | "worse than today"
-  strands         | "ruled out, since it takes away a program's last timetable"
+pub data Outcome {
+  counts: List<Nat>,             // each program's number of timetables, in the file's order
+  double_booking: Pair? = none,  // the first that the move adds
 }
+
+pub type Verdict = better | even | worse | strands | double_books(Pair)
 
 // Whether a program that has a timetable today would be left with none.
 fn is_stranded(today: Nat, after: Nat) -> Bool { not today.is_zero() and after.is_zero() }
@@ -19,6 +20,13 @@ fn strands_anyone(today: [Nat], after: [Nat]) -> Bool {
   claim result == not keeps_all_workable(today, after)
 
   any at in 0..today.size { is_stranded(today[at], after[at]) }
+}
+
+fn is_ruled_out(today: [Nat], outcome: Outcome) -> Bool {
+  require outcome.counts.size == today.size
+  claim result == not is_safe(today, outcome)
+
+  outcome.double_booking is not none or strands_anyone(today, outcome.counts)
 }
 
 pub fn ascending(outcome: [Nat]) -> List<Nat> {
@@ -53,82 +61,94 @@ fn is_better(a: [Nat], b: [Nat]) -> Bool {
   false
 }
 
-pub fn verdict(today: [Nat], after: [Nat]) -> Verdict {
-  require after.size == today.size
-  claim (result == :strands) == not keeps_all_workable(today, after)
-  claim (result == :better) == (keeps_all_workable(today, after) and improves_on(after, today))
-  claim (result == :worse) == (keeps_all_workable(today, after) and improves_on(today, after))
+pub fn verdict(today: [Nat], outcome: Outcome) -> Verdict {
+  require outcome.counts.size == today.size
+  claim (result == :strands) == not keeps_all_workable(today, outcome.counts)
+  claim (result == :better) == (is_safe(today, outcome) and improves_on(outcome.counts, today))
+  claim (result == :worse) == (is_safe(today, outcome) and improves_on(today, outcome.counts))
+  claim if keeps_all_workable(today, outcome.counts) {
+    if result is :double_books(pair) {
+      outcome.double_booking == pair
+    } else {
+      outcome.double_booking is none
+    }
+  }
 
+  after = outcome.counts
   if strands_anyone(today, after) { return :strands }
+  if outcome.double_booking is some(pair) { return :double_books(pair) }
   if is_better(after, today) { :better } else if is_better(today, after) { :worse } else { :even }
 }
 
-// Returns the outcomes' positions, best first. Those that strand a program come last.
-pub fn rank(today: [Nat], outcomes: [List<Nat>]) -> List<Size> {
-  require outcomes.all(outcome => outcome.size == today.size)
+// Returns the outcomes' positions, best first. Those that are ruled out come last.
+pub fn rank(today: [Nat], outcomes: [Outcome]) -> List<Size> {
+  require outcomes.all(outcome => outcome.counts.size == today.size)
   claim result.size == outcomes.size and every at in 0..outcomes.size { result.has(at) }
   claim every j in 0..result.size, i in 0..j {
     higher = outcomes[result[i]]
     lower = outcomes[result[j]]
-    if keeps_all_workable(today, lower) {
-      keeps_all_workable(today, higher) and not improves_on(lower, higher)
+    if is_safe(today, lower) {
+      is_safe(today, higher) and not improves_on(lower.counts, higher.counts)
     }
   }
 
-  is_unsafe = outcomes.map(outcome => strands_anyone(today, outcome))
+  is_unsafe = outcomes.map(outcome => is_ruled_out(today, outcome))
+  counts = outcomes.map(outcome => outcome.counts)
   var order = List.filled_by(outcomes.size, at => Size(at))
-  prove every a in outcomes, b in outcomes, c in outcomes {
+  prove every a in counts, b in counts, c in counts {
     if improves_on(a, c) { improves_on(a, b) or improves_on(b, c) }
   } by {
     improves_by_way_of(a, b, c)
   }
 
-  prove every at in 0..outcomes.size {
-    is_unsafe[at] == not keeps_all_workable(today, outcomes[at])
-  }
+  prove every at in 0..outcomes.size { is_unsafe[at] == not is_safe(today, outcomes[at]) }
 
-  prove every a in outcomes, b in outcomes { is_better(a, b) == improves_on(a, b) }
+  prove every a in counts, b in counts { is_better(a, b) == improves_on(a, b) }
   prove is_strict_weak_order(order, (a, b) => {
-    if is_unsafe[a] == is_unsafe[b] { is_better(outcomes[a], outcomes[b]) } else { is_unsafe[b] }
+    if is_unsafe[a] == is_unsafe[b] { is_better(counts[a], counts[b]) } else { is_unsafe[b] }
   })
 
   order.sort_with((a, b) => {
-    if is_unsafe[a] == is_unsafe[b] { is_better(outcomes[a], outcomes[b]) } else { is_unsafe[b] }
+    if is_unsafe[a] == is_unsafe[b] { is_better(counts[a], counts[b]) } else { is_unsafe[b] }
   })
 
   order
 }
 
 // Returns the position of the best safe outcome, or none if no safe one is better than today.
-pub fn recommend(today: [Nat], outcomes: [List<Nat>]) -> Size? {
-  require every outcome in outcomes { outcome.size == today.size }
+pub fn recommend(today: [Nat], outcomes: [Outcome]) -> Size? {
+  require every outcome in outcomes { outcome.counts.size == today.size }
 
-  // No program that has a timetable is left with none, and the worst served is no worse off.
+  // No program that has a timetable is left with none, nothing is newly double-booked, and the
+  // worst served is no worse off.
   claim if result is some(at) {
     at < outcomes.size
-      and keeps_all_workable(today, outcomes[at])
-      and serves_worst_as_well(outcomes[at], today)
+      and keeps_all_workable(today, outcomes[at].counts)
+      and outcomes[at].double_booking is none
+      and serves_worst_as_well(outcomes[at].counts, today)
   }
 
   // No safe move does more for the worst served than following this advice does.
   claim every other in outcomes {
-    if keeps_all_workable(today, other) {
+    if is_safe(today, other) {
       if result is some(at) {
-        serves_worst_as_well(outcomes[at], other)
+        serves_worst_as_well(outcomes[at].counts, other.counts)
       } else {
-        serves_worst_as_well(today, other)
+        serves_worst_as_well(today, other.counts)
       }
     }
   }
 
   // A move is recommended exactly when a safe one improves on today, and it's the first of the
   // best.
-  claim if result is some(at) { improves_on(outcomes[at], today) }
+  claim if result is some(at) { improves_on(outcomes[at].counts, today) }
   claim is_first_best(today, outcomes, result)
 
   // The office is never sent to make a move that helps nobody.
   claim if result is some(at) {
-    any program in 0..today.size { outcomes[at][program].value() > today[program].value() }
+    any program in 0..today.size {
+      outcomes[at].counts[program].value() > today[program].value()
+    }
   }
 
   var best: Size? = none
@@ -136,20 +156,24 @@ pub fn recommend(today: [Nat], outcomes: [List<Nat>]) -> Size? {
     // The best so far is the advice for the outcomes that have been seen.
     invariant is_first_best(today, outcomes[..at], best)
 
-    if strands_anyone(today, outcome) { continue }
-    to_beat = if best is some(earlier) { outcomes[earlier][..] } else { today }
+    if is_ruled_out(today, outcome) { continue }
+    to_beat = if best is some(earlier) { outcomes[earlier].counts[..] } else { today }
     prove every other in outcomes {
-      if improves_on(outcome, to_beat) and not improves_on(other, to_beat) {
-        improves_on(outcome, other)
+      if improves_on(outcome.counts, to_beat) and not improves_on(other.counts, to_beat) {
+        improves_on(outcome.counts, other.counts)
       }
     } by {
-      improves_by_way_of(outcome, other, to_beat)
+      improves_by_way_of(outcome.counts, other.counts, to_beat)
     }
 
-    if is_better(outcome, to_beat) { best = at }
+    if is_better(outcome.counts, to_beat) { best = at }
   }
 
   best
+}
+
+pub spec fn is_safe(today: [Nat], outcome: Outcome) -> Bool {
+  keeps_all_workable(today, outcome.counts) and outcome.double_booking is none
 }
 
 pub spec fn keeps_all_workable(today: [Nat], after: [Nat]) -> Bool {
@@ -159,15 +183,15 @@ pub spec fn keeps_all_workable(today: [Nat], after: [Nat]) -> Bool {
 }
 
 // No safe outcome improves on the chosen one, or on today if there's none, and no earlier one ties.
-pub spec fn is_first_best(today: [Nat], outcomes: [List<Nat>], chosen: Size?) -> Bool {
+pub spec fn is_first_best(today: [Nat], outcomes: [Outcome], chosen: Size?) -> Bool {
   every at, other in outcomes {
-    if keeps_all_workable(today, other) {
+    if is_safe(today, other) {
       if chosen is some(best) {
         best < outcomes.size
-          and not improves_on(other, outcomes[best])
-          and (best <= at or improves_on(outcomes[best], other))
+          and not improves_on(other.counts, outcomes[best].counts)
+          and (best <= at or improves_on(outcomes[best].counts, other.counts))
       } else {
-        not improves_on(other, today)
+        not improves_on(other.counts, today)
       }
     }
   }

@@ -5,7 +5,7 @@ import parallel
 import unicode
 import ./catalog { Catalog, ComponentId, Move, Program, Section, SectionId }
 import ./moves
-import ./ranking
+import ./ranking { Verdict }
 import ./meetings { Meeting, Minutes, weekdays }
 import ./choices { Choices }
 
@@ -163,15 +163,28 @@ pub fn ranked_moves(catalog: Catalog) -> Text {
   var text = "Worst served today: {worst_served(catalog, today)}\n\n"
   for place, at in ranking.rank(today, outcomes) {
     verdict = ranking.verdict(today, outcomes[at])
-    text.add("{place + 1}. {catalog.moves[at].name}: {verdict.label}\n")
-    text.add("   Worst served: {worst_served(catalog, outcomes[at])}\n")
-    text.add("{changed_counts(catalog, today, outcomes[at])}\n")
+    text.add("{place + 1}. {catalog.moves[at].name}: {verdict_text(catalog, verdict)}\n")
+    text.add("   Worst served: {worst_served(catalog, outcomes[at].counts)}\n")
+    text.add("{changed_counts(catalog, today, outcomes[at].counts)}\n")
   }
 
   text + match ranking.recommend(today, outcomes) {
     some(best) => recommendation(catalog, catalog.moves[best])
     none if outcomes.is_empty() => "No moves are proposed.\n"
     none => "No move is recommended.\n"
+  }
+}
+
+fn verdict_text(catalog: Catalog, verdict: Verdict) -> Text {
+  match verdict {
+    :better => "better than today"
+    :even => "no better than today"
+    :worse => "worse than today"
+    :strands => "ruled out, since it takes away a program's last timetable"
+    :double_books((a, b)) => {
+      labels = [a, b].map(id => catalog.label(catalog.sections[id]))
+      "ruled out, since it double-books {listing(labels)}"
+    }
   }
 }
 

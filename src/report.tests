@@ -192,7 +192,8 @@ test "the move that's named is the one that the model's counts favor" (seed: u64
   for move in file.moves {
     after =
       file.programs.map(program => model.timetables(model.after_move(file, move), program).size)
-    is_safe = every at in 0..today.size { today[at] == 0 or after[at] > 0 }
+    is_safe = model.new_double_bookings(file, move).is_empty()
+      and every at in 0..today.size { today[at] == 0 or after[at] > 0 }
     if is_safe and after.sorted() > to_beat {
       to_beat = after.sorted()
       advice = "Recommended: {move.name}"
