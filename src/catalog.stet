@@ -3,7 +3,7 @@
 part proofs/catalog
 
 import ./meetings {
-  Day, Meeting, Minutes, Walks, arrives_on_time, clash, is_in_class, runs_in_week,
+  Day, Meeting, Minutes, Slot, Walks, arrives_on_time, clash, is_in_class, runs_in_week,
 }
 
 pub type SectionId = index of Catalog.sections
@@ -22,6 +22,7 @@ pub data Section {
   meetings: List<Meeting>,
   links: List<Link> = [],
   teachers: List<Text> = [],
+  is_movable: Bool = false,  // it isn't fixed, and the file gives its meetings as one entry
 }
 
 pub data Program { name: Text, components: List<ComponentId> }
@@ -39,6 +40,7 @@ pub data Catalog {
   sections: List<Section> = [],
   programs: List<Program> = [],
   moves: List<Move> = [],
+  slots: List<Slot> = [],
 }
 
 // The ids in the catalog agree with each other, and no list has one twice.

@@ -28,6 +28,18 @@ pub data Meeting {
   room: Text? = none,
 } where start < end
 
+// A place in the grid of teaching times. Its days are in the week's order.
+pub data Slot { days: List<Day>, start: Minutes, end: Minutes }
+  where start < end and not days.is_empty()
+
+pub fn Slot.label(self) -> Text {
+  "{@days.map(day => day.label).join(" ")} {time_range(@start, @end)}"
+}
+
+pub fn time_range(start: Minutes, end: Minutes) -> Text { "{clock(start)}-{clock(end)}" }
+
+fn clock(time: Minutes) -> Text { "{(time / 60).zero_pad(2)}:{(time % 60).zero_pad(2)}" }
+
 // Walking times, by the building that's left and then the one that's reached.
 pub data Walks {
   listed: Map<Text, Map<Text, Minutes>> = Map(),

@@ -5,7 +5,7 @@ import random
 import ./meetings { Day, Weeks }
 import ./office {
   ChangeEntry, ComponentEntry, CourseEntry, File, MeetingEntry, MoveEntry, ProgramEntry,
-  SectionEntry, WalkEntry,
+  SectionEntry, SlotEntry, WalkEntry,
 }
 
 pub data Pick { course: Text, component: Text, section: SectionEntry }
@@ -311,7 +311,25 @@ pub fn random_file(seed: u64) -> File {
   }
 
   add_rooms_and_teachers(edit rng, edit file)
+  add_slots_and_fix_sections(edit rng, edit file, hours)
   file
+}
+
+fn add_slots_and_fix_sections(edit rng: random.Rng, edit file: File, hours: Hours) {
+  for _ in 0..4 {
+    meeting = random_meeting(edit rng, hours)
+    if file.slots.any(it => it.time == meeting.time and Set.of(it.days) == Set.of(meeting.days)) {
+      continue
+    }
+
+    file.slots.push(SlotEntry { days: meeting.days, time: meeting.time })
+  }
+
+  for edit course in file.courses {
+    for edit component in course.components {
+      for edit section in component.sections { section.fixed = rng.below(4) == 0 }
+    }
+  }
 }
 
 // Each building has rooms of the same two names.

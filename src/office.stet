@@ -6,7 +6,7 @@ import ./catalog {
   Catalog, Change, Component, ComponentId, Link, Move, Program, Section, SectionId, are_grouped,
   has_no_repeats,
 }
-import ./meetings { Day, Meeting, Minutes, Walks, Weeks, minutes_per_day }
+import ./meetings { Day, Meeting, Minutes, Slot, Walks, Weeks, minutes_per_day }
 
 pub data Mistake { message: Text }
 
@@ -24,6 +24,7 @@ pub data File {
   courses: List<CourseEntry>,
   programs: List<ProgramEntry>,
   moves: List<MoveEntry> = [],
+  slots: List<SlotEntry> = [],
 }
 
 File is Json
@@ -34,12 +35,14 @@ pub data CourseEntry { name: Name, components: List<ComponentEntry> }
 pub data ComponentEntry { name: Name, sections: List<SectionEntry> }
 pub data MoveEntry { name: Name, changes: List<ChangeEntry> }
 pub data ChangeEntry { course: Name, section: Name, meetings: List<MeetingEntry> }
+pub data SlotEntry { days: List<Day>, time: Text }
 
 pub data SectionEntry {
   name: Name,
   meetings: List<MeetingEntry>,
   linked_to: List<Name> = [],
   teachers: List<Name> = [],
+  fixed: Bool = false,
 }
 
 // The same class on each of several days. `time` is written as "09:00-09:50".
@@ -101,7 +104,8 @@ pub fn build_catalog(file: File) -> Catalog {
     }
   }
 
-  var catalog = Catalog { walks: read_walks(file) }, courses = Map<Text, Course>()
+  var catalog = Catalog { walks: read_walks(file), slots: read_slots(file.slots) }
+  var courses = Map<Text, Course>()
   for entry in file.courses {
     if courses.has(entry.name) {
       fail Mistake { message: "course {entry.name} is listed twice" }
@@ -299,7 +303,16 @@ fn add_component(edit catalog: Catalog, edit course: Course, title: Str, entry: 
     id = SectionId(catalog.sections.size)
     meetings = read_meetings(section.meetings, label)
     teachers = read_teachers(section.teachers, label)
-    catalog.sections.push(Section { id, component, name: section.name, meetings, teachers })
+    is_movable = not section.fixed and section.meetings.size == 1
+    catalog.sections.push(Section {
+      id,
+      component,
+      name: section.name,
+      meetings,
+      teachers,
+      is_movable,
+    })
+
     catalog.components[component].sections.push(id)
     course.sections[section.name] = id
   }
@@ -341,15 +354,10 @@ fn read_teachers(names: [Name], label: Str) -> List<Text> {
 fn read_meetings(entries: [MeetingEntry], label: Str) -> List<Meeting> {
   var meetings = List<Meeting>()
   for entry in entries {
-    (start, end) = parse_times(entry.time)
-      else fail Mistake { message: "{label}: {entry.time} isn't a time such as 09:00-09:50" }
-    if start >= end {
-      fail Mistake { message: "{label}: {entry.time} has to end after it starts" }
-    }
-
+    (start, end) = read_times(entry.time, label)
     if entry.days.is_empty() { fail Mistake { message: "{label}: a meeting has no days" } }
-    for at, day in entry.days {
-      if entry.days[..at].has(day) { fail Mistake { message: "{label}: {day} is listed twice" } }
+    check_days(entry.days, label)
+    for day in entry.days {
       meetings.push(Meeting {
         day,
         weeks: entry.weeks,
@@ -362,6 +370,39 @@ fn read_meetings(entries: [MeetingEntry], label: Str) -> List<Meeting> {
   }
 
   meetings
+}
+
+fn read_slots(entries: [SlotEntry]) -> List<Slot> {
+  var slots = Set<Slot>()
+  for at, entry in entries {
+    label = "slot {at + 1}"
+    (start, end) = read_times(entry.time, label)
+    check_days(entry.days, label)
+    days = entry.days.sorted_by(day => Int(day))
+    if days.is_empty() { fail Mistake { message: "{label} has no days" } }
+    slot = Slot { days, start, end }
+    if not slots.add(slot) {
+      fail Mistake { message: "slot {slot.label()} is listed twice" }
+    }
+  }
+
+  slots.keys()
+}
+
+fn check_days(days: [Day], label: Str) {
+  for at, day in days {
+    if days[..at].has(day) { fail Mistake { message: "{label}: {day} is listed twice" } }
+  }
+}
+
+fn read_times(text: Str, label: Str) -> (Minutes, Minutes) {
+  (start, end) = parse_times(text)
+    else fail Mistake { message: "{label}: {text} isn't a time such as 09:00-09:50" }
+  if start >= end {
+    fail Mistake { message: "{label}: {text} has to end after it starts" }
+  }
+
+  (start, end)
 }
 
 fn parse_times(text: Str) -> (Minutes, Minutes)? {

@@ -128,7 +128,7 @@ fn with_one_repeat(tree: json.Tree) -> List<json.Tree> {
   var copies = List<json.Tree>()
   match tree {
     :list(items) => for at, item in items {
-      if at == 0 and item.get("time") is none { copies.push(:list(items + [item])) }
+      if at == 0 and item.get("building") is none { copies.push(:list(items + [item])) }
       for changed in with_one_repeat(item) {
         copies.push(:list(items[..at] + [changed] + items[at + 1..]))
       }
@@ -198,6 +198,46 @@ test "a move has to change sections that exist, once each" {
 test "a move's building needs its walks too" {
   expect mistake_in_moves(move_of(to_friday.replace("Town", "Farm")))
     == "no walk is listed between Hill and Farm, and there's no default_walk_minutes"
+}
+
+fn with_slots(slots: [(Str, Str)]) -> Text {
+  entries = slots.map(((days, time)) => `{"days": [` + days + `], "time": "` + time + `"}`)
+  sample.replace(`"walks"`, `"slots": [` + entries.join(", ") + `], "walks"`)
+}
+
+test "slots stay in the file's order, each with its days in the week's" {
+  slots = read_catalog(with_slots([(`"sun", "tue"`, "14:00-17:00"), (`"mon"`, "9:00-9:50")])).slots
+  expect slots.map(slot => slot.label()) == ["Tue Sun 14:00-17:00", "Mon 09:00-09:50"]
+}
+
+test "a slot can't be listed twice, however it's written" {
+  again = each((`"fri", "thu"`, "09:00-09:50"), (`"thu", "fri"`, "9:00-9:50"))
+  expect mistake_in(with_slots([(`"thu", "fri"`, "09:00-09:50"), again]))
+    == "slot Thu Fri 09:00-09:50 is listed twice"
+}
+
+fn mistake_in_slot(days: Str, time: Str) -> Text {
+  mistake_in(with_slots([(`"thu"`, "09:00-09:50"), (days, time)]))
+}
+
+test "a slot's days and time follow the rules of a meeting's" {
+  expect mistake_in_slot(`"thu"`, "09:00-10:20") == "nothing"
+  expect mistake_in_slot(`"thu"`, "2pm") == "slot 2: 2pm isn't a time such as 09:00-09:50"
+  expect mistake_in_slot(`"thu"`, "9:00-9:00") == "slot 2: 9:00-9:00 has to end after it starts"
+  expect mistake_in_slot("", "09:00-09:50") == "slot 2 has no days"
+  expect mistake_in_slot(`"fri", "fri"`, "09:00-09:50") == "slot 2: fri is listed twice"
+}
+
+test "a section is movable unless it's fixed, or doesn't have exactly one entry in its meetings" {
+  monday = `{"days": ["mon"], "time": "9:00-09:50", "building": "Town"}`
+  expect read_catalog(sample).sections[1].is_movable
+  expect not read_catalog(
+    each(
+      sample.replace(`"name": "A"`, `"name": "A", "fixed": true`),
+      sample.replace(`{"days": ["mon", `, monday + `, {"days": [`),
+      sample.replace(monday.replace(`"mon"`, `"mon", "wed"`), ""),
+    )
+  ).sections[1].is_movable
 }
 
 fn mistake_with_buildings(buildings: Str) -> Text {

@@ -6,7 +6,7 @@ import unicode
 import ./catalog { Catalog, ComponentId, Move, Program, Section, SectionId }
 import ./moves
 import ./ranking { Verdict }
-import ./meetings { Meeting, Minutes, weekdays }
+import ./meetings { Meeting, time_range, weekdays }
 import ./choices { Choices }
 
 data Row { program: Text, total: Nat, with_free_day: Nat, usable: List<SectionId> }
@@ -149,7 +149,7 @@ fn week_table(catalog: Catalog, timetable: [Section]) -> Text {
 }
 
 fn class_row(meeting: Meeting, label: Str) -> List<Text> {
-  time = "{clock(meeting.start)}-{clock(meeting.end)}"
+  time = time_range(meeting.start, meeting.end)
   var row: List<Text> = [meeting.day.label, time, label, meeting.building]
   if meeting.weeks != :weekly { row.push("{meeting.weeks} weeks") }
   row
@@ -228,8 +228,6 @@ fn changed_counts(catalog: Catalog, today: [Nat], after: [Nat]) -> Text {
 fn timetables(count: Nat) -> Text {
   "{number(count)} {if count == Nat.from_u64(1) { "timetable" } else { "timetables" }}"
 }
-
-fn clock(time: Minutes) -> Text { "{(time / 60).zero_pad(2)}:{(time % 60).zero_pad(2)}" }
 
 // Only none and all are shown as 0% and 100%, since the office may close a section for that.
 fn percent(part: Nat, whole: Nat) -> Text {
