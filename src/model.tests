@@ -83,6 +83,28 @@ fn all_picks(file: File) -> List<Pick> {
   required(file, everyone).flat_map(component => component.picks)
 }
 
+// The moves that a plan may make, as the office would write them.
+pub fn candidates(file: File) -> List<MoveEntry> {
+  file.moves + all_picks(file).flat_map(pick => file.slots.flat_map(slot => moves_into(slot, pick)))
+}
+
+fn moves_into(slot: SlotEntry, pick: Pick) -> List<MoveEntry> {
+  [now] = pick.section.meetings else return []
+  days = Day.all.filter(day => slot.days.has(day))
+  moved = MeetingEntry { ..now, days, time: slot.time }
+  is_as_long = minute(moved, 6) - minute(moved, 0) == minute(now, 6) - minute(now, 0)
+  if pick.section.fixed or days.size != now.days.size or not is_as_long { return [] }
+  others = [Weeks.odd, :even].filter(it => now.weeks != :weekly and it != now.weeks)
+  ([now.weeks] + others).map(weeks => {
+    ending = if weeks == :weekly { "" } else { ", {weeks} weeks" }
+    meetings: List<MeetingEntry> = [MeetingEntry { ..moved, weeks }]
+    MoveEntry {
+      name: "{pick.label()} to {days.map(day => day.label).join(" ")} {slot.time}{ending}",
+      changes: [ChangeEntry { course: pick.course, section: pick.section.name, meetings }],
+    }
+  })
+}
+
 // Names each two sections that are double-booked, in the file's order.
 pub fn double_bookings(file: File) -> List<Text> {
   picks = all_picks(file)
