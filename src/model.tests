@@ -83,6 +83,40 @@ fn all_picks(file: File) -> List<Pick> {
   required(file, everyone).flat_map(component => component.picks)
 }
 
+pub fn totals(file: File) -> List<Int> {
+  file.programs.map(program => Int(timetables(file, program).size))
+}
+
+// The first of these moves that does most for the worst served, and no harm.
+pub fn best_move(file: File, moves: [MoveEntry]) -> MoveEntry? {
+  today = totals(file)
+  var best: MoveEntry? = none, to_beat = today.sorted()
+  for move in moves {
+    after = totals(after_move(file, move))
+    strands = any at in 0..today.size { today[at] > 0 and after[at] == 0 }
+    if after.sorted() > to_beat and not strands and new_double_bookings(file, move).is_empty() {
+      best = move
+      to_beat = after.sorted()
+    }
+  }
+
+  best
+}
+
+pub fn plan(file: File, limit: Int) -> List<MoveEntry> {
+  var now = copy file, steps = List<MoveEntry>()
+  for _ in 0..limit {
+    changed = steps.flat_map(step => step.changes).map(it => (it.course, it.section))
+    open = candidates(now)
+      .filter(move => move.changes.all(it => not changed.has((it.course, it.section))))
+    step = best_move(now, open) else break
+    now = after_move(now, step)
+    steps.push(step)
+  }
+
+  steps
+}
+
 // The moves that a plan may make, as the office would write them.
 pub fn candidates(file: File) -> List<MoveEntry> {
   file.moves + all_picks(file).flat_map(pick => file.slots.flat_map(slot => moves_into(slot, pick)))

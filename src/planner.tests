@@ -1,0 +1,39 @@
+import ./model
+import ./office
+
+fn expect_plan_as_listed(file: office.File, limit: StepLimit) {
+  found = plan(office.build_catalog(file), limit)
+  expected = model.plan(file, limit)
+  expect found.steps.map(step => step.move.name) == expected.map(move => move.name)
+  expect found.today.map(count => "{count}") == model.totals(file).map(count => "{count}")
+
+  // Wherever the office stops, the counts are exact, and no harm has been done on the way.
+  var now = copy file
+  for at, step in found.steps {
+    before = model.totals(now)
+    now = model.after_move(now, expected[at])
+    after = model.totals(now)
+    expect step.counts.map(count => "{count}") == after.map(count => "{count}")
+    expect every program in 0..after.size { before[program] == 0 or after[program] > 0 }
+    expect Set.of(model.double_bookings(file)).has_all(Set.of(model.double_bookings(now)))
+  }
+}
+
+type FewSteps = Int where 1 <= it <= 6
+
+test "a plan has the model's steps and counts" (seed: u64, limit: FewSteps) {
+  expect_plan_as_listed(model.random_file(seed), limit)
+}
+
+test "so it has in the fixed files, which reach long plans and both kinds of candidate" {
+  var long_plans = 0, own_moves = 0
+  for seed in model.fixed_seeds {
+    file = model.random_file(seed)
+    expect_plan_as_listed(file, 4)
+    steps = plan(office.build_catalog(file), 4).steps
+    if steps.size >= 3 { long_plans += 1 }
+    own_moves += steps[min(1, steps.size)..].count(step => step.move.name.starts_with("m"))
+  }
+
+  expect long_plans >= 20 and own_moves >= 10
+}
