@@ -3,6 +3,7 @@ import io
 import system
 import ./catalog { Catalog }
 import ./office
+import ./planner { StepLimit }
 import ./report
 
 // Counts the clash-free timetables that are open to each degree program. FILE is the office's JSON
@@ -13,15 +14,21 @@ type Command =
   | summary(file: cli.FileOrDash)         // count timetables, and list unusable sections
   | detail(file: cli.FileOrDash, Detail)  // show shares, free days and one timetable
   | moves(file: cli.FileOrDash)           // rank the proposed moves
+  | plan(file: cli.FileOrDash, Plan)      // find moves to make, one after another
 
 data Detail {
   program: Text?,  // show only this program
+}
+
+data Plan {
+  steps: StepLimit = 3,  // make up to this many steps
 }
 
 data UnknownProgram { name: Text }
 
 Options is cli.Cli { command as "COMMAND" }
 Detail is cli.Cli { program as "--program NAME" }
+Plan is cli.Cli { steps as "--steps N" }
 
 fn load(file: cli.FileOrDash) -> Catalog {
   input = io.reader_or_stdin(file.path())
@@ -40,6 +47,7 @@ fn run(command: Command) -> Text {
       report.detail(catalog, [program])
     }
     :moves(file) => report.ranked_moves(load(file))
+    :plan(file, plan) => report.plan(load(file), plan.steps)
   }
 }
 

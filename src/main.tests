@@ -1,9 +1,9 @@
 import json
 import server/scenarios { CommandResult, run_command }
-import ./meetings { Day }
+import ./meetings { Day, Weeks }
 import ./office {
   ChangeEntry, ComponentEntry, CourseEntry, File, MeetingEntry, MoveEntry, ProgramEntry,
-  SectionEntry,
+  SectionEntry, SlotEntry, WalkEntry,
 }
 
 const science: [u8] = embed "../examples/science.json"
@@ -154,7 +154,7 @@ fn move_of_soil_a(name: Str, meetings: Str) -> Text {
 
 fn expect_refusal(file: Str, message: Str) {
   with_example(() => {
-    for command in ["summary", "detail", "moves"] {
+    for command in ["summary", "detail", "moves", "plan"] {
       expect run_command("{command} -", input: file)
         == CommandResult { exit_code: 1, stderr: "timetables: {message}\n" }
     }
@@ -325,4 +325,199 @@ test "a move is ruled out for a new double-booking, but a swap or a joint class 
     Recommended: Joint class on Thursday
 
     """)
+}
+
+fn fixed(section: SectionEntry) -> SectionEntry { SectionEntry { ..section, fixed: true } }
+
+fn slot(days: [Day], time: Str = "09:00-09:50") -> SlotEntry { SlotEntry { days, time } }
+
+// A lecture with one section, which is called A.
+fn lecture(name: Str, day: Day, is_fixed: Bool = false) -> CourseEntry {
+  course(name, "lecture", [SectionEntry { ..section("A", class([day])), fixed: is_fixed }])
+}
+
+test "plan passes over slots of another shape, a taken room and a teacher's walk" with scenarios {
+  at_farm = MeetingEntry { ..class([:wed], time: "10:10-11:00"), building: "Farm" }
+  file = File {
+    walks: [WalkEntry { from: "Main", to: "Farm", minutes: 30 }],
+    slots: [
+      slot([:fri], "09:00-10:20"),
+      slot([:thu, :fri]),
+      slot([:tue]),
+      slot([:wed]),
+      slot([:thu]),
+      slot([:fri]),
+    ],
+    courses: [
+      course("CHEM", "lecture", [fixed(section("A", class([:mon], "2")))]),
+      course("SOIL", "lecture", [section("A", class([:mon], "1"), ["T1"])]),
+      course("ART", "lecture", [
+        section("A", class([:tue], "1", "09:30-10:20")),
+        section("B", at_farm, ["T2", "T1"]),
+        section("C", MeetingEntry { ..class([:thu], "1"), building: "Farm" }),
+        section("D", class([:thu], "1", "09:50-10:40")),
+      ]),
+    ],
+    programs: [agriculture_program],
+  }
+
+  expect_report("plan", json.encode(file), """
+    Worst served today: Agriculture, with 0 timetables
+
+    Step 1: SOIL lecture A to Thu 09:00-09:50
+       Worst served: Agriculture, with 1 timetable
+       Agriculture  0  ->  1
+
+    No further move helps.
+
+    """)
+}
+
+test "a step doesn't take away the timetable that an earlier one gave" with scenarios {
+  file = File {
+    slots: [slot([:wed]), slot([:thu])],
+    courses: [
+      lecture("CHEM", :mon, is_fixed: true),
+      lecture("SOIL", :mon),
+      lecture("MATH", :tue),
+      lecture("PHYS", :tue, is_fixed: true),
+    ],
+    programs: [
+      ProgramEntry { name: "Agriculture", courses: ["CHEM", "SOIL", "MATH"] },
+      ProgramEntry { name: "Physics", courses: ["MATH", "PHYS"] },
+    ],
+  }
+
+  steps = """
+    Worst served today: Agriculture and Physics, with 0 timetables
+
+    Step 1: SOIL lecture A to Wed 09:00-09:50
+       Worst served: Physics, with 0 timetables
+       Agriculture  0  ->  1
+
+    Step 2: MATH lecture A to Thu 09:00-09:50
+       Worst served: Agriculture and Physics, with 1 timetable
+       Physics  0  ->  1
+
+
+    """
+
+  expect_report("plan", json.encode(file), steps + "No further move helps.\n")
+  expect_report(
+    "plan --steps {Int.max_value()}",
+    json.encode(file),
+    steps + "No further move helps.\n",
+  )
+  expect_report("plan --steps 2", json.encode(file), steps + "Stopped after step 2.\n")
+}
+
+fn afternoon_lab(days: [Day], room: Str, weeks: Weeks) -> MeetingEntry {
+  MeetingEntry { ..class(days, room, "14:00-17:00"), weeks }
+}
+
+test "a lab in odd weeks may keep its slot, and go to the even ones" with scenarios {
+  file = File {
+    slots: [slot([:thu, :tue], "14:00-17:00")],
+    courses: [
+      course("CHEM", "lab", [
+        section("L1", afternoon_lab([:tue, :thu], "Wet", :odd)),
+        fixed(section("L2", afternoon_lab([:mon, :wed], "Wet", :weekly))),
+      ]),
+      course("SOIL", "lab", [fixed(section("S1", afternoon_lab([:tue, :thu], "Dry", :odd)))]),
+      course("ART", "studio", [fixed(section("A", afternoon_lab([:tue], "Wet", :odd)))]),
+    ],
+    programs: [ProgramEntry { name: "Chemistry", courses: ["CHEM", "SOIL"] }],
+  }
+
+  expect_report("plan", json.encode(file), """
+    Worst served today: Chemistry, with 1 timetable
+
+    Step 1: CHEM lab L1 to Tue Thu 14:00-17:00, even weeks
+       Worst served: Chemistry, with 2 timetables
+       Chemistry  1  ->  2
+
+    No further move helps.
+
+    """)
+}
+
+fn with_an_own_move() -> Text {
+  json.encode(File {
+    slots: [slot([:fri])],
+    courses: [
+      lecture("CHEM", :mon, is_fixed: true),
+      course("SOIL", "lecture", [section("A", class([:mon])), section("B", class([:tue]))]),
+      lecture("MATH", :wed, is_fixed: true),
+      course("PHYS", "lecture", [
+        section("A", class([:wed])),
+        section("B", class([:thu])),
+        section("C", class([:thu], time: "11:00-11:50")),
+      ]),
+    ],
+    programs: [agriculture_program, ProgramEntry { name: "Physics", courses: ["MATH", "PHYS"] }],
+    moves: [move("Chemistry at noon", [("CHEM", "A", class([:mon], time: "12:00-12:50"))])],
+  })
+}
+
+test "the office's own move may change a fixed section, and wins a tie" with scenarios {
+  expect_report("plan --steps 1", with_an_own_move(), """
+    Worst served today: Agriculture, with 1 timetable
+
+    Step 1: Chemistry at noon
+       Worst served: Agriculture and Physics, with 2 timetables
+       Agriculture  1  ->  2
+
+    Stopped after step 1.
+
+    """)
+}
+
+test "the number of steps has to be whole, and at least 1" with scenarios {
+  with_example(() => {
+    for steps in ["0", "-1", "1.5", "two"] {
+      ran = run_command("plan - --steps {steps}", input: with_an_own_move())
+      expect ran.exit_code == 2 and ran.stdout == "" and ran.stderr.contains("--steps")
+    }
+  })
+}
+
+fn with_two_entries(slots: [SlotEntry]) -> Text {
+  twice_a_week = SectionEntry { name: "A", meetings: [class([:mon]), class([:tue])] }
+  json.encode(File {
+    slots,
+    courses: [lecture("CHEM", :mon, is_fixed: true), course("SOIL", "lecture", [twice_a_week])],
+    programs: [agriculture_program],
+  })
+}
+
+test "a section with two entries in its meetings isn't put into a slot" with scenarios {
+  expect_report(
+    "plan",
+    with_two_entries([slot([:fri]), slot([:thu, :fri])]),
+    "Worst served today: Agriculture, with 0 timetables\n\nNo further move helps.\n",
+  )
+}
+
+test "every command refuses a slot that's listed twice" with scenarios {
+  expect_refusal(
+    with_two_entries([slot([:thu, :fri]), slot([:fri, :thu])]),
+    "slot Thu Fri 09:00-09:50 is listed twice",
+  )
+}
+
+test "a plan makes three steps unless it's told otherwise" with scenarios {
+  names = ["A", "B", "C", "D", "E"]
+  file = File {
+    slots: [slot([:tue])],
+    courses: [
+      lecture("CHEM", :mon, is_fixed: true),
+      course("SOIL", "lecture", names.map(name => section(name, class([:mon])))),
+    ],
+    programs: [agriculture_program],
+  }
+
+  with_example(() => {
+    expect run_command("plan -", input: json.encode(file)).stdout
+      .ends_with("   Agriculture  2  ->  3\n\nStopped after step 3.\n")
+  })
 }

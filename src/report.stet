@@ -5,6 +5,7 @@ import parallel
 import unicode
 import ./catalog { Catalog, ComponentId, Move, Program, Section, SectionId }
 import ./moves
+import ./planner { StepLimit }
 import ./ranking { Verdict }
 import ./meetings { Meeting, time_range, weekdays }
 import ./choices { Choices }
@@ -160,12 +161,11 @@ pub fn ranked_moves(catalog: Catalog) -> Text {
   proved require catalog.is_consistent()
 
   moves.Forecast { today, outcomes } = moves.forecast(catalog)
-  var text = "Worst served today: {worst_served(catalog, today)}\n\n"
+  var text = heading(catalog, today)
   for place, at in ranking.rank(today, outcomes) {
     verdict = ranking.verdict(today, outcomes[at])
     text.add("{place + 1}. {catalog.moves[at].name}: {verdict_text(catalog, verdict)}\n")
-    text.add("   Worst served: {worst_served(catalog, outcomes[at].counts)}\n")
-    text.add("{changed_counts(catalog, today, outcomes[at].counts)}\n")
+    text.add(effects(catalog, today, outcomes[at].counts))
   }
 
   text + match ranking.recommend(today, outcomes) {
@@ -202,6 +202,29 @@ fn recommendation(catalog: Catalog, move: Move) -> Text {
   }
 
   "Recommended: {move.name}\n"
+}
+
+// Lists the steps of a plan, each compared with the one before.
+pub fn plan(catalog: Catalog, limit: StepLimit) -> Text {
+  proved require catalog.is_consistent()
+
+  planner.Plan { today, steps } = planner.plan(catalog, limit)
+  var text = heading(catalog, today)
+  for at, step in steps {
+    text.add("Step {at + 1}: {step.move.name}\n")
+    text.add(effects(catalog, if at == 0 { today } else { steps[at - 1].counts }, step.counts))
+  }
+
+  text
+    + if steps.size == limit { "Stopped after step {limit}.\n" } else { "No further move helps.\n" }
+}
+
+fn heading(catalog: Catalog, today: [Nat]) -> Text {
+  "Worst served today: {worst_served(catalog, today)}\n\n"
+}
+
+fn effects(catalog: Catalog, before: [Nat], after: [Nat]) -> Text {
+  "   Worst served: {worst_served(catalog, after)}\n{changed_counts(catalog, before, after)}\n"
 }
 
 fn worst_served(catalog: Catalog, outcome: [Nat]) -> Text {
