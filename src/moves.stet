@@ -16,8 +16,15 @@ pub spec fn are_counts(counts: [Nat], catalog: Catalog, changes: [Change]) -> Bo
   }
 }
 
-spec fn is_untouched(catalog: Catalog, program: Program, move: Move) -> Bool {
+pub spec fn is_untouched(catalog: Catalog, program: Program, move: Move) -> Bool {
   catalog.timetable_count(program, move.changes) == catalog.timetable_count(program, [])
+}
+
+pub fn counts_today(catalog: Catalog) -> List<Nat> {
+  proved require catalog.is_consistent()
+  claim are_counts(result, catalog, [])
+
+  parallel.map(catalog.programs, program => total(catalog, program, []))
 }
 
 pub fn forecast(catalog: Catalog) -> Forecast {
@@ -28,7 +35,7 @@ pub fn forecast(catalog: Catalog) -> Forecast {
     are_counts(result.outcomes[at].counts, catalog, move.changes)
   }
 
-  today = parallel.map(catalog.programs, program => total(catalog, program, []))
+  today = counts_today(catalog)
   recounts = recounts_for(catalog)
   totals = parallel.map(recounts, ((move_at, program_at)) => {
     total(catalog, catalog.programs[program_at], catalog.moves[move_at].changes)
@@ -77,20 +84,33 @@ fn recounts_for(catalog: Catalog) -> List<(Size, Size)> {
 
   var recounts = List<(Size, Size)>()
   for move_at, move in catalog.moves {
-    changed = move.changes.map(change => catalog.sections[change.section].component)
-    for program_at, program in catalog.programs {
-      if changed.any(id => program.components.has(id)) {
-        recounts.push((move_at, program_at))
-      } else {
-        proof other_changes_leave_the_count(catalog, program, move.changes)
-      }
-    }
+    for program_at in programs_touched_by(catalog, move) { recounts.push((move_at, program_at)) }
   }
 
   recounts
 }
 
-fn total(catalog: Catalog, program: Program, changes: [Change]) -> Nat {
+// Returns the position of each program that requires a section that the move changes.
+pub fn programs_touched_by(catalog: Catalog, move: Move) -> List<Size> {
+  proved require catalog.is_consistent()
+  claim every at, program in catalog.programs {
+    result.has(at) or is_untouched(catalog, program, move)
+  }
+
+  var touched = List<Size>()
+  changed = move.changes.map(change => catalog.sections[change.section].component)
+  for at, program in catalog.programs {
+    if changed.any(id => program.components.has(id)) {
+      touched.push(at)
+    } else {
+      proof other_changes_leave_the_count(catalog, program, move.changes)
+    }
+  }
+
+  touched
+}
+
+pub fn total(catalog: Catalog, program: Program, changes: [Change]) -> Nat {
   proved require catalog.is_consistent() and catalog.offers(program)
   claim result.value() == catalog.timetable_count(program, changes)
 

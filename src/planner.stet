@@ -4,10 +4,9 @@ import big { Nat }
 import ./candidates { candidates }
 import ./catalog { Catalog, Move }
 import ./moves
-import ./ranking
+import ./search { Step }
 
-// A move, and each program's number of timetables once it and the earlier steps are made.
-pub data Step { move: Move, counts: List<Nat> }
+// Each program's number of timetables today, and then after each step.
 pub data Plan { today: List<Nat>, steps: List<Step> }
 
 pub type StepLimit = Int where it >= 1
@@ -15,19 +14,16 @@ pub type StepLimit = Int where it >= 1
 pub fn plan(catalog: Catalog, limit: StepLimit) -> Plan {
   proved require catalog.is_consistent()
 
-  var now = Catalog { ..catalog, moves: candidates(catalog) }
-  var forecast = moves.forecast(now)
-  var found = Plan { today: forecast.today, steps: [] }
-  while ranking.recommend(forecast.today, forecast.outcomes) is some(best) {
-    move = now.moves[best]
-    found.steps.push(Step { move, counts: forecast.outcomes[best].counts })
-    if found.steps.size == limit { break }
-    for change in move.changes { now.sections[change.section].meetings = change.meetings }
-    now.moves.retain(other => not share_a_section(move, other))
-    forecast = moves.forecast(now)
+  today = moves.counts_today(catalog)
+  var now = Catalog { ..catalog, moves: candidates(catalog) }, counts = today, steps = List<Step>()
+  while steps.size < limit and search.best_step(now, counts) is some(step) {
+    for change in step.move.changes { now.sections[change.section].meetings = change.meetings }
+    now.moves.retain(other => not share_a_section(step.move, other))
+    counts = step.counts
+    steps.push(step)
   }
 
-  found
+  Plan { today, steps }
 }
 
 fn share_a_section(a: Move, b: Move) -> Bool {

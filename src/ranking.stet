@@ -22,7 +22,7 @@ fn strands_anyone(today: [Nat], after: [Nat]) -> Bool {
   any at in 0..today.size { is_stranded(today[at], after[at]) }
 }
 
-fn is_ruled_out(today: [Nat], outcome: Outcome) -> Bool {
+pub fn is_ruled_out(today: [Nat], outcome: Outcome) -> Bool {
   require outcome.counts.size == today.size
   claim result == not is_safe(today, outcome)
 
@@ -40,7 +40,7 @@ pub fn ascending(outcome: [Nat]) -> List<Nat> {
 }
 
 // Compares the worst-served program in each outcome, then the next worst if those tie, and so on.
-fn is_better(a: [Nat], b: [Nat]) -> Bool {
+pub fn is_better(a: [Nat], b: [Nat]) -> Bool {
   require a.size == b.size
   claim result == improves_on(a, b)
   claim if result { serves_worst_as_well(a, b) } else { serves_worst_as_well(b, a) }

@@ -18,6 +18,8 @@ expect_exit 0 "$PROGRAM" detail science.json --program Physics
 grep -qx 'Physics has 6 timetables.' out
 expect_exit 0 "$PROGRAM" moves - < science.json
 grep -qx 'Recommended: Start the physics lecture at 10:30' out
+expect_exit 0 "$PROGRAM" plan science.json --steps 1
+grep -qx 'Step 1: Start the physics lecture at 10:30' out
 
 head -n 12 science.json > cut.json
 expect_exit 1 "$PROGRAM" summary cut.json

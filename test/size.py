@@ -71,6 +71,41 @@ def university():
     }
 
 
+def faculty(course_count, lectures, groups, is_staffed):
+    """Has 20 programs of five courses each, and 44 slots."""
+    rng = random.Random(1)
+    courses = [course(rng, f"C{n}", lectures, groups) for n in range(course_count)]
+    times = (
+        [(["mon", "wed", "fri"], 60 * hour, 50) for hour in range(8, 17)]
+        + [(["tue", "thu"], 480 + 90 * n, 80) for n in range(5)]
+        + [([day], 60 * hour, 170) for day in DAYS for hour in [8, 11, 14]]
+        + [([day], 60 * hour, 50) for day in DAYS for hour in [9, 12, 15]]
+    )
+    file = {
+        "walks": walks(rng),
+        "slots": [{"days": when[0], "time": meeting(rng, *when)["time"]} for when in times],
+        "courses": courses,
+        "programs": [
+            {"name": f"P{n}", "courses": [it["name"] for it in rng.sample(courses, 5)]}
+            for n in range(20)
+        ],
+    }
+    if is_staffed:
+        for section in sections_by_label(file).values():
+            section["teachers"] = [f"T{rng.randrange(130)}"]
+            section["meetings"][0]["room"] = f"R{rng.randrange(4)}"
+    return file
+
+
+def sections_by_label(file):
+    return {
+        f"{course['name']} {component['name']} {section['name']}": section
+        for course in file["courses"]
+        for component in course["components"]
+        for section in component["sections"]
+    }
+
+
 def tight_program(rng, course_count, lectures, groups, commitments):
     """Has one program, which begins with a one-section course for each (days, start, length)."""
     file = {"walks": walks(rng)}
@@ -166,6 +201,29 @@ def test_the_recommended_move_helps_and_strands_nobody():
     assert sorted(row[0] for row in after.values()) > sorted(row[0] for row in before.values())
 
 
+def test_a_faculty_is_soon_planned_and_each_step_has_the_summarys_counts(*shape):
+    file = faculty(*shape)
+    sections = sections_by_label(file)
+    assert len(sections) == 400 and len(file["slots"]) == 44
+    steps = run("plan", file, seconds=60).split("\n\n")[1:]
+    assert steps.pop() == "Stopped after step 3.\n" and len(steps) == 3
+    before = {name: total for name, (total, _) in summary(file).items()}
+    for step in steps:
+        label, days, span, weeks = re.match(
+            r"Step \d: (.+) to (\D+) ([\d:-]+)(?:, (\w+) weeks)?\n", step
+        ).groups("weekly")
+        [moved] = sections.pop(label)["meetings"]
+        moved.update(days=days.lower().split(), time=span, weeks=weeks)
+        after = {name: total for name, (total, _) in summary(file).items()}
+        rows = re.findall(r"^   (P\d+) +([\d,]+) +-> +([\d,]+)$", step, re.M)
+        assert {name: (number(old), number(new)) for name, old, new in rows} == {
+            name: (before[name], after[name]) for name in before if before[name] != after[name]
+        }
+        assert all(after[name] > 0 for name in before if before[name] > 0)
+        assert sorted(after.values()) > sorted(before.values())
+        before = after
+
+
 def test_the_sections_that_a_placement_rules_out_are_soon_explained():
     report = run("detail", tight_program(random.Random(1), 6, 6, 24, [PLACEMENT]), seconds=15)
     unused = re.findall(r"^C\d+ \w+ \w+ +0 +0%(.*)$", report, re.M)
@@ -193,5 +251,6 @@ test_counts_match_a_formula()
 test_a_whole_campus_of_buildings_changes_no_count()
 test_each_components_shares_add_up_to_the_total()
 test_the_recommended_move_helps_and_strands_nobody()
+test_a_faculty_is_soon_planned_and_each_step_has_the_summarys_counts(40, 2, 4, True)
 test_the_sections_that_a_placement_rules_out_are_soon_explained()
 test_a_program_that_is_quick_to_count_is_quick_to_explain()
