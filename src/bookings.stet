@@ -28,8 +28,7 @@ fn books_anything(section: Section) -> Bool {
 
 // Returns the earliest two sections that are double-booked after these changes, but not before.
 pub fn first_new_double_booking(catalog: Catalog, changes: [Change]) -> Pair? {
-  moved =
-    changes.map(change => Section { ..catalog.sections[change.section], meetings: change.meetings })
+  moved = changes.map(change => catalog.changed(change))
   if not moved.any(section => books_anything(section)) { return none }
   var first: Pair? = none
   for before in catalog.sections {

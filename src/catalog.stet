@@ -127,6 +127,11 @@ pub fn Catalog.sections_of(self, program: Program, changes: [Change]) -> List<Se
   })
 }
 
+// The section that a change is about, as it would be afterward.
+pub fn Catalog.changed(self, change: Change) -> Section {
+  Section { ..@sections[change.section], meetings: change.meetings }
+}
+
 pub fn Catalog.label(self, section: Section) -> Text {
   "{@component_label(section.component)} {section.name}"
 }

@@ -166,6 +166,32 @@ pub fn Choices.obstacle_to(edit self, section: Section) -> List<ComponentId> {
   @counter.obstacle(open).map(it => @components[it]).filter(id => id != section.component)
 }
 
+// Returns what the program's total would be after each of these changes alone. They're all to one
+// of its components, and `today` is its total now.
+//
+// The changed sections are offered beside today's, and counted in one pass. No timetable has two
+// sections of one component, so a section's share is the same whichever others are offered.
+pub fn totals_after_each(
+  catalog: Catalog,
+  program: Program,
+  today: Nat,
+  changes: [Change],
+) -> List<Nat> {
+  proved require catalog.is_consistent() and catalog.offers(program)
+
+  var versions = catalog.sections_of(program, [])
+  for change in changes { versions.push_unique(catalog.changed(change)) }
+  sections = in_counting_order(versions)
+  attendable = positions_where(sections, section => section.is_attendable(catalog.walks))
+  var counter = Counter(graph_of(program.components, sections, catalog.walks))
+  shares = counter.uses_by_section(attendable)
+  changes.map(change => {
+    lost = sections.find(catalog.sections[change.section]) else panic("the program requires it")
+    gained = sections.find(catalog.changed(change)) else panic("it was added")
+    today.add(shares[gained]).checked_sub(shares[lost]) else panic("a share is part of the total")
+  })
+}
+
 // The graph has these components and sections, in this order, with every conflict and no other.
 spec fn is_graph_of(
   graph: Graph,

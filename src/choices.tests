@@ -1,3 +1,4 @@
+import ./candidates { candidates }
 import ./model
 import ./office
 
@@ -55,4 +56,27 @@ test "the free days agree with the model's timetables" (seed: u64) {
     with_free_day = timetables.count(it => Day.all[..5].any(day => model.is_free(it, day)))
     expect "{choices.leaving_a_weekday_free()}" == "{with_free_day}"
   }
+}
+
+test "changes that are counted together get the totals that they get alone" (seed: u64) {
+  catalog = office.build_catalog(model.random_file(seed))
+
+  // Each change comes twice, and some leave their sections as they are.
+  drawn = candidates(catalog).flat_map(move => move.changes)
+  idle = catalog.sections
+    .filter(it => not it.meetings.is_empty())
+    .map(it => Change { section: it.id, meetings: it.meetings })
+  all = drawn + idle + drawn
+  for program in catalog.programs {
+    for component in program.components {
+      changes = all.filter(change => catalog.changed(change).component == component)
+      expect totals_after_each(catalog, program, total_after(catalog, program, []), changes)
+        == changes.map(change => total_after(catalog, program, [change]))
+    }
+  }
+}
+
+fn total_after(catalog: Catalog, program: Program, changes: [Change]) -> Nat {
+  var choices = Choices(catalog, program, changes)
+  choices.total()
 }

@@ -3,8 +3,8 @@
 import big { Nat }
 import parallel
 import ./bookings { first_new_double_booking }
-import ./catalog { Catalog, Change, Move, Program, other_changes_leave_the_count }
-import ./choices { Choices }
+import ./catalog { Catalog, Change, ComponentId, Move, Program, other_changes_leave_the_count }
+import ./choices { Choices, totals_after_each }
 import ./ranking { Outcome }
 
 // Each program's number of timetables today, and each move's outcome.
@@ -37,15 +37,15 @@ pub fn forecast(catalog: Catalog) -> Forecast {
 
   today = counts_today(catalog)
   recounts = recounts_for(catalog)
-  totals = parallel.map(recounts, ((move_at, program_at)) => {
+  recounted = parallel.map(recounts, ((move_at, program_at)) => {
     total(catalog, catalog.programs[program_at], catalog.moves[move_at].changes)
   })
 
   prove every at, (m, p) in recounts {
-    totals[at].value() == catalog.timetable_count(catalog.programs[p], catalog.moves[m].changes)
+    recounted[at].value() == catalog.timetable_count(catalog.programs[p], catalog.moves[m].changes)
   }
 
-  counts = filled_in(catalog.moves.size, today, recounts, totals)
+  counts = filled_in(catalog.moves.size, today, recounts, recounted)
   outcomes = parallel.filled_by(catalog.moves.size, at => Outcome {
     counts: counts[at],
     double_booking: first_new_double_booking(catalog, catalog.moves[at].changes),
@@ -98,7 +98,7 @@ pub fn programs_touched_by(catalog: Catalog, move: Move) -> List<Size> {
   }
 
   var touched = List<Size>()
-  changed = move.changes.map(change => catalog.sections[change.section].component)
+  changed = components_of(catalog, move)
   for at, program in catalog.programs {
     if changed.any(id => program.components.has(id)) {
       touched.push(at)
@@ -108,6 +108,26 @@ pub fn programs_touched_by(catalog: Catalog, move: Move) -> List<Size> {
   }
 
   touched
+}
+
+// Lists the component of each section that the move changes.
+pub fn components_of(catalog: Catalog, move: Move) -> List<ComponentId> {
+  move.changes.map(change => catalog.sections[change.section].component)
+}
+
+// Returns a program's total after each of these moves, given its total today. It's much quicker if
+// each changes one section, and those are of one component.
+pub fn totals(catalog: Catalog, program: Program, today: Nat, moves: [Move]) -> List<Nat> {
+  proved require catalog.is_consistent() and catalog.offers(program)
+
+  if moves.size > 1
+      and components_of(catalog, moves[0]) is [component]
+      and program.components.has(component)
+      and moves.all(move => components_of(catalog, move) == [component]) {
+    totals_after_each(catalog, program, today, moves.map(move => move.changes[0]))
+  } else {
+    parallel.map(moves, move => total(catalog, program, move.changes))
+  }
 }
 
 pub fn total(catalog: Catalog, program: Program, changes: [Change]) -> Nat {

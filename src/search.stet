@@ -12,6 +12,9 @@ import ./catalog { Catalog, Move, Program }
 import ./moves
 import ./ranking { Outcome, is_better, is_ruled_out }
 
+// A batch's graph of conflicts grows with the square of its size.
+const batch_size = 256
+
 // A move, and each program's number of timetables once it's made.
 pub data Step { move: Move, counts: List<Nat> }
 
@@ -36,7 +39,7 @@ pub fn best_step(catalog: Catalog, today: [Nat]) -> Step? {
       to_beat = outcome.counts
     }
 
-    estimates.count_program(catalog, worst, estimates.rivals(worst, today, to_beat))
+    estimates.count_program(catalog, today, worst, estimates.rivals(worst, today, to_beat))
   }
 }
 
@@ -87,14 +90,29 @@ fn Estimates.count_move(edit self, catalog: Catalog, move_at: Size) {
   for at, program_at in programs { @record(move_at, program_at, totals[at]) }
 }
 
-fn Estimates.count_program(edit self, catalog: Catalog, program_at: Size, rivals: [Size]) {
+fn Estimates.count_program(
+  edit self,
+  catalog: Catalog,
+  today: [Nat],
+  program_at: Size,
+  rivals: [Size],
+) {
   proved require catalog.is_consistent()
 
-  totals = parallel.map(
-    rivals,
-    at => moves.total(catalog, catalog.programs[program_at], catalog.moves[at].changes),
-  )
-  for at, move_at in rivals { @record(move_at, program_at, totals[at]) }
+  alike = rivals.group_by(at => moves.components_of(catalog, catalog.moves[at])).values()
+  batches = alike.flat_map(group => group.chunks(batch_size).map(batch => copy batch))
+  totals = parallel.map(batches, batch => {
+    moves.totals(
+      catalog,
+      catalog.programs[program_at],
+      today[program_at],
+      batch.map(at => catalog.moves[at]),
+    )
+  })
+
+  for batch_at, batch in batches {
+    for at, move_at in batch { @record(move_at, program_at, totals[batch_at][at]) }
+  }
 }
 
 fn Estimates.record(edit self, move_at: Size, program_at: Size, count: Nat) {

@@ -224,6 +224,26 @@ def test_a_faculty_is_soon_planned_and_each_step_has_the_summarys_counts(*shape)
         before = after
 
 
+def test_a_component_of_hundreds_of_sections_is_soon_planned():
+    """Its 396 sections all clash with a fixed class, and each has 88 places to go."""
+    rng = random.Random(1)
+    file = tight_program(rng, 0, 0, 0, [([day], 7 * 60, 50) for day in DAYS[:4]])
+    for section in sections_by_label(file).values():
+        section["fixed"] = True
+    sections = [
+        {"name": f"T{n}", "meetings": [meeting(rng, ["mon"], 7 * 60, 50, "odd")]}
+        for n in range(396)
+    ]
+    file["courses"].append({"name": "C", "components": [{"name": "class", "sections": sections}]})
+    file["programs"][0]["courses"].append("C")
+    file["slots"] = [
+        {"days": [day], "time": f"{hour}:00-{hour}:50"} for day in DAYS[:4] for hour in range(9, 20)
+    ]
+    assert re.findall(r"^Step \d: (.+)$", run("plan", file, seconds=60), re.M) == [
+        f"C class T{n} to Mon 09:00-09:50, odd weeks" for n in range(3)
+    ]
+
+
 def test_the_sections_that_a_placement_rules_out_are_soon_explained():
     report = run("detail", tight_program(random.Random(1), 6, 6, 24, [PLACEMENT]), seconds=15)
     unused = re.findall(r"^C\d+ \w+ \w+ +0 +0%(.*)$", report, re.M)
@@ -252,5 +272,7 @@ test_a_whole_campus_of_buildings_changes_no_count()
 test_each_components_shares_add_up_to_the_total()
 test_the_recommended_move_helps_and_strands_nobody()
 test_a_faculty_is_soon_planned_and_each_step_has_the_summarys_counts(40, 2, 4, True)
+test_a_faculty_is_soon_planned_and_each_step_has_the_summarys_counts(20, 4, 8, False)
+test_a_component_of_hundreds_of_sections_is_soon_planned()
 test_the_sections_that_a_placement_rules_out_are_soon_explained()
 test_a_program_that_is_quick_to_count_is_quick_to_explain()
