@@ -4,7 +4,7 @@ import ./office
 fn expect_pairs_as_listed(file: office.File) {
   catalog = office.build_catalog(file)
   for at, move in catalog.moves {
-    found = first_new_double_booking(catalog, move.changes).map(((a, b)) => {
+    found = first_new_double_booking(catalog, move).map(((a, b)) => {
       "{catalog.label(catalog.sections[a])} and {catalog.label(catalog.sections[b])}"
     })
 

@@ -33,6 +33,7 @@ pub data Change { section: SectionId, meetings: List<Meeting> } where not meetin
 
 // Changes that would be made together, such as the two halves of a swap.
 pub data Move { name: Text, changes: List<Change> }
+  where every j in 0..changes.size, i in 0..j { changes[i].section != changes[j].section }
 
 pub data Catalog {
   walks: Walks = Walks {},

@@ -2,7 +2,7 @@
 
 import big { Nat }
 import parallel
-import ./bookings { first_new_double_booking }
+import ./bookings { first_new_double_booking, is_first_double_booking }
 import ./catalog { Catalog, Change, ComponentId, Move, Program, other_changes_leave_the_count }
 import ./choices { Choices, totals_after_each }
 import ./ranking { Outcome }
@@ -13,6 +13,14 @@ pub data Forecast { today: List<Nat>, outcomes: List<Outcome> }
 pub spec fn are_counts(counts: [Nat], catalog: Catalog, changes: [Change]) -> Bool {
   counts.size == catalog.programs.size and every at, program in catalog.programs {
     counts[at].value() == catalog.timetable_count(program, changes)
+  }
+}
+
+// These are the outcomes of the catalog's moves.
+pub spec fn are_outcomes(outcomes: [Outcome], catalog: Catalog) -> Bool {
+  outcomes.size == catalog.moves.size and every at, move in catalog.moves {
+    are_counts(outcomes[at].counts, catalog, move.changes)
+      and is_first_double_booking(catalog, move.changes, outcomes[at].double_booking)
   }
 }
 
@@ -30,28 +38,56 @@ pub fn counts_today(catalog: Catalog) -> List<Nat> {
 pub fn forecast(catalog: Catalog) -> Forecast {
   proved require catalog.is_consistent()
   claim are_counts(result.today, catalog, [])
-  claim result.outcomes.size == catalog.moves.size
-  claim every at, move in catalog.moves {
-    are_counts(result.outcomes[at].counts, catalog, move.changes)
-  }
+  claim are_outcomes(result.outcomes, catalog)
 
   today = counts_today(catalog)
-  recounts = recounts_for(catalog)
-  recounted = parallel.map(recounts, ((move_at, program_at)) => {
-    total(catalog, catalog.programs[program_at], catalog.moves[move_at].changes)
-  })
+  Forecast { today, outcomes: outcomes_with(catalog, counts_after_each(catalog, today)) }
+}
 
-  prove every at, (m, p) in recounts {
-    recounted[at].value() == catalog.timetable_count(catalog.programs[p], catalog.moves[m].changes)
+// Puts each move's first new double-booking beside its counts.
+pub fn outcomes_with(catalog: Catalog, take counts: List<List<Nat>>) -> List<Outcome> {
+  proved require catalog.is_consistent() and counts.size == catalog.moves.size
+  claim result.size == catalog.moves.size and every at, move in catalog.moves {
+    result[at].counts == (old counts)[at]
+      and is_first_double_booking(catalog, move.changes, result[at].double_booking)
   }
 
-  counts = filled_in(catalog.moves.size, today, recounts, recounted)
-  outcomes = parallel.filled_by(catalog.moves.size, at => Outcome {
-    counts: counts[at],
-    double_booking: first_new_double_booking(catalog, catalog.moves[at].changes),
+  pairs = parallel.map(catalog.moves, move => first_new_double_booking(catalog, move))
+  var outcomes = List<Outcome>()
+  for at, move_counts in take counts {
+    outcomes.push(Outcome { counts: move_counts, double_booking: pairs[at] })
+  }
+
+  outcomes
+}
+
+fn counts_after_each(catalog: Catalog, today: List<Nat>) -> List<List<Nat>> {
+  proved require catalog.is_consistent() and are_counts(today, catalog, [])
+  claim result.size == catalog.moves.size
+    and every at, move in catalog.moves { are_counts(result[at], catalog, move.changes) }
+
+  recounts = recounts_for(catalog)
+  filled_in(catalog.moves.size, today, recounts, recount(catalog, recounts))
+}
+
+// Counts the timetables for each pair of a move's position and a program's.
+pub fn recount(catalog: Catalog, pairs: [(Size, Size)]) -> List<Nat> {
+  proved require catalog.is_consistent()
+  claim result.size == pairs.size and every at, (m, p) in pairs {
+    m < catalog.moves.size
+      and p < catalog.programs.size
+      and result[at].value()
+        == catalog.timetable_count(catalog.programs[p], catalog.moves[m].changes)
+  }
+
+  // The prover can't follow parallel.map here.
+  var counts = List.filled(pairs.size, Nat.zero())
+  counts.parallel_each((at, edit count) => {
+    (move_at, program_at) = pairs[at]
+    count = total(catalog, catalog.programs[program_at], catalog.moves[move_at].changes)
   })
 
-  Forecast { today, outcomes }
+  counts
 }
 
 // Gives each move today's counts, apart from those that were counted again.
@@ -130,7 +166,7 @@ pub fn totals(catalog: Catalog, program: Program, today: Nat, moves: [Move]) -> 
   }
 }
 
-pub fn total(catalog: Catalog, program: Program, changes: [Change]) -> Nat {
+fn total(catalog: Catalog, program: Program, changes: [Change]) -> Nat {
   proved require catalog.is_consistent() and catalog.offers(program)
   claim result.value() == catalog.timetable_count(program, changes)
 

@@ -3,6 +3,7 @@
 import big { Nat }
 import parallel
 import unicode
+import ./bookings { adds_no_double_booking }
 import ./catalog { Catalog, ComponentId, Move, Program, Section, SectionId }
 import ./moves
 import ./planner { StepLimit }
@@ -195,6 +196,9 @@ fn recommendation(catalog: Catalog, move: Move) -> Text {
       catalog.timetable_count(program, move.changes) > 0
     }
   }
+
+  // No two sections are double-booked after it, unless they are today.
+  proved require adds_no_double_booking(catalog, move.changes)
 
   // Some program has more of them.
   proved require any program in catalog.programs {

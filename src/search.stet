@@ -7,7 +7,6 @@
 
 import big { Nat }
 import parallel
-import ./bookings { first_new_double_booking }
 import ./catalog { Catalog, Move, Program }
 import ./moves
 import ./ranking { Outcome, is_better, is_ruled_out }
@@ -53,16 +52,11 @@ fn Estimates.new(catalog: Catalog, today: [Nat]) -> Estimates {
     touched
   })
 
-  outcomes = parallel.filled_by(catalog.moves.size, move_at => Outcome {
-    counts: List.filled_by(today.size, at => if uncounted[move_at].has(at) {
-      ceilings[at]
-    } else {
-      today[at]
-    }),
-    double_booking: first_new_double_booking(catalog, catalog.moves[move_at].changes),
+  counts = uncounted.map(touched => {
+    List.filled_by(today.size, at => if touched.has(at) { ceilings[at] } else { today[at] })
   })
 
-  Estimates { outcomes, uncounted }
+  Estimates { outcomes: moves.outcomes_with(catalog, counts), uncounted }
 }
 
 // Each of a program's timetables is a different subset of its sections, wherever those meet.
@@ -83,10 +77,7 @@ fn Estimates.count_move(edit self, catalog: Catalog, move_at: Size) {
   proved require catalog.is_consistent()
 
   programs = copy @uncounted[move_at]
-  totals = parallel.map(
-    programs,
-    at => moves.total(catalog, catalog.programs[at], catalog.moves[move_at].changes),
-  )
+  totals = moves.recount(catalog, programs.map(program_at => (move_at, program_at)))
   for at, program_at in programs { @record(move_at, program_at, totals[at]) }
 }
 
