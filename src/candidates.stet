@@ -6,6 +6,10 @@ import ./meetings { Meeting, Slot, Weeks }
 // Lists the office's own moves, and then each movable section in each slot that fits it. The
 // earliest wins a tie, so the order matters.
 pub fn candidates(catalog: Catalog) -> List<Move> {
+  proved require catalog.is_consistent()
+  claim catalog.moves.is_prefix_of(result)
+  claim every move in result[catalog.moves.size..] { only_reschedules(catalog, move) }
+
   var moves = copy catalog.moves
   for section in catalog.sections {
     if not section.is_movable { continue }
@@ -18,6 +22,17 @@ pub fn candidates(catalog: Catalog) -> List<Move> {
   }
 
   moves
+}
+
+// The move changes one section, which is movable, and leaves it in its building and its room.
+pub spec fn only_reschedules(catalog: Catalog, move: Move) -> Bool {
+  [change] = move.changes else return false
+  section = catalog.sections.get(Int(change.section)) else return false
+  section.is_movable
+    and section.meetings.first() is some(today)
+    and every meeting in change.meetings {
+      meeting.building == today.building and meeting.room == today.room
+    }
 }
 
 // A movable section has a meeting for each of its days, and they differ in nothing else.

@@ -8,7 +8,9 @@ import ./catalog {
   Catalog, Change, ComponentId, Program, Section, can_combine, fit_together, has_no_repeats,
   is_selection, is_timetable, valid_timetables,
 }
-import ./counter { Counter, Graph, Problem, nothing_open, taken_or_skipped, without, without_one }
+import ./counter {
+  Counter, Graph, Problem, nothing_open, same_uses, taken_or_skipped, without, without_one,
+}
 import ./meetings { Day, Walks, weekdays }
 
 // The counter knows a section by its position in `sections`.
@@ -178,16 +180,47 @@ pub fn totals_after_each(
   changes: [Change],
 ) -> List<Nat> {
   proved require catalog.is_consistent() and catalog.offers(program)
+  proved require today.value() == catalog.timetable_count(program, [])
+  proved require every change in changes { Int(change.section) < catalog.sections.size }
+  proved require every a in changes, b in changes {
+    catalog.sections[a.section].component == catalog.sections[b.section].component
+  }
+
+  claim result.size == changes.size and every at, change in changes {
+    result[at].value() == catalog.timetable_count(program, [change])
+  }
 
   var versions = catalog.sections_of(program, [])
-  for change in changes { versions.push_unique(catalog.changed(change)) }
+  prove every change in changes {
+    are_versions(versions, catalog, program, catalog.sections[change.section].component)
+  }
+
+  for change in changes {
+    invariant every it in changes {
+      are_versions(versions, catalog, program, catalog.sections[it.section].component)
+    }
+
+    versions.push_unique(catalog.changed(change))
+  }
+
   sections = in_counting_order(versions)
+  prove every it in changes {
+    are_versions(sections, catalog, program, catalog.sections[it.section].component)
+  }
+
   attendable = positions_where(sections, section => section.is_attendable(catalog.walks))
   var counter = Counter(graph_of(program.components, sections, catalog.walks))
   shares = counter.uses_by_section(attendable)
   changes.map(change => {
     lost = sections.find(catalog.sections[change.section]) else panic("the program requires it")
     gained = sections.find(catalog.changed(change)) else panic("it was added")
+    prove is_graph_of(counter.graph, program.components, sections, catalog.walks)
+    prove sections[lost] == catalog.sections[change.section]
+    prove sections[gained] == sections[lost].after([change])
+    prove are_versions(sections, catalog, program, sections[lost].component)
+    proof one_share_for_another(
+      catalog, program, change, sections, counter.graph, attendable, lost, gained,
+    )
     today.add(shares[gained]).checked_sub(shares[lost]) else panic("a share is part of the total")
   })
 }

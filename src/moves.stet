@@ -151,18 +151,27 @@ pub fn components_of(catalog: Catalog, move: Move) -> List<ComponentId> {
   move.changes.map(change => catalog.sections[change.section].component)
 }
 
-// Returns a program's total after each of these moves, given its total today. It's much quicker if
-// each changes one section, and those are of one component.
-pub fn totals(catalog: Catalog, program: Program, today: Nat, moves: [Move]) -> List<Nat> {
-  proved require catalog.is_consistent() and catalog.offers(program)
+// Returns a program's total after each of the moves at these positions, given its total today. It's
+// much quicker if each changes one section, and those are of one component.
+pub fn totals(catalog: Catalog, program_at: Size, today: Nat, batch: [Size]) -> List<Nat> {
+  proved require catalog.is_consistent() and program_at < catalog.programs.size
+  proved require today.value() == catalog.timetable_count(catalog.programs[program_at], [])
+  claim result.size == batch.size and every at, move_at in batch {
+    move_at < catalog.moves.size
+      and result[at].value()
+        == catalog.timetable_count(catalog.programs[program_at], catalog.moves[move_at].changes)
+  }
 
-  if moves.size > 1
-      and components_of(catalog, moves[0]) is [component]
-      and program.components.has(component)
-      and moves.all(move => components_of(catalog, move) == [component]) {
-    totals_after_each(catalog, program, today, moves.map(move => move.changes[0]))
+  program = catalog.programs[program_at]
+  changed = batch.map(at => components_of(catalog, catalog.moves[at]))
+  if changed is [[component], _, ..]
+      and changed.all(it => it == [component])
+      and program.components.has(component) {
+    changes = batch.map(at => catalog.moves[at].changes[0])
+    prove every at, move_at in batch { catalog.moves[move_at].changes == [changes[at]] }
+    totals_after_each(catalog, program, today, changes)
   } else {
-    parallel.map(moves, move => total(catalog, program, move.changes))
+    recount(catalog, batch.map(move_at => (move_at, program_at)))
   }
 }
 

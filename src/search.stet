@@ -5,31 +5,69 @@
 // the best as soon as all its counts are exact. The worst-served programs settle most moves, and
 // those are usually the quickest to count.
 
+part proofs/search
+
 import big { Nat }
 import parallel
-import ./catalog { Catalog, Move, Program }
-import ./moves
-import ./ranking { Outcome, is_better, is_ruled_out }
+import ./bookings { adds_no_double_booking, is_first_double_booking }
+import ./catalog { Catalog, Program, count_is_at_most }
+import ./moves { are_counts, are_outcomes }
+import ./ranking {
+  Outcome, advice_survives_hope, improves_on, is_at_most, is_better, is_first_best, is_ruled_out,
+  keeps_all_workable,
+}
 
 // A batch's graph of conflicts grows with the square of its size.
 const batch_size = 256
 
-// A move, and each program's number of timetables once it's made.
-pub data Step { move: Move, counts: List<Nat> }
+// A move's position, and each program's number of timetables once it's made.
+pub data Best { at: Size, counts: List<Nat> }
 
 data Estimates {
   outcomes: List<Outcome>,      // for each move, the best that it could do
   uncounted: List<List<Size>>,  // for each move, the programs that aren't exact, worst served first
 }
 
-pub fn best_step(catalog: Catalog, today: [Nat]) -> Step? {
-  proved require catalog.is_consistent()
+spec fn Estimates.are_fair(self, catalog: Catalog) -> Bool {
+  @outcomes.size == catalog.moves.size
+    and @uncounted.size == catalog.moves.size
+    and (every m, move in catalog.moves {
+      @outcomes[m].counts.size == catalog.programs.size
+        and is_first_double_booking(catalog, move.changes, @outcomes[m].double_booking)
+    })
+    and every m, move in catalog.moves, p, program in catalog.programs {
+      (estimate, exact) =
+        (@outcomes[m].counts[p].value(), catalog.timetable_count(program, move.changes))
+      estimate == exact or (estimate > exact and @uncounted[m].has(p))
+    }
+}
+
+pub fn best_move(catalog: Catalog, today: [Nat]) -> Best? {
+  proved require catalog.is_consistent() and are_counts(today, catalog, [])
+
+  // The move is safe and an improvement, and its counts are exact.
+  claim if result is some(best) {
+    best.at < catalog.moves.size
+      and are_counts(best.counts, catalog, catalog.moves[best.at].changes)
+      and adds_no_double_booking(catalog, catalog.moves[best.at].changes)
+      and keeps_all_workable(today, best.counts)
+      and improves_on(best.counts, today)
+  }
+
+  // It's the advice that a full forecast would give.
+  claim every outcomes: List<Outcome> {
+    if are_outcomes(outcomes, catalog) { is_first_best(today, outcomes, result?.at) }
+  }
 
   var estimates = Estimates(catalog, today), to_beat = copy today
   loop {
-    leader = try ranking.recommend(today, estimates.outcomes)
+    invariant estimates.are_fair(catalog)
+
+    advice = ranking.recommend(today, estimates.outcomes)
+    proof exact_advice_is_right(catalog, today, estimates, advice)
+    leader = try advice
     worst = estimates.uncounted[leader].first()
-      else return Step { move: catalog.moves[leader], counts: estimates.outcomes[leader].counts }
+      else return Best { at: leader, counts: estimates.outcomes[leader].counts }
 
     // Once the leader is exact, no move that looks worse than it has to be counted at all.
     estimates.count_move(catalog, leader)
@@ -43,25 +81,52 @@ pub fn best_step(catalog: Catalog, today: [Nat]) -> Step? {
 }
 
 fn Estimates.new(catalog: Catalog, today: [Nat]) -> Estimates {
-  proved require catalog.is_consistent()
+  proved require catalog.is_consistent() and are_counts(today, catalog, [])
+  claim result.are_fair(catalog)
 
   ceilings = catalog.programs.map(program => ceiling(catalog, program))
-  uncounted = parallel.map(catalog.moves, move => {
+  uncounted = catalog.moves.map(move => {
     var touched = moves.programs_touched_by(catalog, move)
     touched.sort_with((a, b) => today[a].compare(today[b]) < 0)
     touched
   })
 
+  prove every m, move in catalog.moves, p, program in catalog.programs {
+    uncounted[m].has(p) or moves.is_untouched(catalog, program, move)
+  }
+
   counts = uncounted.map(touched => {
     List.filled_by(today.size, at => if touched.has(at) { ceilings[at] } else { today[at] })
   })
+
+  prove every move in catalog.moves, p, program in catalog.programs {
+    catalog.timetable_count(program, move.changes) <= ceilings[p].value()
+  }
 
   Estimates { outcomes: moves.outcomes_with(catalog, counts), uncounted }
 }
 
 // Each of a program's timetables is a different subset of its sections, wherever those meet.
 fn ceiling(catalog: Catalog, program: Program) -> Nat {
-  Nat.from_u64(1).shl(catalog.sections.count(section => program.components.has(section.component)))
+  claim every move in catalog.moves {
+    catalog.timetable_count(program, move.changes) <= result.value()
+  }
+
+  required = catalog.sections.count(section => program.components.has(section.component))
+  prove every move in catalog.moves {
+    catalog.timetable_count(program, move.changes) <= Int(2).power(required)
+  } by {
+    count_is_at_most(catalog, program, move.changes)
+  }
+
+  var subsets = Nat.from_u64(1)
+  for done in 0..required {
+    invariant subsets.value() == Int(2).power(done)
+
+    subsets = subsets.add(subsets)
+  }
+
+  subsets
 }
 
 // Lists the moves that aren't yet counted for this program, and could do as well as `to_beat`.
@@ -74,11 +139,12 @@ fn Estimates.rivals(self, program_at: Size, today: [Nat], to_beat: [Nat]) -> Lis
 }
 
 fn Estimates.count_move(edit self, catalog: Catalog, move_at: Size) {
-  proved require catalog.is_consistent()
+  proved require catalog.is_consistent() and @are_fair(catalog)
+  claim @are_fair(catalog)
 
-  programs = copy @uncounted[move_at]
-  totals = moves.recount(catalog, programs.map(program_at => (move_at, program_at)))
-  for at, program_at in programs { @record(move_at, program_at, totals[at]) }
+  pairs = @uncounted[move_at].map(program_at => (move_at, program_at))
+  totals = moves.recount(catalog, pairs)
+  for at, (m, p) in pairs { @record(catalog, m, p, totals[at]) }
 }
 
 fn Estimates.count_program(
@@ -88,25 +154,36 @@ fn Estimates.count_program(
   program_at: Size,
   rivals: [Size],
 ) {
-  proved require catalog.is_consistent()
+  proved require catalog.is_consistent() and are_counts(today, catalog, []) and @are_fair(catalog)
+  require program_at < catalog.programs.size
+  claim @are_fair(catalog)
 
-  alike = rivals.group_by(at => moves.components_of(catalog, catalog.moves[at])).values()
-  batches = alike.flat_map(group => group.chunks(batch_size).map(batch => copy batch))
-  totals = parallel.map(batches, batch => {
-    moves.totals(
-      catalog,
-      catalog.programs[program_at],
-      today[program_at],
-      batch.map(at => catalog.moves[at]),
-    )
+  batches = in_batches(catalog, rivals)
+  var totals = List.filled(batches.size, List<Nat>())
+  totals.parallel_each((at, edit counts) => {
+    counts = moves.totals(catalog, program_at, today[program_at], batches[at])
   })
 
   for batch_at, batch in batches {
-    for at, move_at in batch { @record(move_at, program_at, totals[batch_at][at]) }
+    for at, move_at in batch { @record(catalog, move_at, program_at, totals[batch_at][at]) }
   }
 }
 
-fn Estimates.record(edit self, move_at: Size, program_at: Size, count: Nat) {
+// Puts together the moves that change the same components.
+fn in_batches(catalog: Catalog, positions: [Size]) -> List<List<Size>> {
+  alike = positions.group_by(at => moves.components_of(catalog, catalog.moves[at])).values()
+  alike.flat_map(group => group.chunks(batch_size).map(batch => copy batch))
+}
+
+// Only the claims read `catalog`.
+fn Estimates.record(edit self, catalog: Catalog, move_at: Size, program_at: Size, count: Nat) {
+  proved require @are_fair(catalog)
+    and move_at < catalog.moves.size
+    and program_at < catalog.programs.size
+  proved require count.value()
+    == catalog.timetable_count(catalog.programs[program_at], catalog.moves[move_at].changes)
+  claim @are_fair(catalog)
+
   @outcomes[move_at].counts[program_at] = count
   @uncounted[move_at].retain(at => at != program_at)
 }

@@ -2,11 +2,13 @@ import ./candidates { candidates }
 import ./model
 import ./office
 
-test "the step is the move that's recommended when every candidate is counted in full" (seed: u64) {
+test "the best move is the one that's recommended when every candidate is counted in full" (
+  seed: u64,
+) {
   read = office.build_catalog(model.random_file(seed))
   catalog = Catalog { ..read, moves: candidates(read) }
   moves.Forecast { today, outcomes } = moves.forecast(catalog)
-  expected = ranking.recommend(today, outcomes)
-    .map(best => Step { move: catalog.moves[best], counts: outcomes[best].counts })
-  expect best_step(catalog, today) == expected
+  expected =
+    ranking.recommend(today, outcomes).map(best => Best { at: best, counts: outcomes[best].counts })
+  expect best_move(catalog, today) == expected
 }

@@ -83,3 +83,35 @@ pub proof fn other_changes_leave_the_count(catalog: Catalog, program: Program, c
     [],
   )
 }
+
+// Each required section is either in a timetable or not.
+proof fn at_most_every_subset(
+  offered: [Section],
+  components: [ComponentId],
+  walks: Walks,
+  taken: [Section],
+) {
+  decreases offered.size
+  claim valid_timetables(offered, components, walks, taken).size
+    <= Int(2).power(offered.count(section => components.has(section.component)))
+
+  if offered.size > 0 {
+    (others, last) = (offered[..offered.size - 1], offered[offered.size - 1])
+    at_most_every_subset(others, components, walks, taken)
+    if components.has(last.component) {
+      at_most_every_subset(others, components, walks, taken + [last])
+    } else {
+      none_with_an_extra(others, components, walks, taken + [last])
+    }
+  }
+}
+
+pub proof fn count_is_at_most(catalog: Catalog, program: Program, changes: [Change]) {
+  spec required = catalog.sections.count(section => program.components.has(section.component))
+  claim catalog.timetable_count(program, changes) <= Int(2).power(required)
+
+  after = catalog.sections_after(changes)
+  prove every at, section in catalog.sections { after[at].component == section.component }
+  prove after.count(section => program.components.has(section.component)) == required
+  at_most_every_subset(after, program.components, catalog.walks, [])
+}

@@ -66,3 +66,70 @@ proof fn improves_by_way_of(a: [Nat], b: [Nat], c: [Nat]) {
     }
   }
 }
+
+// No program has more timetables in `a` than in `b`.
+pub spec fn is_at_most(a: [Nat], b: [Nat]) -> Bool {
+  a.size == b.size and every at in 0..a.size { a[at].value() <= b[at].value() }
+}
+
+proof fn more_is_no_worse(a: [Nat], b: [Nat]) {
+  require is_at_most(a, b)
+  claim not improves_on(a, b)
+
+  prove every level: Nat { held_to(b, level) <= held_to(a, level) }
+}
+
+// A lead is kept if the leader gains timetables, or the other loses some.
+proof fn lead_is_kept(a: [Nat], b: [Nat], more: [Nat], less: [Nat]) {
+  require is_at_most(a, more), is_at_most(less, b)
+  claim if improves_on(a, b) { improves_on(more, less) }
+
+  more_is_no_worse(a, more)
+  more_is_no_worse(less, b)
+  improves_by_way_of(a, more, b)
+  improves_by_way_of(more, less, b)
+}
+
+// The advice is the same if the outcomes that aren't chosen are made to look better than they are.
+pub proof fn advice_survives_hope(
+  today: [Nat],
+  hopes: [Outcome],
+  outcomes: [Outcome],
+  chosen: Size?,
+) {
+  require hopes.size == outcomes.size, is_first_best(today, hopes, chosen)
+  require every at, outcome in outcomes {
+    is_at_most(outcome.counts, hopes[at].counts)
+      and (outcome.double_booking is none) == (hopes[at].double_booking is none)
+  }
+
+  require if chosen is some(best) {
+    best < hopes.size and is_at_most(hopes[best].counts, outcomes[best].counts)
+  }
+
+  claim is_first_best(today, outcomes, chosen)
+
+  prove every at, outcome in outcomes {
+    if is_safe(today, outcome) { is_safe(today, hopes[at]) }
+  }
+
+  if chosen is some(best) {
+    prove every at, outcome in outcomes {
+      (if improves_on(outcome.counts, outcomes[best].counts) {
+        improves_on(hopes[at].counts, hopes[best].counts)
+      })
+        and if improves_on(hopes[best].counts, hopes[at].counts) {
+          improves_on(outcomes[best].counts, outcome.counts)
+        }
+    } by {
+      lead_is_kept(outcome.counts, outcomes[best].counts, hopes[at].counts, hopes[best].counts)
+      lead_is_kept(hopes[best].counts, hopes[at].counts, outcomes[best].counts, outcome.counts)
+    }
+  } else {
+    prove every at, outcome in outcomes {
+      if improves_on(outcome.counts, today) { improves_on(hopes[at].counts, today) }
+    } by {
+      lead_is_kept(outcome.counts, today, hopes[at].counts, today)
+    }
+  }
+}

@@ -114,3 +114,19 @@ proof fn uses_after_splitting(graph: Graph, whole: Problem, a: Problem, b: Probl
     graph.size(),
   )
 }
+
+// A section's uses don't depend on which others of its component are open.
+pub proof fn same_uses(graph: Graph, a: Problem, b: Problem, section: Int) {
+  require graph.is_well_formed(), graph.fits(a), graph.fits(b), 0 <= section < graph.size()
+  require every component in 0..graph.members.size { a.needed[component] == b.needed[component] }
+  require every at in 0..graph.size() {
+    a.open[at] == b.open[at]
+      or (at != section and graph.component_of[at] == graph.component_of[section])
+  }
+
+  claim graph.uses(a, section) == graph.uses(b, section)
+
+  taken_or_skipped(graph, a, section, graph.size())
+  taken_or_skipped(graph, b, section, graph.size())
+  same_below(graph, graph.taking(a, section), graph.taking(b, section), graph.size())
+}
