@@ -191,10 +191,6 @@ pub fn totals_after_each(
   }
 
   var versions = catalog.sections_of(program, [])
-  prove every change in changes {
-    are_versions(versions, catalog, program, catalog.sections[change.section].component)
-  }
-
   for change in changes {
     invariant every it in changes {
       are_versions(versions, catalog, program, catalog.sections[it.section].component)
@@ -214,10 +210,6 @@ pub fn totals_after_each(
   changes.map(change => {
     lost = sections.find(catalog.sections[change.section]) else panic("the program requires it")
     gained = sections.find(catalog.changed(change)) else panic("it was added")
-    prove is_graph_of(counter.graph, program.components, sections, catalog.walks)
-    prove sections[lost] == catalog.sections[change.section]
-    prove sections[gained] == sections[lost].after([change])
-    prove are_versions(sections, catalog, program, sections[lost].component)
     proof one_share_for_another(
       catalog, program, change, sections, counter.graph, attendable, lost, gained,
     )

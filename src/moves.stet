@@ -168,7 +168,6 @@ pub fn totals(catalog: Catalog, program_at: Size, today: Nat, batch: [Size]) -> 
       and changed.all(it => it == [component])
       and program.components.has(component) {
     changes = batch.map(at => catalog.moves[at].changes[0])
-    prove every at, move_at in batch { catalog.moves[move_at].changes == [changes[at]] }
     totals_after_each(catalog, program, today, changes)
   } else {
     recount(catalog, batch.map(move_at => (move_at, program_at)))

@@ -61,6 +61,7 @@ pub fn best_move(catalog: Catalog, today: [Nat]) -> Best? {
 
   var estimates = Estimates(catalog, today), to_beat = copy today
   loop {
+    // No estimate is too low, and only an uncounted one is too high.
     invariant estimates.are_fair(catalog)
 
     advice = ranking.recommend(today, estimates.outcomes)

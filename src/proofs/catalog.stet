@@ -111,7 +111,5 @@ pub proof fn count_is_at_most(catalog: Catalog, program: Program, changes: [Chan
   claim catalog.timetable_count(program, changes) <= Int(2).power(required)
 
   after = catalog.sections_after(changes)
-  prove every at, section in catalog.sections { after[at].component == section.component }
-  prove after.count(section => program.components.has(section.component)) == required
   at_most_every_subset(after, program.components, catalog.walks, [])
 }

@@ -80,13 +80,6 @@ proof fn bad_start(setting: Setting, open: BitSet, taken: [Section], end: Int) {
   }
 }
 
-proof fn at_most_one_of(taken: [Section], component: ComponentId) {
-  require every j in 0..taken.size, i in 0..j { taken[i].component != taken[j].component }
-  claim taken.count(it => it.component == component) <= 1
-
-  if taken.size > 0 { at_most_one_of(taken[..taken.size - 1], component) }
-}
-
 proof fn all_decided(setting: Setting, problem: Problem, open: BitSet, taken: [Section]) {
   require setting.may_open(open),
     setting.is_fair_start(open, taken),
@@ -94,9 +87,6 @@ proof fn all_decided(setting: Setting, problem: Problem, open: BitSet, taken: [S
   claim setting.graph.ways(problem) == setting.completions(open, taken, 0)
 
   nothing_open(setting.graph, problem, setting.graph.size())
-  prove every id in setting.components { taken.count(it => it.component == id) <= 1 } by {
-    at_most_one_of(taken, id)
-  }
 }
 
 // Goes through the offered sections as valid_timetables does. The counter's order may differ, since

@@ -24,5 +24,4 @@ proof fn step_is_sound(catalog: Catalog, now: Catalog, earlier: [Step], counts: 
   claim is_sound(catalog, earlier, step)
 
   prove now.sections_after([]) == catalog.sections_after(before)
-  prove now.sections_after(step.move.changes) == catalog.sections_after(step.move.changes + before)
 }

@@ -75,8 +75,6 @@ pub spec fn is_at_most(a: [Nat], b: [Nat]) -> Bool {
 proof fn more_is_no_worse(a: [Nat], b: [Nat]) {
   require is_at_most(a, b)
   claim not improves_on(a, b)
-
-  prove every level: Nat { held_to(b, level) <= held_to(a, level) }
 }
 
 // A lead is kept if the leader gains timetables, or the other loses some.
@@ -85,8 +83,10 @@ proof fn lead_is_kept(a: [Nat], b: [Nat], more: [Nat], less: [Nat]) {
   claim if improves_on(a, b) { improves_on(more, less) }
 
   more_is_no_worse(a, more)
-  more_is_no_worse(less, b)
   improves_by_way_of(a, more, b)
+
+  // The same goes for the other side.
+  more_is_no_worse(less, b)
   improves_by_way_of(more, less, b)
 }
 
@@ -109,10 +109,6 @@ pub proof fn advice_survives_hope(
 
   claim is_first_best(today, outcomes, chosen)
 
-  prove every at, outcome in outcomes {
-    if is_safe(today, outcome) { is_safe(today, hopes[at]) }
-  }
-
   if chosen is some(best) {
     prove every at, outcome in outcomes {
       (if improves_on(outcome.counts, outcomes[best].counts) {
@@ -123,13 +119,6 @@ pub proof fn advice_survives_hope(
         }
     } by {
       lead_is_kept(outcome.counts, outcomes[best].counts, hopes[at].counts, hopes[best].counts)
-      lead_is_kept(hopes[best].counts, hopes[at].counts, outcomes[best].counts, outcome.counts)
-    }
-  } else {
-    prove every at, outcome in outcomes {
-      if improves_on(outcome.counts, today) { improves_on(hopes[at].counts, today) }
-    } by {
-      lead_is_kept(outcome.counts, today, hopes[at].counts, today)
     }
   }
 }

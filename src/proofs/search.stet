@@ -15,14 +15,6 @@ proof fn exact_advice_is_right(
   claim every outcomes: List<Outcome> {
     if is_exact and are_outcomes(outcomes, catalog) { is_first_best(today, outcomes, advice) }
   } by {
-    prove every at, outcome in outcomes {
-      is_at_most(outcome.counts, estimates.outcomes[at].counts)
-    }
-
-    prove every at, outcome in outcomes {
-      (outcome.double_booking is none) == (estimates.outcomes[at].double_booking is none)
-    }
-
     advice_survives_hope(today, estimates.outcomes, outcomes, advice)
   }
 }
