@@ -1,6 +1,6 @@
 # Timetables Left to Students
 
-A university's timetable can look fine while it leaves chemistry students one workable week. This command counts the clash-free timetables that are open to each degree program, lists the sections that nobody can use, and says which proposed move would restore the most choice.
+A university's timetable can look fine while it leaves chemistry students one workable week. This command counts the clash-free timetables that are open to each degree program, lists the sections that nobody can use, says which proposed move would restore the most choice, and plans moves around rooms and teachers.
 
 ## Running it
 Build it with `stet build -o tmp/timetables`. Each command reads the office's file, or standard input for `-`.
@@ -18,7 +18,7 @@ Build it with `stet build -o tmp/timetables`. Each command reads the office's fi
 
     $ tmp/timetables detail examples/science.json --program Chemistry
 
-`moves` ranks the proposed moves by the number of timetables that the worst-served program would have. A tie goes to the next worst, and so on. A move that takes away a program's last timetable is ruled out, and listed last.
+`moves` ranks the proposed moves by the number of timetables that the worst-served program would have. A tie goes to the next worst, and so on. A move that takes away a program's last timetable is ruled out, and listed last. So is one that leaves two sections double-booked that aren't today. That means in one room at overlapping times in the same week, or with one teacher and clashing as they would for a student, walk included. Unrequired courses count too, and today's double-bookings may stay.
 
     $ tmp/timetables moves examples/science.json
     Worst served today: Chemistry, with 1 timetable
@@ -29,6 +29,27 @@ Build it with `stet build -o tmp/timetables`. Each command reads the office's fi
     …
     Recommended: Start the physics lecture at 10:30
 
+`plan` makes up to three steps, or `--steps N`. Each is the candidate that `moves` would recommend once the earlier steps were made, so you can stop following it anywhere. No section is changed twice, and it stops early when nothing helps.
+
+    $ tmp/timetables plan examples/science.json
+    Worst served today: Chemistry, with 1 timetable
+
+    Step 1: Start the physics lecture at 10:30
+       Worst served: Biology, with 3 timetables
+       Chemistry  1  ->  13
+
+    Step 2: Hold the biology lab on Monday
+       Worst served: Biology, with 5 timetables
+       Biology  3  ->  5
+
+    No further move helps.
+
+The candidates are these, and the earliest wins a tie:
+1. Your own moves, which may change a fixed section.
+2. Each section that isn't `fixed` and has exactly one entry in `meetings`, put into each of the `slots` that has as many days and the same length. It keeps its building, room, teachers and links. A weekly section stays weekly, and one in odd or even weeks tries each slot in its own weeks and then in the others. Such a step reads `CHEM101 lab L1 to Tue Thu 14:00-17:00, even weeks`.
+
+**A gain that needs two moves at once is only found if you propose them as one.** Each step has to help by itself, so `plan` won't swap two sections, or clear a room for a later step.
+
 It exits with 1 for a mistake in the file, 2 for a wrong command or a file that can't be read, and 3 if its output can't be written.
 
 ## The office's file
@@ -37,9 +58,11 @@ It exits with 1 for a mistake in the file, 2 for a wrong command or a file that 
   "buildings": ["Main", "Science", "Library"],
   "walks": [{"from": "Main", "to": "Science", "minutes": 10}],
   "default_walk_minutes": 15,
+  "slots": [{"days": ["mon", "wed"], "time": "10:00-10:50"}],
   "courses": [{"name": "CHEM101", "components": [
     {"name": "lecture", "sections": [
-      {"name": "A", "meetings": [{"days": ["mon", "wed"], "time": "09:00-09:50", "building": "Main"}]}
+      {"name": "A", "teachers": ["Dr Okafor"], "fixed": true,
+       "meetings": [{"days": ["mon", "wed"], "time": "09:00-09:50", "building": "Main", "room": "101"}]}
     ]},
     {"name": "lab", "sections": [
       {"name": "L1", "linked_to": ["A"],
@@ -62,12 +85,16 @@ It exits with 1 for a mistake in the file, 2 for a wrong command or a file that 
 - **With a default walk and no `buildings`, a building that's misspelled in a meeting can still go unnoticed,** and its walks then take the default. List `buildings` to catch that.
 - The direct walk has to fit between two classes even with a third between them. So a long walk can rule out a week that a student could keep by way of the middle class's building.
 - No walk is checked from Sunday night into Monday. A class that ends at 24:00 on Sunday goes with one at 00:00 on Monday, however far apart they are.
-- A move replaces all the meetings of each section that it changes, so a swap is one move with two changes. Each move is judged alone.
+- A move replaces all the meetings of each section that it changes, so a swap is one move with two changes. `moves` judges each move alone, with all its changes made.
 - A move can't cancel a section, so a change with no meetings is refused. A section that's listed under its course with no meetings fits any timetable, and a move may give it some.
-- `buildings`, `walks`, `default_walk_minutes`, `linked_to` and `moves` are optional.
+- A `room` is known by its building and its name. Give it in a move's meetings too, or they have none. **A misspelled room or teacher is taken for another one,** so its double-bookings go unnoticed.
+- `slots` is the grid of teaching times, and only `plan` uses it. A slot that's listed twice, with its days in any order, is refused, and so is a teacher who's listed twice in one section.
+- `buildings`, `walks`, `default_walk_minutes`, `linked_to`, `moves`, `room`, `teachers`, `fixed` and `slots` are optional. The last four change no count.
 
 ## Speed
 Counts are exact at any size. Unrelated components are counted apart and multiplied, repeated subproblems are reused, and programs are shared among the cores. On four cores, a made-up university of 1,000 courses, 200 programs and 200 moves takes about a second for each command. A move is counted again for each program that requires its course, so `moves` took 26 seconds when each move touched a third of the programs.
+
+`plan` counts a candidate only while it could still be the best. With 400 sections, 20 programs of five courses and 44 slots, three steps took from a quarter of a second to 5 seconds wherever `summary` took under a second. Where the programs have billions of timetables among 15 components, `summary` took 6 to 13 seconds and `plan` 40 to 50. With 20 components each, `summary` took 25 seconds, and `plan` was stopped after 100 seconds and 15 GB. The university of 1,000 courses with 44 slots took 106 seconds and 3 GB.
 
 Time and memory grow exponentially with the number of components that compete for the same hours in one program. Fifteen, with up to 30 sections each, took 2 seconds. Eighteen took 20 seconds and 3 GB, for 954 billion timetables. Explaining a dead end usually adds little to that.
 
@@ -79,9 +106,13 @@ Most of the proofs start from the catalog that's read from the file, and they en
 - Every counted timetable has exactly one section of each required component, no other sections, and follows its links. It never has a student in two places at once, and leaves time to walk from each class to every later one that week.
 - The counts are exact. Every such timetable is counted once in its program's total, in the share of each of its sections, under each day that it leaves free, and among those with a free weekday.
 - Each move's count for each program is the number of such timetables once that move is made. That includes the programs that aren't counted again.
-- The move that's printed as recommended leaves a timetable to every program that has one, and gives some program more.
-- A move is chosen exactly when a safe one is better than today, judged by the worst-served program, then the next worst, and so on. No safe move is better than the chosen one, and no earlier safe one ties with it.
+- A move is found to double-book exactly when it leaves two sections double-booked that weren't, and the pair that's found is the earliest.
+- The move that's printed as recommended leaves a timetable to every program that has one, double-books no two sections that aren't today, and gives some program more.
+- A move is safe if it takes away no last timetable and adds no double-booking. A move is chosen exactly when a safe one is better than today, judged by the worst-served program, then the next worst, and so on. No safe move is better than the chosen one, and no earlier safe one ties with it.
 - Each move's verdict follows that same comparison. The ranking has every move once, with the safe ones first and from best to worst.
+- After each step of a plan, the counts are exact, every program that had a timetable before that step has one, and no two sections are double-booked that aren't today. No section is changed twice.
+- Of the candidates that it's given, the search for a step picks the one that `moves` would recommend, and picks none only if `moves` wouldn't.
+- A candidate that isn't one of the office's moves changes one section, which was read as movable, and keeps its building and room.
 - A catalog that's read lists each section once, under its own component, and no program requires a component twice. The counts rely on that.
 - If a file that lists its buildings is accepted, both ends of each of its walks are on the list, and so is the building of every class in the catalog, today or after a move.
 - If a file with a default walk and no such list is accepted, some class in the catalog meets at each end of each of its walks, today or after a move. Neither of these two checks refuses a file that keeps its rule.
@@ -91,9 +122,10 @@ Most of the proofs start from the catalog that's read from the file, and they en
 **Ruled out by a type:** a move can't hold a change with no meetings, so no such move is ranked or recommended.
 
 **Only tested:**
-- That the catalog says what the file does: its times, walks, links, requirements and moves. Also the refusal of a file with any other mistake, and every refusal's message and exit code.
+- That the catalog says what the file does: its times, walks, links, rooms, teachers, requirements, moves and slots, and which sections are movable. Also the refusal of a file with any other mistake, and every refusal's message and exit code.
 - Printing the reports, which includes the percentages, naming the worst served, and gathering the shares into the list of sections that nobody can use.
 - The components that are blamed for an unused section, or for a program with no timetable.
+- That a plan's candidates are all there, in order and at the slots' times, and that it goes on until its limit or until none helps.
 - The order of moves that tie in the ranking, and of those that are ruled out.
 
-The tests compare the counts, the unusable sections, the blame, the shown timetable and the advice with a plain model that lists every timetable of small random universities. Those have walks past midnight, within a building and between classes that aren't neighbors, and links in both directions. Large inputs are checked against a formula, and for shares that add up. Drawn programs that are quick to count have to be quick to explain.
+The tests compare the counts, the unusable sections, the blame, the shown timetable, the double-bookings, the advice and the plans with a plain model that lists every timetable of small random universities. Those have walks past midnight, within a building and between classes that aren't neighbors, and links in both directions. Large inputs are checked against a formula, and for shares that add up. Each step of a 400-section faculty's plan is checked against `summary`. Drawn programs that are quick to count have to be quick to explain.
