@@ -94,7 +94,7 @@ It exits with 1 for a mistake in the file, 2 for a wrong command or a file that 
 ## Speed
 Counts are exact at any size. Unrelated components are counted apart and multiplied, repeated subproblems are reused, and programs are shared among the cores. On four cores, a made-up university of 1,000 courses, 200 programs and 200 moves takes about a second for each command. A move is counted again for each program that requires its course, so `moves` took 26 seconds when each move touched a third of the programs.
 
-`plan` counts a candidate only while it could still be the best. With 400 sections, 20 programs of five courses and 44 slots, three steps took from a quarter of a second to 5 seconds wherever `summary` took under a second. Where the programs have billions of timetables among 15 components, `summary` took 6 to 13 seconds and `plan` 40 to 50. With 20 components each, `summary` took 25 seconds, and `plan` was stopped after 100 seconds and 15 GB. The university of 1,000 courses with 44 slots took 106 seconds and 3 GB.
+`plan` counts a candidate only while it could still be the best. In made-up faculties of 400 sections, 20 programs of five courses and 44 slots, three steps usually took from a quarter of a second to 5 seconds. It takes longer where counting is slow already. Where the programs have billions of timetables among 15 components, `summary` took 6 to 13 seconds and `plan` 40 to 50. With 20 components each, `summary` took 25 seconds, and `plan` was stopped after 100 seconds and 15 GB. The university of 1,000 courses with 44 slots took 106 seconds and 3 GB.
 
 Time and memory grow exponentially with the number of components that compete for the same hours in one program. Fifteen, with up to 30 sections each, took 2 seconds. Eighteen took 20 seconds and 3 GB, for 954 billion timetables. Explaining a dead end usually adds little to that.
 
