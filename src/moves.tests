@@ -13,7 +13,7 @@ test "each outcome is what the model counts in a file that has the move made" (s
   outcomes = file.moves.map(move => model_totals(model.after_move(file, move)))
   expect found.today == today and found.outcomes.map(outcome => outcome.counts) == outcomes
 
-  if ranking.recommend(found.today, found.outcomes) is some(best) {
+  if ranking.recommend(:worst_served, found.today, found.outcomes) is some(best) {
     for at, count in today { expect count.is_zero() or not outcomes[best][at].is_zero() }
   }
 }

@@ -2,8 +2,8 @@ import ./catalog { SectionId }
 
 fn counts(numbers: [Int]) -> List<Nat> { numbers.map(n => Nat.from_u64(u64(n))) }
 
-fn advice(today: [Int], outcomes: [List<Int>]) -> Size? {
-  recommend(counts(today), outcomes.map(outcome => Outcome { counts: counts(outcome) }))
+fn advice(today: [Int], outcomes: [List<Int>], aim: Aim = :worst_served) -> Size? {
+  recommend(aim, counts(today), outcomes.map(outcome => Outcome { counts: counts(outcome) }))
 }
 
 test "the worst served comes before the total" {
@@ -25,12 +25,30 @@ test "the first of two equal moves wins, and trading places isn't a gain" {
   expect advice([1, 5], []) is none
 }
 
+test "a named program comes before the worst served, but can't have its last timetable" {
+  expect advice([2, 4], [[9, 5], [1, 6], [0, 7]], :program(1)) == 1
+}
+
+test "a move that only helps the others isn't recommended for a named program" {
+  expect advice([2, 4], [[4, 4], [9, 3]], :program(1)) is none
+  expect advice([2, 4], [], :program(1)) is none
+}
+
+test "moves that tie for a named program go by the worst served, the next worst, and their order" {
+  expect advice([2, 3, 4], [[1, 9, 5], [2, 3, 5], [2, 4, 5], [4, 2, 5]], :program(2)) == 2
+}
+
 type Few = Int where 0 <= it <= 3
+
+fn merit(aim: Aim, totals: [Int]) -> List<Int> {
+  if aim is :program(named) { [totals[named]] } else { totals.sorted() }
+}
 
 test "the ranking, the verdicts and the advice agree with sorted lists of Ints" (
   today: [Few; 3],
   drawn: List<([Few; 3], Bool)>,
 ) {
+  aim = each(Aim.worst_served, :program(0), :program(1), :program(2))
   before = today.map(n => Int(n))
   afters = drawn.map(((after, _)) => after.map(n => Int(n)))
   pair = (SectionId(0), SectionId(1))
@@ -43,17 +61,17 @@ test "the ranking, the verdicts and the advice agree with sorted lists of Ints" 
   is_safe = List.filled_by(drawn.size, at => not strands[at] and not drawn[at].1)
   expected = List
     .filled_by(afters.size, at => Size(at))
-    .sorted_by(at => (not is_safe[at], afters[at].sorted().map(n => -n)))
-  expect rank(counts(before), outcomes) == expected
+    .sorted_by(at => (not is_safe[at], (merit(aim, afters[at]) + afters[at].sorted()).map(n => -n)))
+  expect rank(aim, counts(before), outcomes) == expected
 
   for at, after in afters {
-    judged = verdict(counts(before), outcomes[at])
+    judged = verdict(aim, counts(before), outcomes[at])
     expect (judged == :strands) == strands[at]
     expect (judged == :double_books(pair)) == (drawn[at].1 and not strands[at])
-    expect (judged == :better) == (is_safe[at] and after.sorted() > before.sorted())
-    expect (judged == :worse) == (is_safe[at] and after.sorted() < before.sorted())
+    expect (judged == :better) == (is_safe[at] and merit(aim, after) > merit(aim, before))
+    expect (judged == :worse) == (is_safe[at] and merit(aim, after) < merit(aim, before))
   }
 
-  gains = expected.filter(at => is_safe[at] and afters[at].sorted() > before.sorted())
-  expect recommend(counts(before), outcomes) == gains.first()
+  gains = expected.filter(at => is_safe[at] and merit(aim, afters[at]) > merit(aim, before))
+  expect recommend(aim, counts(before), outcomes) == gains.first()
 }

@@ -163,13 +163,13 @@ pub fn ranked_moves(catalog: Catalog) -> Text {
 
   moves.Forecast { today, outcomes } = moves.forecast(catalog)
   var text = heading(catalog, today)
-  for place, at in ranking.rank(today, outcomes) {
-    verdict = ranking.verdict(today, outcomes[at])
+  for place, at in ranking.rank(:worst_served, today, outcomes) {
+    verdict = ranking.verdict(:worst_served, today, outcomes[at])
     text.add("{place + 1}. {catalog.moves[at].name}: {verdict_text(catalog, verdict)}\n")
     text.add(effects(catalog, today, outcomes[at].counts))
   }
 
-  text + match ranking.recommend(today, outcomes) {
+  text + match ranking.recommend(:worst_served, today, outcomes) {
     some(best) => recommendation(catalog, catalog.moves[best])
     none if outcomes.is_empty() => "No moves are proposed.\n"
     none => "No move is recommended.\n"

@@ -56,7 +56,7 @@ pub fn best_move(catalog: Catalog, today: [Nat]) -> Best? {
 
   // It's the advice that a full forecast would give.
   claim every outcomes: List<Outcome> {
-    if are_outcomes(outcomes, catalog) { is_first_best(today, outcomes, result?.at) }
+    if are_outcomes(outcomes, catalog) { is_first_best(:worst_served, today, outcomes, result?.at) }
   }
 
   var estimates = Estimates(catalog, today), to_beat = copy today
@@ -64,7 +64,7 @@ pub fn best_move(catalog: Catalog, today: [Nat]) -> Best? {
     // No estimate is too low, and only an uncounted one is too high.
     invariant estimates.are_fair(catalog)
 
-    advice = ranking.recommend(today, estimates.outcomes)
+    advice = ranking.recommend(:worst_served, today, estimates.outcomes)
     proof exact_advice_is_right(catalog, today, estimates, advice)
     leader = try advice
     worst = estimates.uncounted[leader].first()
@@ -73,7 +73,7 @@ pub fn best_move(catalog: Catalog, today: [Nat]) -> Best? {
     // Once the leader is exact, no move that looks worse than it has to be counted at all.
     estimates.count_move(catalog, leader)
     outcome = estimates.outcomes[leader]
-    if not is_ruled_out(today, outcome) and is_better(outcome.counts, to_beat) {
+    if not is_ruled_out(today, outcome) and is_better(:worst_served, outcome.counts, to_beat) {
       to_beat = outcome.counts
     }
 
@@ -135,7 +135,7 @@ fn Estimates.rivals(self, program_at: Size, today: [Nat], to_beat: [Nat]) -> Lis
   parallel.filter(List.filled_by(@outcomes.size, at => Size(at)), at => {
     @uncounted[at].has(program_at)
       and not is_ruled_out(today, @outcomes[at])
-      and not is_better(to_beat, @outcomes[at].counts)
+      and not is_better(:worst_served, to_beat, @outcomes[at].counts)
   })
 }
 

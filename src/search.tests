@@ -8,7 +8,7 @@ test "the best move is the one that's recommended when every candidate is counte
   read = office.build_catalog(model.random_file(seed))
   catalog = Catalog { ..read, moves: candidates(read) }
   moves.Forecast { today, outcomes } = moves.forecast(catalog)
-  expected =
-    ranking.recommend(today, outcomes).map(best => Best { at: best, counts: outcomes[best].counts })
+  expected = ranking.recommend(:worst_served, today, outcomes)
+    .map(best => Best { at: best, counts: outcomes[best].counts })
   expect best_move(catalog, today) == expected
 }

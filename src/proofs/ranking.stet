@@ -67,6 +67,13 @@ proof fn improves_by_way_of(a: [Nat], b: [Nat], c: [Nat]) {
   }
 }
 
+proof fn outranks_by_way_of(aim: Aim, a: [Nat], b: [Nat], c: [Nat]) {
+  require a.size == b.size, b.size == c.size
+  claim if outranks(aim, a, c) { outranks(aim, a, b) or outranks(aim, b, c) }
+
+  improves_by_way_of(a, b, c)
+}
+
 // No program has more timetables in `a` than in `b`.
 pub spec fn is_at_most(a: [Nat], b: [Nat]) -> Bool {
   a.size == b.size and every at in 0..a.size { a[at].value() <= b[at].value() }
@@ -78,9 +85,9 @@ proof fn more_is_no_worse(a: [Nat], b: [Nat]) {
 }
 
 // A lead is kept if the leader gains timetables, or the other loses some.
-proof fn lead_is_kept(a: [Nat], b: [Nat], more: [Nat], less: [Nat]) {
+proof fn lead_is_kept(aim: Aim, a: [Nat], b: [Nat], more: [Nat], less: [Nat]) {
   require is_at_most(a, more), is_at_most(less, b)
-  claim if improves_on(a, b) { improves_on(more, less) }
+  claim if outranks(aim, a, b) { outranks(aim, more, less) }
 
   more_is_no_worse(a, more)
   improves_by_way_of(a, more, b)
@@ -92,12 +99,13 @@ proof fn lead_is_kept(a: [Nat], b: [Nat], more: [Nat], less: [Nat]) {
 
 // The advice is the same if the outcomes that aren't chosen are made to look better than they are.
 pub proof fn advice_survives_hope(
+  aim: Aim,
   today: [Nat],
   hopes: [Outcome],
   outcomes: [Outcome],
   chosen: Size?,
 ) {
-  require hopes.size == outcomes.size, is_first_best(today, hopes, chosen)
+  require hopes.size == outcomes.size, is_first_best(aim, today, hopes, chosen)
   require every at, outcome in outcomes {
     is_at_most(outcome.counts, hopes[at].counts)
       and (outcome.double_booking is none) == (hopes[at].double_booking is none)
@@ -107,18 +115,18 @@ pub proof fn advice_survives_hope(
     best < hopes.size and is_at_most(hopes[best].counts, outcomes[best].counts)
   }
 
-  claim is_first_best(today, outcomes, chosen)
+  claim is_first_best(aim, today, outcomes, chosen)
 
   if chosen is some(best) {
     prove every at, outcome in outcomes {
-      (if improves_on(outcome.counts, outcomes[best].counts) {
-        improves_on(hopes[at].counts, hopes[best].counts)
+      (if outranks(aim, outcome.counts, outcomes[best].counts) {
+        outranks(aim, hopes[at].counts, hopes[best].counts)
       })
-        and if improves_on(hopes[best].counts, hopes[at].counts) {
-          improves_on(outcomes[best].counts, outcome.counts)
+        and if outranks(aim, hopes[best].counts, hopes[at].counts) {
+          outranks(aim, outcomes[best].counts, outcome.counts)
         }
     } by {
-      lead_is_kept(outcome.counts, outcomes[best].counts, hopes[at].counts, hopes[best].counts)
+      lead_is_kept(aim, outcome.counts, outcomes[best].counts, hopes[at].counts, hopes[best].counts)
     }
   }
 }
