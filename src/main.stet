@@ -4,6 +4,7 @@ import system
 import ./catalog { Catalog }
 import ./office
 import ./planner { StepLimit }
+import ./ranking { Aim }
 import ./report
 
 // Counts the clash-free timetables that are open to each degree program. FILE is the office's JSON
@@ -13,11 +14,15 @@ data Options { command: Command }
 type Command =
   | summary(file: cli.FileOrDash)         // count timetables, and list unusable sections
   | detail(file: cli.FileOrDash, Detail)  // show shares, free days and one timetable
-  | moves(file: cli.FileOrDash)           // rank the proposed moves
+  | moves(file: cli.FileOrDash, Moves)    // rank the proposed moves
   | plan(file: cli.FileOrDash, Plan)      // find moves to make, one after another
 
 data Detail {
   program: Text?,  // show only this program
+}
+
+data Moves {
+  program: Text?,  // advise on this program, and not the worst served
 }
 
 data Plan {
@@ -28,6 +33,7 @@ data UnknownProgram { name: Text }
 
 Options is cli.Cli { command as "COMMAND" }
 Detail is cli.Cli { program as "--program NAME" }
+Moves is cli.Cli { program as "--program NAME" }
 Plan is cli.Cli { steps as "--steps N" }
 
 fn load(file: cli.FileOrDash) -> Catalog {
@@ -36,17 +42,26 @@ fn load(file: cli.FileOrDash) -> Catalog {
   office.read_catalog(text)
 }
 
+fn find_program(catalog: Catalog, name: Str) -> Size {
+  catalog.programs.find_where(it => it.name == name) else fail UnknownProgram { name }
+}
+
+fn aim_at(catalog: Catalog, program: Text?) -> Aim {
+  if program is some(name) { :program(find_program(catalog, name)) } else { :worst_served }
+}
+
 fn run(command: Command) -> Text {
   match command {
     :summary(file) => report.summary(load(file))
     :detail(file, detail) => {
       catalog = load(file)
       name = detail.program else return report.detail(catalog, catalog.programs)
-      program = catalog.programs.first_where(it => it.name == name)
-        else fail UnknownProgram { name }
-      report.detail(catalog, [program])
+      report.detail(catalog, [catalog.programs[find_program(catalog, name)]])
     }
-    :moves(file) => report.ranked_moves(load(file))
+    :moves(file, moves) => {
+      catalog = load(file)
+      report.ranked_moves(catalog, aim_at(catalog, moves.program))
+    }
     :plan(file, plan) => report.plan(load(file), plan.steps)
   }
 }

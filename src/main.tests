@@ -521,3 +521,122 @@ test "a plan makes three steps unless it's told otherwise" with scenarios {
       .ends_with("   Agriculture  2  ->  3\n\nStopped after step 3.\n")
   })
 }
+
+// Biology has 2 timetables and Physics 4, and they share the mathematics tutorial.
+fn two_programs(moves: [MoveEntry], slots: [SlotEntry] = []) -> Text {
+  json.encode(File {
+    slots,
+    courses: [
+      lecture("BIO", :mon),
+      course("CHEM", "lab", [section("L1", class([:mon])), section("L2", class([:tue]))]),
+      course("PHYS", "lab", [
+        section("P1", class([:wed])),
+        section("P2", class([:thu])),
+        section("P3", class([:fri])),
+      ]),
+      course("MATH", "tutorial", [section("T1", class([:wed])), section("T2", class([:thu]))]),
+    ],
+    programs: [
+      ProgramEntry { name: "Biology", courses: ["BIO", "CHEM", "MATH"] },
+      ProgramEntry { name: "Physics", courses: ["PHYS", "MATH"] },
+    ],
+    moves,
+  })
+}
+
+fn at_eleven(day: Day) -> MeetingEntry { class([day], time: "11:00-11:50") }
+
+const p3_on_wednesday = move("P3 on Wednesday", [("PHYS", "P3", class([:wed]))])
+const biology_at_eleven = move("Biology lecture at 11", [("BIO", "A", at_eleven(:mon))])
+const t1_on_tuesday = move("T1 on Tuesday", [("MATH", "T1", class([:tue]))])
+
+test "moves judges by the named program, even at the worst served's cost" with scenarios {
+  file = two_programs([p3_on_wednesday, biology_at_eleven, t1_on_tuesday])
+  expect_report("moves --program Physics", file, """
+    Advice for Physics, with 4 timetables today
+
+    1. T1 on Tuesday: better than today
+       Worst served: Biology, with 1 timetable
+       Biology  2  ->  1
+       Physics  4  ->  5
+
+    2. Biology lecture at 11: no better than today
+       Worst served: Biology and Physics, with 4 timetables
+       Biology  2  ->  4
+
+    3. P3 on Wednesday: worse than today
+       Worst served: Biology, with 2 timetables
+       Physics  4  ->  3
+
+    Recommended: T1 on Tuesday
+
+    """)
+}
+
+test "moves that give the named program as many go in their usual order" with scenarios {
+  file = two_programs([
+    t1_on_tuesday,
+    move("T2 at 11", [("MATH", "T2", at_eleven(:thu))]),
+    move("T1 at 11", [("MATH", "T1", at_eleven(:wed))]),
+  ])
+
+  expect_report("moves --program Physics", file, """
+    Advice for Physics, with 4 timetables today
+
+    1. T2 at 11: better than today
+       Worst served: Biology, with 2 timetables
+       Physics  4  ->  5
+
+    2. T1 at 11: better than today
+       Worst served: Biology, with 2 timetables
+       Physics  4  ->  5
+
+    3. T1 on Tuesday: better than today
+       Worst served: Biology, with 1 timetable
+       Biology  2  ->  1
+       Physics  4  ->  5
+
+    Recommended: T2 at 11
+
+    """)
+}
+
+test "a move that only helps another program isn't recommended" with scenarios {
+  expect_report("moves --program Physics", two_programs([p3_on_wednesday, biology_at_eleven]), """
+    Advice for Physics, with 4 timetables today
+
+    1. Biology lecture at 11: no better than today
+       Worst served: Biology and Physics, with 4 timetables
+       Biology  2  ->  4
+
+    2. P3 on Wednesday: worse than today
+       Worst served: Biology, with 2 timetables
+       Physics  4  ->  3
+
+    No move is recommended.
+
+    """)
+}
+
+test "the move that gives the named program most is still ruled out if it strands another"
+    with scenarios {
+  with_example(() => {
+    advice = ranked
+      .replace(
+        "Worst served today: Chemistry, with 1 timetable",
+        "Advice for Chemistry, with 1 timetable today",
+      )
+      .replace("Monday: better", "Monday: no better")
+    expect run_command("moves science.json --program Chemistry") == CommandResult { stdout: advice }
+  })
+}
+
+test "an unknown program is refused as it is by detail" with scenarios {
+  file = two_programs([p3_on_wednesday, biology_at_eleven, t1_on_tuesday])
+  with_example(() => {
+    for command in ["detail", "moves"] {
+      expect run_command("{command} - --program physics", input: file)
+        == CommandResult { exit_code: 2, stderr: "timetables: there's no program called physics\n" }
+    }
+  })
+}

@@ -87,20 +87,28 @@ pub fn totals(file: File) -> List<Int> {
   file.programs.map(program => Int(timetables(file, program).size))
 }
 
-// The first of these moves that does most for the worst served, and no harm.
-pub fn best_move(file: File, moves: [MoveEntry]) -> MoveEntry? {
+// The first of these moves that does most for the program at `named`, if there's one, and then for
+// the worst served, and no harm.
+pub fn best_move(file: File, moves: [MoveEntry], named: Size?) -> MoveEntry? {
   today = totals(file)
-  var best: MoveEntry? = none, to_beat = today.sorted()
+  var best: MoveEntry? = none, to_beat = score(today, named)
   for move in moves {
     after = totals(after_move(file, move))
+    if named is some(at) and after[at] <= today[at] { continue }
     strands = any at in 0..today.size { today[at] > 0 and after[at] == 0 }
-    if after.sorted() > to_beat and not strands and new_double_bookings(file, move).is_empty() {
+    if score(after, named) > to_beat
+        and not strands
+        and new_double_bookings(file, move).is_empty() {
       best = move
-      to_beat = after.sorted()
+      to_beat = score(after, named)
     }
   }
 
   best
+}
+
+fn score(counts: [Int], named: Size?) -> List<Int> {
+  if named is some(at) { [counts[at]] + counts.sorted() } else { counts.sorted() }
 }
 
 pub fn plan(file: File, limit: Int) -> List<MoveEntry> {
@@ -109,7 +117,7 @@ pub fn plan(file: File, limit: Int) -> List<MoveEntry> {
     changed = steps.flat_map(step => step.changes).map(it => (it.course, it.section))
     open = candidates(now)
       .filter(move => move.changes.all(it => not changed.has((it.course, it.section))))
-    step = best_move(now, open) else break
+    step = best_move(now, open, none) else break
     now = after_move(now, step)
     steps.push(step)
   }

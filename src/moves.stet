@@ -5,7 +5,7 @@ import parallel
 import ./bookings { first_new_double_booking, is_first_double_booking }
 import ./catalog { Catalog, Change, ComponentId, Move, Program, other_changes_leave_the_count }
 import ./choices { Choices, totals_after_each }
-import ./ranking { Outcome }
+import ./ranking { Aim, Outcome }
 
 // Each program's number of timetables today, and each move's outcome.
 pub data Forecast { today: List<Nat>, outcomes: List<Outcome> }
@@ -26,6 +26,13 @@ pub spec fn are_outcomes(outcomes: [Outcome], catalog: Catalog) -> Bool {
 
 pub spec fn is_untouched(catalog: Catalog, program: Program, move: Move) -> Bool {
   catalog.timetable_count(program, move.changes) == catalog.timetable_count(program, [])
+}
+
+// If a program is named, it has more timetables with the changes in `after` than those in `before`.
+pub spec fn helps_the_named(catalog: Catalog, aim: Aim, before: [Change], after: [Change]) -> Bool {
+  :program(named) = aim else return true
+  catalog.programs.get(named) is some(program)
+    and catalog.timetable_count(program, after) > catalog.timetable_count(program, before)
 }
 
 pub fn counts_today(catalog: Catalog) -> List<Nat> {

@@ -5,9 +5,9 @@ import parallel
 import unicode
 import ./bookings { adds_no_double_booking }
 import ./catalog { Catalog, ComponentId, Move, Program, Section, SectionId }
-import ./moves
+import ./moves { helps_the_named }
 import ./planner { StepLimit }
-import ./ranking { Verdict }
+import ./ranking { Aim, Verdict }
 import ./meetings { Meeting, time_range, weekdays }
 import ./choices { Choices }
 
@@ -158,19 +158,19 @@ fn class_row(meeting: Meeting, label: Str) -> List<Text> {
 }
 
 // Lists the proposed moves, best first, and ends with the one to make.
-pub fn ranked_moves(catalog: Catalog) -> Text {
+pub fn ranked_moves(catalog: Catalog, aim: Aim) -> Text {
   proved require catalog.is_consistent()
 
   moves.Forecast { today, outcomes } = moves.forecast(catalog)
-  var text = heading(catalog, today)
-  for place, at in ranking.rank(:worst_served, today, outcomes) {
-    verdict = ranking.verdict(:worst_served, today, outcomes[at])
+  var text = heading(catalog, aim, today)
+  for place, at in ranking.rank(aim, today, outcomes) {
+    verdict = ranking.verdict(aim, today, outcomes[at])
     text.add("{place + 1}. {catalog.moves[at].name}: {verdict_text(catalog, verdict)}\n")
     text.add(effects(catalog, today, outcomes[at].counts))
   }
 
-  text + match ranking.recommend(:worst_served, today, outcomes) {
-    some(best) => recommendation(catalog, catalog.moves[best])
+  text + match ranking.recommend(aim, today, outcomes) {
+    some(best) => recommendation(catalog, aim, catalog.moves[best])
     none if outcomes.is_empty() => "No moves are proposed.\n"
     none => "No move is recommended.\n"
   }
@@ -189,7 +189,7 @@ fn verdict_text(catalog: Catalog, verdict: Verdict) -> Text {
   }
 }
 
-fn recommendation(catalog: Catalog, move: Move) -> Text {
+fn recommendation(catalog: Catalog, aim: Aim, move: Move) -> Text {
   // Whatever chose the move, every program that has a valid timetable still has one after it.
   proved require every program in catalog.programs {
     if catalog.timetable_count(program, []) > 0 {
@@ -205,6 +205,9 @@ fn recommendation(catalog: Catalog, move: Move) -> Text {
     catalog.timetable_count(program, move.changes) > catalog.timetable_count(program, [])
   }
 
+  // So has the program that was named.
+  proved require helps_the_named(catalog, aim, [], move.changes)
+
   "Recommended: {move.name}\n"
 }
 
@@ -213,7 +216,7 @@ pub fn plan(catalog: Catalog, limit: StepLimit) -> Text {
   proved require catalog.is_consistent()
 
   planner.Plan { today, steps } = planner.plan(catalog, limit)
-  var text = heading(catalog, today)
+  var text = heading(catalog, :worst_served, today)
   for at, step in steps {
     text.add("Step {at + 1}: {step.move.name}\n")
     text.add(effects(catalog, if at == 0 { today } else { steps[at - 1].counts }, step.counts))
@@ -223,8 +226,13 @@ pub fn plan(catalog: Catalog, limit: StepLimit) -> Text {
     + if steps.size == limit { "Stopped after step {limit}.\n" } else { "No further move helps.\n" }
 }
 
-fn heading(catalog: Catalog, today: [Nat]) -> Text {
-  "Worst served today: {worst_served(catalog, today)}\n\n"
+fn heading(catalog: Catalog, aim: Aim, today: [Nat]) -> Text {
+  match aim {
+    :worst_served => "Worst served today: {worst_served(catalog, today)}\n\n"
+    :program(named) => {
+      "Advice for {catalog.programs[named].name}, with {timetables(today[named])} today\n\n"
+    }
+  }
 }
 
 fn effects(catalog: Catalog, before: [Nat], after: [Nat]) -> Text {

@@ -56,7 +56,7 @@ test "a course that no program requires isn't called unusable" {
 test "with no move that helps, none is recommended" {
   var catalog = edited("10:30-11:20", "10:00-10:50")
   catalog.moves.remove(1)
-  expect ranked_moves(catalog).starts_with("""
+  expect ranked_moves(catalog, :worst_served).starts_with("""
     Worst served today: Chemistry, with 1 timetable
 
     1. Start the physics lecture at 10:30: no better than today
@@ -64,8 +64,8 @@ test "with no move that helps, none is recommended" {
        No program's count changes.
     """)
 
-  expect ranked_moves(catalog).ends_with("\nNo move is recommended.\n")
-  expect ranked_moves(Catalog { ..catalog, moves: [] })
+  expect ranked_moves(catalog, :worst_served).ends_with("\nNo move is recommended.\n")
+  expect ranked_moves(Catalog { ..catalog, moves: [] }, :worst_served)
     == "Worst served today: Chemistry, with 1 timetable\n\nNo moves are proposed.\n"
 }
 
@@ -200,7 +200,7 @@ test "the move that's named is the one that the model's counts favor" (seed: u64
     }
   }
 
-  expect ranked_moves(office.build_catalog(file)).lines().last() == advice
+  expect ranked_moves(office.build_catalog(file), :worst_served).lines().last() == advice
 }
 
 fn expected_worst_served(file: File) -> Text {
@@ -218,10 +218,21 @@ test "each move is printed with the programs that the model finds worst served a
   seed: u64,
 ) {
   file = model.random_file(seed)
-  lines = squeezed_lines(ranked_moves(office.build_catalog(file)))
+  lines = squeezed_lines(ranked_moves(office.build_catalog(file), :worst_served))
   expect lines[0] == "Worst served today: {expected_worst_served(file)}"
   for move in file.moves {
     at = lines.find_where(line => line.contains(". {move.name}: ")) else panic("it isn't listed")
     expect lines[at + 1] == "Worst served: {expected_worst_served(model.after_move(file, move))}"
+  }
+}
+
+test "advice for a named program has the model's count, and the move that it favors" (seed: u64) {
+  file = model.random_file(seed)
+  for at, total in model.totals(file) {
+    lines = ranked_moves(office.build_catalog(file), :program(at)).lines().map(line => "{line}")
+    count = total.with_noun("timetable", "timetables")
+    expect lines[0] == "Advice for {file.programs[at].name}, with {count} today"
+    expect lines.last()?.strip_prefix("Recommended: ").map(name => "{name}")
+      == model.best_move(file, file.moves, at)?.name
   }
 }
