@@ -27,6 +27,7 @@ data Moves {
 
 data Plan {
   steps: StepLimit = 3,  // make up to this many steps
+  program: Text?,        // plan for this program, and not the worst served
 }
 
 data UnknownProgram { name: Text }
@@ -34,7 +35,7 @@ data UnknownProgram { name: Text }
 Options is cli.Cli { command as "COMMAND" }
 Detail is cli.Cli { program as "--program NAME" }
 Moves is cli.Cli { program as "--program NAME" }
-Plan is cli.Cli { steps as "--steps N" }
+Plan is cli.Cli { steps as "--steps N", program as "--program NAME" }
 
 fn load(file: cli.FileOrDash) -> Catalog {
   input = io.reader_or_stdin(file.path())
@@ -62,7 +63,10 @@ fn run(command: Command) -> Text {
       catalog = load(file)
       report.ranked_moves(catalog, aim_at(catalog, moves.program))
     }
-    :plan(file, plan) => report.plan(load(file), plan.steps)
+    :plan(file, plan) => {
+      catalog = load(file)
+      report.plan(catalog, aim_at(catalog, plan.program), plan.steps)
+    }
   }
 }
 

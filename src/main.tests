@@ -634,9 +634,77 @@ test "the move that gives the named program most is still ruled out if it strand
 test "an unknown program is refused as it is by detail" with scenarios {
   file = two_programs([p3_on_wednesday, biology_at_eleven, t1_on_tuesday])
   with_example(() => {
-    for command in ["detail", "moves"] {
+    for command in ["detail", "moves", "plan"] {
       expect run_command("{command} - --program physics", input: file)
         == CommandResult { exit_code: 2, stderr: "timetables: there's no program called physics\n" }
     }
   })
+}
+
+test "a plan for a named program stops when only the others could be helped" with scenarios {
+  file = two_programs([biology_at_eleven, t1_on_tuesday], [slot([:mon], "11:00-11:50")])
+  expect_report("plan --program Physics", file, """
+    Advice for Physics, with 4 timetables today
+
+    Step 1: PHYS lab P1 to Mon 11:00-11:50
+       Worst served: Biology, with 2 timetables
+       Physics  4  ->  5
+
+    Step 2: PHYS lab P2 to Mon 11:00-11:50
+       Worst served: Biology, with 2 timetables
+       Physics  5  ->  6
+
+    No further move helps.
+
+    """)
+}
+
+test "of two programs with no timetable, a plan rescues the named one" with scenarios {
+  file = File {
+    slots: [slot([:fri], "11:00-11:50")],
+    courses: [
+      lecture("BIO", :mon),
+      lecture("CHEM", :mon),
+      lecture("PHYS", :wed, is_fixed: true),
+      lecture("MATH", :wed),
+    ],
+    programs: [
+      ProgramEntry { name: "Biology", courses: ["BIO", "CHEM"] },
+      ProgramEntry { name: "Applied Physics", courses: ["PHYS", "MATH"] },
+    ],
+  }
+
+  expect_report(`plan --program "Applied Physics" --steps 1`, json.encode(file), """
+    Advice for Applied Physics, with 0 timetables today
+
+    Step 1: MATH lecture A to Fri 11:00-11:50
+       Worst served: Biology, with 0 timetables
+       Applied Physics  0  ->  1
+
+    Stopped after step 1.
+
+    """)
+}
+
+test "the first slot in the other weeks wins a tie with the second slot" with scenarios {
+  odd_monday = MeetingEntry { ..class([:mon]), weeks: :odd }
+  file = File {
+    slots: [slot([:mon]), slot([:tue])],
+    courses: [
+      course("BIO", "lab", [fixed(section("F1", odd_monday))]),
+      course("CHEM", "lab", [section("L1", odd_monday)]),
+    ],
+    programs: [ProgramEntry { name: "Biology", courses: ["BIO", "CHEM"] }],
+  }
+
+  expect_report("plan", json.encode(file), """
+    Worst served today: Biology, with 0 timetables
+
+    Step 1: CHEM lab L1 to Mon 09:00-09:50, even weeks
+       Worst served: Biology, with 1 timetable
+       Biology  0  ->  1
+
+    No further move helps.
+
+    """)
 }

@@ -111,13 +111,13 @@ fn score(counts: [Int], named: Size?) -> List<Int> {
   if named is some(at) { [counts[at]] + counts.sorted() } else { counts.sorted() }
 }
 
-pub fn plan(file: File, limit: Int) -> List<MoveEntry> {
+pub fn plan(file: File, named: Size?, limit: Int) -> List<MoveEntry> {
   var now = copy file, steps = List<MoveEntry>()
   for _ in 0..limit {
     changed = steps.flat_map(step => step.changes).map(it => (it.course, it.section))
     open = candidates(now)
       .filter(move => move.changes.all(it => not changed.has((it.course, it.section))))
-    step = best_move(now, open, none) else break
+    step = best_move(now, open, named) else break
     now = after_move(now, step)
     steps.push(step)
   }

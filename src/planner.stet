@@ -6,8 +6,8 @@ import big { Nat }
 import ./bookings { adds_no_double_booking }
 import ./candidates { candidates }
 import ./catalog { Catalog, Change, Move }
-import ./moves { are_counts }
-import ./ranking
+import ./moves { are_counts, helps_the_named }
+import ./ranking { Aim }
 import ./search
 
 // A move, and each program's number of timetables once it and the earlier steps are made.
@@ -23,7 +23,7 @@ pub spec fn changes_in(steps: [Step]) -> [Change] {
 }
 
 // What the office can count on, if it makes this step after the earlier ones.
-pub spec fn is_sound(catalog: Catalog, earlier: [Step], step: Step) -> Bool {
+pub spec fn is_sound(catalog: Catalog, aim: Aim, earlier: [Step], step: Step) -> Bool {
   before = changes_in(earlier)
   after = step.move.changes + before
   strands_nobody = every program in catalog.programs {
@@ -32,15 +32,16 @@ pub spec fn is_sound(catalog: Catalog, earlier: [Step], step: Step) -> Bool {
 
   changes_nothing_twice = every a in step.move.changes, b in before { a.section != b.section }
   are_counts(step.counts, catalog, after)
+    and helps_the_named(catalog, aim, before, after)
     and strands_nobody
     and adds_no_double_booking(catalog, after)
     and changes_nothing_twice
 }
 
-pub fn plan(catalog: Catalog, limit: StepLimit) -> Plan {
+pub fn plan(catalog: Catalog, aim: Aim, limit: StepLimit) -> Plan {
   proved require catalog.is_consistent()
   claim are_counts(result.today, catalog, []) and result.steps.size <= limit
-  claim every at, step in result.steps { is_sound(catalog, result.steps[..at], step) }
+  claim every at, step in result.steps { is_sound(catalog, aim, result.steps[..at], step) }
 
   today = moves.counts_today(catalog)
   var now = Catalog { ..catalog, moves: candidates(catalog) }, counts = today, steps = List<Step>()
@@ -48,11 +49,11 @@ pub fn plan(catalog: Catalog, limit: StepLimit) -> Plan {
     invariant is_after(now, catalog, changes_in(steps)) and now.is_consistent()
     invariant are_counts(counts, now, []) and adds_no_double_booking(catalog, changes_in(steps))
     invariant steps.size <= limit
-      and every at, step in steps { is_sound(catalog, steps[..at], step) }
+      and every at, step in steps { is_sound(catalog, aim, steps[..at], step) }
 
-    best = search.best_move(now, counts) else break
+    best = search.best_move(now, aim, counts) else break
     step = Step { move: now.moves[best.at], counts: best.counts }
-    proof step_is_sound(catalog, now, steps, counts, step)
+    proof step_is_sound(catalog, aim, now, steps, counts, step)
     make(edit now, step.move)
     counts = step.counts
     spec earlier = steps

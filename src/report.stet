@@ -212,11 +212,11 @@ fn recommendation(catalog: Catalog, aim: Aim, move: Move) -> Text {
 }
 
 // Lists the steps of a plan, each compared with the one before.
-pub fn plan(catalog: Catalog, limit: StepLimit) -> Text {
+pub fn plan(catalog: Catalog, aim: Aim, limit: StepLimit) -> Text {
   proved require catalog.is_consistent()
 
-  planner.Plan { today, steps } = planner.plan(catalog, limit)
-  var text = heading(catalog, :worst_served, today)
+  planner.Plan { today, steps } = planner.plan(catalog, aim, limit)
+  var text = heading(catalog, aim, today)
   for at, step in steps {
     text.add("Step {at + 1}: {step.move.name}\n")
     text.add(effects(catalog, if at == 0 { today } else { steps[at - 1].counts }, step.counts))

@@ -2,8 +2,8 @@
 //
 // Until a move has been counted for a program that it touches, it's given as many timetables as the
 // program could possibly have. So no move looks worse than it is, and the one that looks best is
-// the best as soon as all its counts are exact. The worst-served programs settle most moves, and
-// those are usually the quickest to count.
+// the best as soon as all its counts are exact. The named program, if there's one, settles most
+// moves, so it's counted first. The worst served come next, and are usually the quickest to count.
 
 part proofs/search
 
@@ -13,8 +13,8 @@ import ./bookings { adds_no_double_booking, is_first_double_booking }
 import ./catalog { Catalog, Program, count_is_at_most }
 import ./moves { are_counts, are_outcomes }
 import ./ranking {
-  Outcome, advice_survives_hope, improves_on, is_at_most, is_better, is_first_best, is_ruled_out,
-  keeps_all_workable,
+  Aim, Outcome, advice_survives_hope, does_more_for, is_at_most, is_better, is_first_best, is_gain,
+  is_ruled_out, keeps_all_workable,
 }
 
 // A batch's graph of conflicts grows with the square of its size.
@@ -25,7 +25,7 @@ pub data Best { at: Size, counts: List<Nat> }
 
 data Estimates {
   outcomes: List<Outcome>,      // for each move, the best that it could do
-  uncounted: List<List<Size>>,  // for each move, the programs that aren't exact, worst served first
+  uncounted: List<List<Size>>,  // for each move, the programs that aren't exact, in counting order
 }
 
 spec fn Estimates.are_fair(self, catalog: Catalog) -> Bool {
@@ -42,7 +42,7 @@ spec fn Estimates.are_fair(self, catalog: Catalog) -> Bool {
     }
 }
 
-pub fn best_move(catalog: Catalog, today: [Nat]) -> Best? {
+pub fn best_move(catalog: Catalog, aim: Aim, today: [Nat]) -> Best? {
   proved require catalog.is_consistent() and are_counts(today, catalog, [])
 
   // The move is safe and an improvement, and its counts are exact.
@@ -51,37 +51,37 @@ pub fn best_move(catalog: Catalog, today: [Nat]) -> Best? {
       and are_counts(best.counts, catalog, catalog.moves[best.at].changes)
       and adds_no_double_booking(catalog, catalog.moves[best.at].changes)
       and keeps_all_workable(today, best.counts)
-      and improves_on(best.counts, today)
+      and does_more_for(aim, best.counts, today)
   }
 
   // It's the advice that a full forecast would give.
   claim every outcomes: List<Outcome> {
-    if are_outcomes(outcomes, catalog) { is_first_best(:worst_served, today, outcomes, result?.at) }
+    if are_outcomes(outcomes, catalog) { is_first_best(aim, today, outcomes, result?.at) }
   }
 
-  var estimates = Estimates(catalog, today), to_beat = copy today
+  var estimates = Estimates(catalog, aim, today), to_beat = copy today
   loop {
     // No estimate is too low, and only an uncounted one is too high.
     invariant estimates.are_fair(catalog)
 
-    advice = ranking.recommend(:worst_served, today, estimates.outcomes)
-    proof exact_advice_is_right(catalog, today, estimates, advice)
+    advice = ranking.recommend(aim, today, estimates.outcomes)
+    proof exact_advice_is_right(catalog, aim, today, estimates, advice)
     leader = try advice
-    worst = estimates.uncounted[leader].first()
+    next = estimates.uncounted[leader].first()
       else return Best { at: leader, counts: estimates.outcomes[leader].counts }
 
     // Once the leader is exact, no move that looks worse than it has to be counted at all.
     estimates.count_move(catalog, leader)
     outcome = estimates.outcomes[leader]
-    if not is_ruled_out(today, outcome) and is_better(:worst_served, outcome.counts, to_beat) {
+    if not is_ruled_out(today, outcome) and is_better(aim, outcome.counts, to_beat) {
       to_beat = outcome.counts
     }
 
-    estimates.count_program(catalog, today, worst, estimates.rivals(worst, today, to_beat))
+    estimates.count_program(catalog, today, next, estimates.rivals(aim, next, today, to_beat))
   }
 }
 
-fn Estimates.new(catalog: Catalog, today: [Nat]) -> Estimates {
+fn Estimates.new(catalog: Catalog, aim: Aim, today: [Nat]) -> Estimates {
   proved require catalog.is_consistent() and are_counts(today, catalog, [])
   claim result.are_fair(catalog)
 
@@ -89,6 +89,7 @@ fn Estimates.new(catalog: Catalog, today: [Nat]) -> Estimates {
   uncounted = catalog.moves.map(move => {
     var touched = moves.programs_touched_by(catalog, move)
     touched.sort_with((a, b) => today[a].compare(today[b]) < 0)
+    touched.sort_by(at => aim != :program(at))
     touched
   })
 
@@ -130,12 +131,13 @@ fn ceiling(catalog: Catalog, program: Program) -> Nat {
   subsets
 }
 
-// Lists the moves that aren't yet counted for this program, and could do as well as `to_beat`.
-fn Estimates.rivals(self, program_at: Size, today: [Nat], to_beat: [Nat]) -> List<Size> {
+// Lists the moves that aren't yet counted for this program, and could help as much as `to_beat`.
+fn Estimates.rivals(self, aim: Aim, program_at: Size, today: [Nat], to_beat: [Nat]) -> List<Size> {
   parallel.filter(List.filled_by(@outcomes.size, at => Size(at)), at => {
     @uncounted[at].has(program_at)
       and not is_ruled_out(today, @outcomes[at])
-      and not is_better(:worst_served, to_beat, @outcomes[at].counts)
+      and not is_better(aim, to_beat, @outcomes[at].counts)
+      and is_gain(aim, @outcomes[at].counts, today)
   })
 }
 

@@ -5,10 +5,11 @@ import ./office
 test "the best move is the one that's recommended when every candidate is counted in full" (
   seed: u64,
 ) {
+  aim = each(Aim.worst_served, :program(0), :program(1), :program(2))
   read = office.build_catalog(model.random_file(seed))
   catalog = Catalog { ..read, moves: candidates(read) }
   moves.Forecast { today, outcomes } = moves.forecast(catalog)
-  expected = ranking.recommend(:worst_served, today, outcomes)
+  expected = ranking.recommend(aim, today, outcomes)
     .map(best => Best { at: best, counts: outcomes[best].counts })
-  expect best_move(catalog, today) == expected
+  expect best_move(catalog, aim, today) == expected
 }

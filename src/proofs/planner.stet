@@ -10,7 +10,14 @@ spec fn is_after(now: Catalog, catalog: Catalog, changes: [Change]) -> Bool {
     and every move in now.moves, a in move.changes, b in changes { a.section != b.section }
 }
 
-proof fn step_is_sound(catalog: Catalog, now: Catalog, earlier: [Step], counts: [Nat], step: Step) {
+proof fn step_is_sound(
+  catalog: Catalog,
+  aim: Aim,
+  now: Catalog,
+  earlier: [Step],
+  counts: [Nat],
+  step: Step,
+) {
   spec before = changes_in(earlier)
 
   require is_after(now, catalog, before),
@@ -18,10 +25,11 @@ proof fn step_is_sound(catalog: Catalog, now: Catalog, earlier: [Step], counts: 
     now.moves.has(step.move)
   require are_counts(counts, now, []), are_counts(step.counts, now, step.move.changes)
   require ranking.keeps_all_workable(counts, step.counts),
+    ranking.does_more_for(aim, step.counts, counts),
     adds_no_double_booking(now, step.move.changes)
 
   claim now.sections_after(step.move.changes) == catalog.sections_after(step.move.changes + before)
-  claim is_sound(catalog, earlier, step)
+  claim is_sound(catalog, aim, earlier, step)
 
   prove now.sections_after([]) == catalog.sections_after(before)
 }
