@@ -124,10 +124,11 @@ def tight_program(rng, course_count, lectures, groups, commitments):
 PLACEMENT = (["tue", "thu"], 8 * 60, 9 * 60)
 
 
-def run(command, file, seconds=None):
+def run(command, file, seconds=None, program=None):
+    options = ["--program", program] if program else []
     start = time.monotonic()
     done = subprocess.run(
-        [os.environ["PROGRAM"], command, "-"],
+        [os.environ["PROGRAM"], command, "-", *options],
         input=json.dumps(file), stdout=subprocess.PIPE, text=True, check=True, timeout=seconds,
     )
     print(f"{command} of {len(file['courses'])} courses took {time.monotonic() - start:.1f} s")
@@ -201,13 +202,14 @@ def test_the_recommended_move_helps_and_strands_nobody():
     assert sorted(row[0] for row in after.values()) > sorted(row[0] for row in before.values())
 
 
-def test_a_faculty_is_soon_planned_and_each_step_has_the_summarys_counts(*shape):
-    file = faculty(*shape)
+def check_plan_against_summary(file, program=None):
+    """Makes each step in `file`, and returns the totals of today and of each step."""
     sections = sections_by_label(file)
     assert len(sections) == 400 and len(file["slots"]) == 44
-    steps = run("plan", file, seconds=60).split("\n\n")[1:]
+    steps = run("plan", file, seconds=60, program=program).split("\n\n")[1:]
     assert steps.pop() == "Stopped after step 3.\n" and len(steps) == 3
     before = {name: total for name, (total, _) in summary(file).items()}
+    history = [before]
     for step in steps:
         label, days, span, weeks = re.match(
             r"Step \d: (.+) to (\D+) ([\d:-]+)(?:, (\w+) weeks)?\n", step
@@ -220,8 +222,25 @@ def test_a_faculty_is_soon_planned_and_each_step_has_the_summarys_counts(*shape)
             name: (before[name], after[name]) for name in before if before[name] != after[name]
         }
         assert all(after[name] > 0 for name in before if before[name] > 0)
-        assert sorted(after.values()) > sorted(before.values())
+        history.append(after)
         before = after
+    return history
+
+
+def test_a_faculty_is_soon_planned_and_each_step_has_the_summarys_counts(*shape):
+    history = check_plan_against_summary(faculty(*shape))
+    for before, after in zip(history, history[1:]):
+        assert sorted(after.values()) > sorted(before.values())
+
+
+def test_the_best_served_program_is_soon_planned_for_and_gains_at_each_step(*shape):
+    """It's the one with the most to count, and a plan without --program seldom has to."""
+    file = faculty(*shape)
+    totals = summary(file)
+    program = max(totals, key=totals.get)
+    history = check_plan_against_summary(file, program)
+    for before, after in zip(history, history[1:]):
+        assert after[program] > before[program]
 
 
 def test_a_component_of_hundreds_of_sections_is_soon_planned():
@@ -273,6 +292,8 @@ test_each_components_shares_add_up_to_the_total()
 test_the_recommended_move_helps_and_strands_nobody()
 test_a_faculty_is_soon_planned_and_each_step_has_the_summarys_counts(40, 2, 4, True)
 test_a_faculty_is_soon_planned_and_each_step_has_the_summarys_counts(20, 4, 8, False)
+test_the_best_served_program_is_soon_planned_for_and_gains_at_each_step(40, 2, 4, True)
+test_the_best_served_program_is_soon_planned_for_and_gains_at_each_step(20, 4, 8, False)
 test_a_component_of_hundreds_of_sections_is_soon_planned()
 test_the_sections_that_a_placement_rules_out_are_soon_explained()
 test_a_program_that_is_quick_to_count_is_quick_to_explain()
