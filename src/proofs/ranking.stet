@@ -89,12 +89,13 @@ proof fn lead_is_kept(aim: Aim, a: [Nat], b: [Nat], more: [Nat], less: [Nat]) {
   require is_at_most(a, more), is_at_most(less, b)
   claim if outranks(aim, a, b) { outranks(aim, more, less) }
 
+  // The leader's gain keeps it ahead of `b`.
   more_is_no_worse(a, more)
   improves_by_way_of(a, more, b)
 
   // The same goes for the other side.
   more_is_no_worse(less, b)
-  improves_by_way_of(more, less, b)
+  improves_by_way_of(more, less, b)  // So `more` is ahead of `less` too.
 }
 
 // The advice is the same if the outcomes that aren't chosen are made to look better than they are.
