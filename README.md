@@ -50,7 +50,18 @@ The candidates are these, and the earliest wins a tie:
 
 **A gain that needs two moves at once is only found if you propose them as one.** Each step has to help by itself, so `plan` won't swap two sections, or clear a room for a later step.
 
-It exits with 1 for a mistake in the file, 2 for a wrong command or a file that can't be read, and 3 if its output can't be written.
+`moves` and `plan` take `--program NAME`, to advise on that program in place of the worst served. A move is then better than today only if it gives that program more timetables, and the best gives it the most. Moves that give it the same number go in their usual order. **The advice may cost other programs timetables, even the worst served,** but a move that takes away a last timetable or adds a double-booking is still ruled out.
+
+    $ tmp/timetables plan examples/science.json --program Biology
+    Advice for Biology, with 3 timetables today
+
+    Step 1: Hold the biology lab on Monday
+       Worst served: Chemistry, with 1 timetable
+       Biology  3  ->  5
+
+    No further move helps.
+
+It exits with 1 for a mistake in the file, 2 for a wrong command, an unknown program or a file that can't be read, and 3 if its output can't be written.
 
 ## The office's file
 ```json
@@ -96,6 +107,8 @@ Counts are exact at any size. Unrelated components are counted apart and multipl
 
 `plan` counts a candidate only while it could still be the best. In made-up faculties of 400 sections, 20 programs of five courses and 44 slots, three steps usually took from a quarter of a second to 5 seconds. It takes longer where counting is slow already. Where the programs have billions of timetables among 15 components, `summary` took 6 to 13 seconds and `plan` 40 to 50. With 20 components each, `summary` took 25 seconds, and `plan` was stopped after 100 seconds and 15 GB. The university of 1,000 courses with 44 slots took 106 seconds and 3 GB.
 
+With `--program`, every candidate that touches that program is counted for it, so the time depends on how hard that program is to count. In such faculties, three steps took under a second for a program with thousands of timetables, 4 seconds for 37 million and 11 seconds for 138 million. It's slower where counting is slow already. In a faculty whose `summary` took 5 seconds and whose `plan` took 20, naming a program took from 20 seconds to 86 seconds and 4 GB, for one with 9 billion timetables.
+
 Time and memory grow exponentially with the number of components that compete for the same hours in one program. Fifteen, with up to 30 sections each, took 2 seconds. Eighteen took 20 seconds and 3 GB, for 954 billion timetables. Explaining a dead end usually adds little to that.
 
 ## How far to trust it
@@ -107,11 +120,12 @@ Most of the proofs start from the catalog that's read from the file, and they en
 - The counts are exact. Every such timetable is counted once in its program's total, in the share of each of its sections, under each day that it leaves free, and among those with a free weekday.
 - Each move's count for each program is the number of such timetables once that move is made. That includes the programs that aren't counted again.
 - A move is found to double-book exactly when it leaves two sections double-booked that weren't, and the pair that's found is the earliest.
-- The move that's printed as recommended leaves a timetable to every program that has one, double-books no two sections that aren't today, and gives some program more.
+- The move that's printed as recommended leaves a timetable to every program that has one, double-books no two sections that aren't today, and gives some program more. With `--program`, it gives that program more.
 - A move is safe if it takes away no last timetable and adds no double-booking. A move is chosen exactly when a safe one is better than today, judged by the worst-served program, then the next worst, and so on. No safe move is better than the chosen one, and no earlier safe one ties with it.
-- Each move's verdict follows that same comparison. The ranking has every move once, with the safe ones first and from best to worst.
-- After each step of a plan, the counts are exact, every program that had a timetable before that step has one, and no two sections are double-booked that aren't today. No section is changed twice.
-- Of the candidates that it's given, the search for a step picks the one that `moves` would recommend, and picks none only if `moves` wouldn't.
+- With `--program`, a move is chosen exactly when a safe one gives that program more than today. No safe move gives it more than the chosen one. Of those that give it as many, none is better for the worst served, then the next worst, and so on, and no earlier one ties.
+- Each move's verdict follows the same comparison with today. The ranking has every move once, with the safe ones first and from best to worst.
+- After each step of a plan, the counts are exact, every program that had a timetable before that step has one, and no two sections are double-booked that aren't today. No section is changed twice. With `--program`, that program has more timetables than it had before that step.
+- Of the candidates that it's given, the search for a step picks the one that `moves` would recommend, and picks none only if `moves` wouldn't. That holds with `--program` too.
 - A candidate that isn't one of the office's moves changes one section, which was read as movable, and keeps its building and room.
 - A catalog that's read lists each section once, under its own component, and no program requires a component twice. The counts rely on that.
 - If a file that lists its buildings is accepted, both ends of each of its walks are on the list, and so is the building of every class in the catalog, today or after a move.
@@ -123,9 +137,10 @@ Most of the proofs start from the catalog that's read from the file, and they en
 
 **Only tested:**
 - That the catalog says what the file does: its times, walks, links, rooms, teachers, requirements, moves and slots, and which sections are movable. Also the refusal of a file with any other mistake, and every refusal's message and exit code.
+- Finding the program that `--program` names.
 - Printing the reports, which includes the percentages, naming the worst served, and gathering the shares into the list of sections that nobody can use.
 - The components that are blamed for an unused section, or for a program with no timetable.
 - That a plan's candidates are all there, in order and at the slots' times, and that it goes on until its limit or until none helps.
 - The order of moves that tie in the ranking, and of those that are ruled out.
 
-The tests compare the counts, the unusable sections, the blame, the shown timetable, the double-bookings, the advice and the plans with a plain model that lists every timetable of small random universities. Those have walks past midnight, within a building and between classes that aren't neighbors, and links in both directions. Large inputs are checked against a formula, and for shares that add up. Each step of a 400-section faculty's plan is checked against `summary`. Drawn programs that are quick to count have to be quick to explain.
+The tests compare the counts, the unusable sections, the blame, the shown timetable, the double-bookings, the advice and the plans with a plain model that lists every timetable of small random universities. Those have walks past midnight, within a building and between classes that aren't neighbors, and links in both directions. Large inputs are checked against a formula, and for shares that add up. Each step of a 400-section faculty's plan is checked against `summary`, with and without `--program`. Drawn programs that are quick to count have to be quick to explain.
