@@ -39,7 +39,7 @@ None.
 - A section counts as changed once a step names it, even if the step gave it the meetings that it had.
 - Two slots are the same if their days and times are, even if one says 9:00 and the other 09:00.
 - The worst-served program has the fewest timetables once the move is made, and may not be the one that has the fewest today. Its number of students isn't weighed.
-- A move that leaves the worst-served program as it is can be recommended for what it does for the next worst. A recommended move may cost a better-served program some timetables.
+- Without `--program`, a move that leaves the worst-served program as it is can be recommended for what it does for the next worst. A recommended move may cost a better-served program some timetables.
 - Advice for a named program may cost any other program timetables, even the worst served, but never its last one.
 - With `--program`, a move that's ruled out is still listed last, however much it gives that program. Among themselves, such moves go in the same order as the safe ones.
 - Programs or moves that tie stay in the file's order.

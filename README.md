@@ -107,7 +107,7 @@ Counts are exact at any size. Unrelated components are counted apart and multipl
 
 `plan` counts a candidate only while it could still be the best. In made-up faculties of 400 sections, 20 programs of five courses and 44 slots, three steps usually took from a quarter of a second to 5 seconds. It takes longer where counting is slow already. Where the programs have billions of timetables among 15 components, `summary` took 6 to 13 seconds and `plan` 40 to 50. With 20 components each, `summary` took 25 seconds, and `plan` was stopped after 100 seconds and 15 GB. The university of 1,000 courses with 44 slots took 106 seconds and 3 GB.
 
-With `--program`, every candidate that touches that program is counted for it, so the time depends on how hard that program is to count. In such faculties, three steps took under a second for a program with thousands of timetables, 4 seconds for 37 million and 11 seconds for 138 million. It's slower where counting is slow already. In a faculty whose `summary` took 5 seconds and whose `plan` took 20, naming a program took from 20 seconds to 86 seconds and 4 GB, for one with 9 billion timetables.
+With `--program`, every candidate that touches that program is counted for it, so the time depends on how hard that program is to count. In such faculties, three steps took under a second for a program with a few thousand timetables, about 4 seconds for 37 million and 11 seconds for 138 million. It's slower where counting is slow already. In a faculty whose `summary` took 5 seconds and whose `plan` took 20, naming a program took from 20 seconds to 86 seconds and 4 GB, for one with 9 billion timetables.
 
 Time and memory grow exponentially with the number of components that compete for the same hours in one program. Fifteen, with up to 30 sections each, took 2 seconds. Eighteen took 20 seconds and 3 GB, for 954 billion timetables. Explaining a dead end usually adds little to that.
 
@@ -121,7 +121,7 @@ Most of the proofs start from the catalog that's read from the file, and they en
 - Each move's count for each program is the number of such timetables once that move is made. That includes the programs that aren't counted again.
 - A move is found to double-book exactly when it leaves two sections double-booked that weren't, and the pair that's found is the earliest.
 - The move that's printed as recommended leaves a timetable to every program that has one, double-books no two sections that aren't today, and gives some program more. With `--program`, it gives that program more.
-- A move is safe if it takes away no last timetable and adds no double-booking. A move is chosen exactly when a safe one is better than today, judged by the worst-served program, then the next worst, and so on. No safe move is better than the chosen one, and no earlier safe one ties with it.
+- A move is safe if it takes away no last timetable and adds no double-booking. Without `--program`, a move is chosen exactly when a safe one is better than today, judged by the worst-served program, then the next worst, and so on. No safe move is better than the chosen one, and no earlier safe one ties with it.
 - With `--program`, a move is chosen exactly when a safe one gives that program more than today. No safe move gives it more than the chosen one. Of those that give it as many, none is better for the worst served, then the next worst, and so on, and no earlier one ties.
 - Each move's verdict follows the same comparison with today. The ranking has every move once, with the safe ones first and from best to worst.
 - After each step of a plan, the counts are exact, every program that had a timetable before that step has one, and no two sections are double-booked that aren't today. No section is changed twice. With `--program`, that program has more timetables than it had before that step.
