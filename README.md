@@ -112,35 +112,45 @@ With `--program`, every candidate that touches that program is counted for it, s
 Time and memory grow exponentially with the number of components that compete for the same hours in one program. Fifteen, with up to 30 sections each, took 2 seconds. Eighteen took 20 seconds and 3 GB, for 954 billion timetables. Explaining a dead end usually adds little to that.
 
 ## How far to trust it
-Most of the proofs start from the catalog that's read from the file, and they end at the numbers that the reports are given. They hold at any size, of a run that finishes, and don't limit its time or memory.
+Most of the proofs start once the file has been read, and end at the numbers and moves that the reports are given. They hold at any size, of a run that finishes, and don't limit its time or memory.
 
-**Proved:**
-- Two meetings clash exactly when they run in the same week and a student can't walk from either to the other in time. So classes in different weeks never clash, and overlapping classes in the same week always do. Looking up the walk's length is only tested.
+**Proved, about the counts:**
+- Two meetings clash exactly when they run in the same week and a student can't walk from either to the other in time. So classes in different weeks never clash, and overlapping classes in the same week always do.
 - Every counted timetable has exactly one section of each required component, no other sections, and follows its links. It never has a student in two places at once, and leaves time to walk from each class to every later one that week.
 - The counts are exact. Every such timetable is counted once in its program's total, in the share of each of its sections, under each day that it leaves free, and among those with a free weekday.
-- Each move's count for each program is the number of such timetables once that move is made. That includes the programs that aren't counted again.
-- A move is found to double-book exactly when it leaves two sections double-booked that weren't, and the pair that's found is the earliest.
-- The move that's printed as recommended leaves a timetable to every program that has one, double-books no two sections that aren't today, and gives some program more. With `--program`, it gives that program more.
-- A move is safe if it takes away no last timetable and adds no double-booking. Without `--program`, a move is chosen exactly when a safe one is better than today, judged by the worst-served program, then the next worst, and so on. No safe move is better than the chosen one, and no earlier safe one ties with it.
-- With `--program`, a move is chosen exactly when a safe one gives that program more than today. No safe move gives it more than the chosen one. Of those that give it as many, none is better for the worst served, then the next worst, and so on, and no earlier one ties.
+- Each move's count for each program is the number of such timetables once that move is made.
+
+**Proved, about `moves`.** A move is safe if it takes away no program's last timetable, and double-books no two sections that aren't today.
+- A new double-booking is found exactly when there is one. If there are several, the pair that's found is the first in the file.
+- The move that's printed as recommended is safe, and gives some program more timetables. With `--program`, it gives that program more.
+- Without `--program`, moves are compared by the worst-served program, then the next worst, and so on. With it, they're compared by that program's count first, and only a move that raises that count is better than today.
+- A move is chosen exactly when a safe one is better than today. It's the best safe move, and the earliest if several tie.
 - Each move's verdict follows the same comparison with today. The ranking has every move once, with the safe ones first and from best to worst.
-- After each step of a plan, the counts are exact, every program that had a timetable before that step has one, and no two sections are double-booked that aren't today. No section is changed twice. With `--program`, that program has more timetables than it had before that step.
-- Of the candidates that it's given, the search for a step picks the one that `moves` would recommend, and picks none only if `moves` wouldn't. That holds with `--program` too.
-- A candidate that isn't one of the office's moves changes one section, which was read as movable, and keeps its building and room.
-- A catalog that's read lists each section once, under its own component, and no program requires a component twice. The counts rely on that.
-- If a file that lists its buildings is accepted, both ends of each of its walks are on the list, and so is the building of every class in the catalog, today or after a move.
-- If a file with a default walk and no such list is accepted, some class in the catalog meets at each end of each of its walks, today or after a move. Neither of these two checks refuses a file that keeps its rule.
+
+**Proved, about `plan`:**
+- After each step, the counts are exact, every program that had a timetable before that step has one, and no two sections are double-booked that aren't today. No section is changed twice.
+- With `--program`, each step gives that program more timetables than it had just before.
+- Each step should be the candidate that `moves` would recommend. What's proved is that the search for a step picks that one from the candidates that it's given, and picks none only if `moves` would recommend none. Building the plan from those searches is only tested.
+- A candidate that isn't one of your own moves changes just one section, which was read as movable, and keeps its building and room.
+
+**Proved, about a file that's accepted:**
+- Each section is read as part of just one component, and no program requires a component twice.
+- If it lists its `buildings`, both ends of each walk are on the list, and so is the building of every class, today or after a move.
+- If it has a default walk and no such list, some class meets at each end of each listed walk, today or after a move.
+- Neither of those two checks of buildings refuses a file that keeps its rule.
 
 **Checked on every run:** the timetable that `detail` prints has exactly one section of each required component, follows its links and has no clash. It's proved that this check accepts just the valid timetables.
 
 **Ruled out by a type:** a move can't hold a change with no meetings, so no such move is ranked or recommended.
 
 **Only tested:**
-- That the catalog says what the file does: its times, walks, links, rooms, teachers, requirements, moves and slots, and which sections are movable. Also the refusal of a file with any other mistake, and every refusal's message and exit code.
+- That the file is read as it's written: its times, walks, links, rooms, teachers, requirements, moves and slots, and which sections are movable. Also the refusal of a file with any other mistake, and every refusal's message and exit code.
+- Looking up how long a walk takes, which every clash depends on.
 - Finding the program that `--program` names.
 - Printing the reports, which includes the percentages, naming the worst served, and gathering the shares into the list of sections that nobody can use.
 - The components that are blamed for an unused section, or for a program with no timetable.
-- That a plan's candidates are all there, in order and at the slots' times, and that it goes on until its limit or until none helps.
+- That a plan's candidates are all there, in order and at the slots' times, and that a step's wording gives the section, days, time and weeks that were counted.
+- That each step of a plan is the one that the search picked, and that the plan goes on until its limit or until no move helps. So without `--program`, it's only tested that each step is an improvement.
 - The order of moves that tie in the ranking, and of those that are ruled out.
 
 The tests compare the counts, the unusable sections, the blame, the shown timetable, the double-bookings, the advice and the plans with a plain model that lists every timetable of small random universities. Those have walks past midnight, within a building and between classes that aren't neighbors, and links in both directions. Large inputs are checked against a formula, and for shares that add up. Each step of a 400-section faculty's plan is checked against `summary`, with and without `--program`. Drawn programs that are quick to count have to be quick to explain.
