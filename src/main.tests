@@ -708,3 +708,58 @@ test "the first slot in the other weeks wins a tie with the second slot" with sc
 
     """)
 }
+
+const chemistry_program = ProgramEntry { name: "Chemistry", courses: ["CHEM", "MATH"] }
+
+// Chemistry's two lectures are both on Monday at 09:00, and only CHEM's can be moved.
+const clashing_lectures = File {
+  courses: [lecture("CHEM", :mon), lecture("MATH", :mon, is_fixed: true)],
+  programs: [chemistry_program],
+}
+
+const use_two_digits =
+  "could be by day or at night. Use the 24-hour clock with two digits, such as 14:00 or 02:00"
+
+test "an hour from 1 to 7 needs two digits, in a section, a slot or a move" with scenarios {
+  afternoon = File {
+    courses: [
+      course("CHEM", "lab", [section("L1", class([:mon], time: "2:00-4:50"))]),
+      course("MATH", "lecture", [section("A", class([:mon], time: "14:00-14:50"))]),
+    ],
+    programs: [chemistry_program],
+  }
+
+  expect_refusal(json.encode(afternoon), "section CHEM L1: 2:00-4:50 {use_two_digits}")
+  expect_refusal(
+    json.encode(File { ..clashing_lectures, slots: [slot([:mon], "7:00-7:50")] }),
+    "slot 1: 7:00-7:50 {use_two_digits}",
+  )
+
+  after_lunch = move("Chemistry after lunch", [("CHEM", "A", class([:mon], time: "1:00-1:50"))])
+  expect_refusal(
+    json.encode(File { ..clashing_lectures, moves: [after_lunch] }),
+    "move Chemistry after lunch changes CHEM A: 1:00-1:50 {use_two_digits}",
+  )
+}
+
+test "02:00 and 0:00 are at night, and 8:00 and 9:00 in the morning" with scenarios {
+  times = ["02:00-04:50", "0:00-0:50", "07:00-8:10", "9:00-9:50"]
+  labs = List.filled_by(4, at => section("L{at + 1}", class([:mon], time: times[at])))
+  meetings = ["8:00-8:50", "14:00-14:50"].map(time => class([:mon], time: time))
+  file = File {
+    courses: [
+      course("ASTRO", "lab", labs),
+      course("MATH", "lecture", [SectionEntry { name: "A", meetings }]),
+    ],
+    programs: [ProgramEntry { name: "Astronomy", courses: ["ASTRO", "MATH"] }],
+  }
+
+  expect_report("summary", json.encode(file), """
+    Program    Timetables  With a free weekday
+    Astronomy           3                    3
+
+    Sections that no program can use:
+      ASTRO lab L3
+
+    """)
+}
