@@ -74,6 +74,15 @@ spec fn names_only(listed: [Name], walks: [WalkEntry], catalog: Catalog) -> Bool
   }
 }
 
+// Whether a start or an end, as in "11:00-1:00", has an hour that's one digit from 1 to 7.
+fn may_mean_afternoon(time: Str) -> Bool {
+  time.split('-').any(clock => clock.bytes is ['1'..='7', ':', ..])
+}
+
+spec fn are_plainly_timed(meetings: [MeetingEntry]) -> Bool {
+  every meeting in meetings { not may_mean_afternoon(meeting.time) }
+}
+
 pub fn read_catalog(text: Str) -> Catalog {
   claim if succeeds { result.is_consistent() }
 
@@ -91,6 +100,15 @@ fn with_line(problem: json.Error, text: Str) -> Text {
 
 pub fn build_catalog(file: File) -> Catalog {
   claim if succeeds { result.is_consistent() }
+
+  // No count or advice rests on a time that may have been meant for the afternoon.
+  claim if succeeds {
+    (every course in file.courses, part in course.components, section in part.sections {
+      are_plainly_timed(section.meetings)
+    })
+      and (every move in file.moves, change in move.changes { are_plainly_timed(change.meetings) })
+      and every slot in file.slots { not may_mean_afternoon(slot.time) }
+  }
 
   // If the office lists its buildings, no count rests on any other, today or after a move.
   claim if succeeds and file.buildings is some(some(listed)) {

@@ -330,3 +330,27 @@ test "any change of a drawn file is refused by name, once its meetings are taken
     }
   }
 }
+
+type Hour = Int where 0 <= it <= 9
+
+test "any start or end in a drawn file is refused if its hour is one digit from 1 to 7" (
+  seed: u64,
+  hour: Hour,
+) {
+  start = `"time":"`
+  parts = json.encode(model.random_file(seed)).split_text(start).list()
+  for at in 1..parts.size {
+    before = parts[..at].join(start) + start
+    after = parts[at..].join(start)["09:00-09:50".size..]
+    for time in ["{hour}:01-23:00", "00:00-{hour}:01", "{hour}:01-{hour}:02"] {
+      message = mistake_in(before + time + after)
+      if 1 <= hour <= 7 {
+        expect message.contains(": {time} ") and message.ends_with("such as 14:00 or 02:00")
+      } else {
+        expect message == "nothing"
+      }
+    }
+
+    expect mistake_in("{before}0{hour}:01-0{hour}:02{after}") == "nothing"
+  }
+}
