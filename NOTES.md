@@ -19,12 +19,12 @@ None.
 13. Each step is the candidate that `moves` would recommend after the earlier steps, and no section is changed twice. With `--program`, it's the one that `moves` would recommend for that program.
 14. With `--program`, the recommended move and every step of a plan give that program more timetables than it had just before.
 15. Every count that's shown is exact, for every program, whichever one I name.
+16. No count or advice rests on a time whose hour is one digit from 1 to 7.
 
 ## Other rules
 - A gap that's exactly as long as the walk is enough.
 - The direct walk has to fit between two classes even with a third between them.
 - No walk is checked from Sunday night into Monday. On other nights, the walk has to fit.
-- Times are on the 24-hour clock, so 1:00 is at night.
 - A section whose own meetings clash, or a component with no sections, isn't a mistake in the file. Nobody can take it, and the reports say so.
 - Two sections that meet at the same times are still two choices.
 - A section is unusable if some program requires its course and no program's timetable has it. Courses that no program requires are listed apart, and not judged.

@@ -88,6 +88,7 @@ It exits with 1 for a mistake in the file, 2 for a wrong command, an unknown pro
 }
 ```
 - A student takes one section of each component of each course in their program. A section's name is unique within its course.
+- Times are on the 24-hour clock. A start or end whose hour is one digit from 1 to 7, as in `2:00-4:50`, is refused, in a section, a move or a slot. **Any other is taken as it's written,** so `02:00` is at night, and `8:00` is in the morning.
 - `days` are `mon` to `sun`. `weeks` is `odd`, `even` or, if it's left out, `weekly`.
 - `linked_to` names sections of the same course. For each component that it mentions, this section's students have to take one of those named. The other components stay free.
 - A walk takes as long on the way back, unless that's listed too. Every two buildings need a walk, unless there's a `default_walk_minutes`. Staying in a building takes no time, unless a walk from it to itself is listed.
@@ -134,6 +135,7 @@ Most of the proofs start once the file has been read, and end at the numbers and
 - A candidate that isn't one of your own moves changes just one section, which was read as movable, and keeps its building and room.
 
 **Proved, about a file that's accepted:**
+- No time in a section, a move or a slot has an hour that's one digit from 1 to 7. Spotting such an hour in a time's text is only tested.
 - Each section is read as part of just one component, and no program requires a component twice.
 - If it lists its `buildings`, both ends of each walk are on the list, and so is the building of every class, today or after a move.
 - If it has a default walk and no such list, some class meets at each end of each listed walk, today or after a move.

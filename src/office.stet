@@ -280,6 +280,7 @@ fn add_course(edit catalog: Catalog, entry: CourseEntry) -> Course {
     are_grouped(catalog.sections, catalog.components)
       and (old catalog.components).is_prefix_of(catalog.components)
       and result.is_among(catalog.components, entry.name)
+      and every part in entry.components, it in part.sections { are_plainly_timed(it.meetings) }
   }
 
   if entry.components.is_empty() {
@@ -310,6 +311,7 @@ fn add_component(edit catalog: Catalog, edit course: Course, title: Str, entry: 
     are_grouped(catalog.sections, catalog.components)
       and (old catalog.components).is_prefix_of(catalog.components)
       and course.is_among(catalog.components, title)
+      and every section in entry.sections { are_plainly_timed(section.meetings) }
   }
 
   component = ComponentId(catalog.components.size)
@@ -370,6 +372,8 @@ fn read_teachers(names: [Name], label: Str) -> List<Text> {
 }
 
 fn read_meetings(entries: [MeetingEntry], label: Str) -> List<Meeting> {
+  claim if succeeds { are_plainly_timed(entries) }
+
   var meetings = List<Meeting>()
   for entry in entries {
     (start, end) = read_times(entry.time, label)
@@ -391,6 +395,10 @@ fn read_meetings(entries: [MeetingEntry], label: Str) -> List<Meeting> {
 }
 
 fn read_slots(entries: [SlotEntry]) -> List<Slot> {
+  claim if succeeds {
+    every entry in entries { not may_mean_afternoon(entry.time) }
+  }
+
   var slots = Set<Slot>()
   for at, entry in entries {
     label = "slot {at + 1}"
@@ -416,6 +424,13 @@ fn check_days(days: [Day], label: Str) {
 fn read_times(text: Str, label: Str) -> (Minutes, Minutes) {
   (start, end) = parse_times(text)
     else fail Mistake { message: "{label}: {text} isn't a time such as 09:00-09:50" }
+  if may_mean_afternoon(text) {
+    fail Mistake {
+      message: "{label}: {text} could be by day or at night. "
+        + "Use the 24-hour clock with two digits, such as 14:00 or 02:00",
+    }
+  }
+
   if start >= end {
     fail Mistake { message: "{label}: {text} has to end after it starts" }
   }
@@ -462,6 +477,10 @@ fn read_program(catalog: Catalog, entry: ProgramEntry, courses: Map<Text, Course
 }
 
 fn read_move(entry: MoveEntry, courses: Map<Text, Course>) -> Move {
+  claim if succeeds {
+    every change in entry.changes { are_plainly_timed(change.meetings) }
+  }
+
   if entry.changes.is_empty() { fail Mistake { message: "move {entry.name} has no changes" } }
   var changes = List<Change>()
   for change in entry.changes {

@@ -98,6 +98,10 @@ test "a mistake in a meeting names its section" {
   expect mistake(`"wed"`, `"mon"`) == "section CHEM A: mon is listed twice"
 }
 
+test "a class that runs past noon is told about its hour, and not that it ends too soon" {
+  expect mistake("14:00-17:00", "11:00-1:00").starts_with("section CHEM L1: 11:00-1:00 could be by")
+}
+
 test "a name has to stand for something" {
   expect mistake(`["A"]`, `["B"]`)
     == "section CHEM L1 is linked to B, which isn't a section of that course"

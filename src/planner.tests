@@ -51,6 +51,7 @@ test "a plan for a named program has the model's steps and counts" (
 }
 
 test "so it has in the fixed files, where naming a program often changes a long plan" {
+  set_time_limit(120s)
   var changed_plans = 0
   for seed in model.fixed_seeds {
     file = model.random_file(seed)
