@@ -763,3 +763,144 @@ test "02:00 and 0:00 are at night, and 8:00 and 9:00 in the morning" with scenar
 
     """)
 }
+
+fn change(course: Str, section: Str, meetings: List<MeetingEntry>) -> ChangeEntry {
+  ChangeEntry { course, section, meetings }
+}
+
+fn at_the_farm(day: Day, time: Str) -> MeetingEntry {
+  MeetingEntry { days: [day], time, building: "Farm" }
+}
+
+test "a move that makes a section clash with itself is neither recommended nor planned"
+    with scenarios {
+  soil = course("SOIL", "lab", [section("S1", class([:wed], "1"), ["Dr Okafor"])])
+  changes: List<ChangeEntry> = [
+    change("CHEM", "A", [class([:tue])]),
+    change("SOIL", "S1", [class([:thu], "1"), class([:thu], "2")]),
+  ]
+
+  file = json.encode(File {
+    ..clashing_lectures,
+    courses: clashing_lectures.courses + [soil],
+    moves: [MoveEntry { name: "Move chemistry and soil", changes }],
+    slots: [slot([:fri])],
+  })
+
+  expect_report("moves", file, """
+    Worst served today: Chemistry, with 0 timetables
+
+    1. Move chemistry and soil: ruled out, since SOIL lab S1 would clash with itself
+       Worst served: Chemistry, with 1 timetable
+       Chemistry  0  ->  1
+
+    No move is recommended.
+
+    """)
+
+  expect_report("plan", file, """
+    Worst served today: Chemistry, with 0 timetables
+
+    Step 1: CHEM lecture A to Fri 09:00-09:50
+       Worst served: Chemistry, with 1 timetable
+       Chemistry  0  ->  1
+
+    No further move helps.
+
+    """)
+}
+
+test "a section's own walk and weeks count, and the first such section in the file is named"
+    with scenarios {
+  too_far: List<ChangeEntry> = [
+    change("SOIL", "S2", [class([:thu]), at_the_farm(:thu, "10:09-11:00")]),
+    change("SOIL", "S1", [class([:fri]), at_the_farm(:fri, "10:00-11:00")]),
+    change("CHEM", "A", [class([:tue])]),
+    change("CHEM", "B", [class([:wed])]),
+  ]
+
+  just_in_time = change("CHEM", "A", [class([:tue]), at_the_farm(:tue, "10:10-11:00")])
+  alternating = change("CHEM", "B", [
+    MeetingEntry { ..class([:tue]), weeks: :odd },
+    MeetingEntry { ..at_the_farm(:tue, "09:00-09:50"), weeks: :even },
+  ])
+
+  file = File {
+    walks: [WalkEntry { from: "Main", to: "Farm", minutes: 20 }],
+    courses: [
+      course("CHEM", "lecture", [section("A", class([:mon])), section("B", class([:mon]))]),
+      lecture("MATH", :mon, is_fixed: true),
+      course("SOIL", "lab", [section("S1", class([:wed])), section("S2", at_eleven(:wed))]),
+    ],
+    programs: [chemistry_program],
+    moves: [
+      MoveEntry { name: "Too far to walk", changes: too_far },
+      MoveEntry { name: "Just time to walk", changes: [just_in_time] },
+      MoveEntry { name: "Alternate weeks", changes: [alternating] },
+    ],
+  }
+
+  expect_report("moves --program Chemistry", json.encode(file), """
+    Advice for Chemistry, with 0 timetables today
+
+    1. Just time to walk: better than today
+       Worst served: Chemistry, with 1 timetable
+       Chemistry  0  ->  1
+
+    2. Alternate weeks: better than today
+       Worst served: Chemistry, with 1 timetable
+       Chemistry  0  ->  1
+
+    3. Too far to walk: ruled out, since SOIL lab S1 would clash with itself
+       Worst served: Chemistry, with 2 timetables
+       Chemistry  0  ->  2
+
+    Recommended: Just time to walk
+
+    """)
+}
+
+test "a clash that a section has today still rules out a move, unless something else does"
+    with scenarios {
+  late = "09:30-10:20"
+  clashing = SectionEntry { name: "S1", meetings: [class([:wed]), class([:wed], time: late)] }
+  moves: List<(Text, ChangeEntry)> = [
+    ("Chemistry twice at once", change("CHEM", "A", [class([:thu]), class([:thu])])),
+    ("Soil into room 101", change("SOIL", "S1", [class([:tue], "101"), class([:tue], time: late)])),
+    ("Soil to Friday", change("SOIL", "S1", [class([:fri]), class([:fri], time: late)])),
+    ("Maths to Friday", change("MATH", "A", [class([:fri], "101")])),
+  ]
+
+  file = File {
+    courses: [
+      lecture("CHEM", :mon),
+      course("MATH", "lecture", [section("A", class([:tue], "101"))]),
+      course("SOIL", "lab", [clashing]),
+    ],
+    programs: [chemistry_program],
+    moves: moves.map(((name, only)) => MoveEntry { name, changes: [only] }),
+  }
+
+  expect_report("moves", json.encode(file), """
+    Worst served today: Chemistry, with 1 timetable
+
+    1. Maths to Friday: no better than today
+       Worst served: Chemistry, with 1 timetable
+       No program's count changes.
+
+    2. Soil into room 101: ruled out, since it double-books MATH lecture A and SOIL lab S1
+       Worst served: Chemistry, with 1 timetable
+       No program's count changes.
+
+    3. Soil to Friday: ruled out, since SOIL lab S1 would clash with itself
+       Worst served: Chemistry, with 1 timetable
+       No program's count changes.
+
+    4. Chemistry twice at once: ruled out, since it takes away a program's last timetable
+       Worst served: Chemistry, with 0 timetables
+       Chemistry  1  ->  0
+
+    No move is recommended.
+
+    """)
+}
