@@ -98,7 +98,8 @@ pub fn best_move(file: File, moves: [MoveEntry], named: Size?) -> MoveEntry? {
     strands = any at in 0..today.size { today[at] > 0 and after[at] == 0 }
     if score(after, named) > to_beat
         and not strands
-        and new_double_bookings(file, move).is_empty() {
+        and new_double_bookings(file, move).is_empty()
+        and self_clashes(file, move).is_empty() {
       best = move
       to_beat = score(after, named)
     }
@@ -165,6 +166,14 @@ pub fn double_bookings(file: File) -> List<Text> {
 pub fn new_double_bookings(file: File, move: MoveEntry) -> List<Text> {
   before = double_bookings(file)
   double_bookings(after_move(file, move)).filter(pair => not before.has(pair))
+}
+
+// Names each section that the move changes and that nobody could then attend, in the file's order.
+pub fn self_clashes(file: File, move: MoveEntry) -> List<Text> {
+  all_picks(after_move(file, move))
+    .filter(pick => move.changes.any(it => has_section([pick], it.course, it.section)))
+    .filter(pick => not missed_walks(file, [pick]).is_empty())
+    .map(pick => pick.label())
 }
 
 // Pairs each class of one section with each of the other's that's in the same week.
@@ -376,7 +385,29 @@ pub fn random_file(seed: u64) -> File {
 
   add_rooms_and_teachers(edit rng, edit file)
   add_slots_and_fix_sections(edit rng, edit file, hours)
+  add_moves_that_meet_twice(edit rng, edit file, hours)
   file
+}
+
+// Each is a drawn move that also gives some other sections two classes on one day. They come
+// first, so they win if they tie with it.
+fn add_moves_that_meet_twice(edit rng: random.Rng, edit file: File, hours: Hours) {
+  for move in copy file.moves.first_items(2) {
+    var changes = copy move.changes
+    for pick in all_picks(file).reversed() {
+      is_changed = changes.any(it => has_section([pick], it.course, it.section))
+      if is_changed or rng.below(if pick.course == "Z" { 2 } else { 20 }) > 0 { continue }
+      first = random_meeting(edit rng, hours)
+      second = MeetingEntry { ..random_meeting(edit rng, hours), days: first.days }
+      changes.push(ChangeEntry {
+        course: pick.course,
+        section: pick.section.name,
+        meetings: [first, second],
+      })
+    }
+
+    file.moves.insert(0, MoveEntry { name: "{move.name} and more", changes })
+  }
 }
 
 fn add_slots_and_fix_sections(edit rng: random.Rng, edit file: File, hours: Hours) {
@@ -503,4 +534,13 @@ test "the drawn moves double-book rooms, teachers only by a walk, and several pa
   }) >= 10
 
   expect files_with_a_move((file, move) => new_double_bookings(file, move).size > 2) >= 10
+}
+
+test "the drawn moves make sections clash with themselves, only by a walk, and several at once" {
+  expect files_with_a_move((file, move) => {
+    no_walks = File { ..file, walks: [], default_walk_minutes: 0 }
+    self_clashes(no_walks, move).is_empty() and not self_clashes(file, move).is_empty()
+  }) >= 10
+
+  expect files_with_a_move((file, move) => self_clashes(file, move).size > 1) >= 10
 }

@@ -35,6 +35,7 @@ pub spec fn is_sound(catalog: Catalog, aim: Aim, earlier: [Step], step: Step) ->
     and helps_the_named(catalog, aim, before, after)
     and strands_nobody
     and adds_no_double_booking(catalog, after)
+    and catalog.are_left_clash_free(step.move.changes)
     and changes_nothing_twice
 }
 

@@ -200,7 +200,10 @@ fn recommendation(catalog: Catalog, aim: Aim, move: Move) -> Text {
   // No two sections are double-booked after it, unless they are today.
   proved require adds_no_double_booking(catalog, move.changes)
 
-  // Some program has more of them.
+  // No section that it changes clashes with itself.
+  proved require catalog.are_left_clash_free(move.changes)
+
+  // Some program has more timetables.
   proved require any program in catalog.programs {
     catalog.timetable_count(program, move.changes) > catalog.timetable_count(program, [])
   }

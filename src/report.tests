@@ -193,6 +193,7 @@ test "the move that's named is the one that the model's counts favor" (seed: u64
     after =
       file.programs.map(program => model.timetables(model.after_move(file, move), program).size)
     is_safe = model.new_double_bookings(file, move).is_empty()
+      and model.self_clashes(file, move).is_empty()
       and every at in 0..today.size { today[at] == 0 or after[at] > 0 }
     if is_safe and after.sorted() > to_beat {
       to_beat = after.sorted()
@@ -234,5 +235,21 @@ test "advice for a named program has the model's count, and the move that it fav
     expect lines[0] == "Advice for {file.programs[at].name}, with {count} today"
     expect lines.last()?.strip_prefix("Recommended: ").map(name => "{name}")
       == model.best_move(file, file.moves, at)?.name
+  }
+}
+
+test "a move that's otherwise safe is ruled out by the first section that would clash with itself" {
+  for seed in model.fixed_seeds {
+    file = model.random_file(seed)
+    lines = ranked_moves(office.build_catalog(file), :worst_served).lines()
+    for move in file.moves {
+      line = lines.first_where(it => it.contains(". {move.name}: ")) else panic("it isn't listed")
+      if line.contains("last timetable") or line.contains("double-books") { continue }
+      if model.self_clashes(file, move).first() is some(first) {
+        expect line.ends_with(": ruled out, since {first} would clash with itself")
+      } else {
+        expect line.ends_with(" than today")
+      }
+    }
   }
 }
