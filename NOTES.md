@@ -9,7 +9,7 @@ None.
 3. Classes in different weeks never clash.
 4. The numbers are exact. Every valid timetable is counted once, in the total, in the share of each of its sections and under each day that it leaves free.
 5. A move is never recommended if it leaves a program that had a timetable with none.
-6. The recommended move is an improvement, and no other safe move does more for the worst-served program, or for the program that I name with `--program`. A safe move is one that keeps rules 5 and 10.
+6. The recommended move is an improvement, and no other safe move does more for the worst-served program, or for the program that I name with `--program`. A safe move is one that keeps rules 5, 10 and 17.
 7. If I list my buildings, no count rests on a building that isn't on my list.
 8. A walk that I listed is never passed over for the default because it names a building that appears nowhere but in the walks.
 9. No move that leaves a section it changes without meetings is ever ranked or recommended.
@@ -20,6 +20,7 @@ None.
 14. With `--program`, the recommended move and every step of a plan give that program more timetables than it had just before.
 15. Every count that's shown is exact, for every program, whichever one I name.
 16. No count or advice rests on a time whose hour is one digit from 1 to 7.
+17. No recommended move, and no step of a plan, leaves a section that it changes clashing with itself.
 
 ## Other rules
 - A gap that's exactly as long as the walk is enough.

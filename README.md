@@ -20,6 +20,8 @@ Build it with `stet build -o tmp/timetables`. Each command reads the office's fi
 
 `moves` ranks the proposed moves by the number of timetables that the worst-served program would have. A tie goes to the next worst, and so on. A move that takes away a program's last timetable is ruled out, and listed last. So is one that leaves two sections double-booked that aren't today. That means in one room at overlapping times in the same week, or with one teacher and clashing as they would for a student, walk included. Unrequired courses count too, and today's double-bookings may stay.
 
+A move is also ruled out if any section that it changes would clash with itself, walk and weeks included, even one that's unrequired or that does so today. The verdict names the first such section in the file, unless the move is ruled out for one of the other two reasons.
+
     $ tmp/timetables moves examples/science.json
     Worst served today: Chemistry, with 1 timetable
 
@@ -50,7 +52,7 @@ The candidates are these, and the earliest wins a tie:
 
 **A gain that needs two moves at once is only found if you propose them as one.** Each step has to help by itself, so `plan` won't swap two sections, or clear a room for a later step.
 
-`moves` and `plan` take `--program NAME`, to advise on that program in place of the worst served. A move is then better than today only if it gives that program more timetables, and the best gives it the most. Moves that give it the same number go in their usual order. **The advice may cost other programs timetables, even the worst served,** but a move that takes away a last timetable or adds a double-booking is still ruled out.
+`moves` and `plan` take `--program NAME`, to advise on that program in place of the worst served. A move is then better than today only if it gives that program more timetables, and the best gives it the most. Moves that give it the same number go in their usual order. **The advice may cost other programs timetables, even the worst served,** but a move that takes away a last timetable, adds a double-booking or leaves a section that it changes clashing with itself is still ruled out.
 
     $ tmp/timetables plan examples/science.json --program Biology
     Advice for Biology, with 3 timetables today
@@ -121,15 +123,15 @@ Most of the proofs start once the file has been read, and end at the numbers and
 - The counts are exact. Every such timetable is counted once in its program's total, in the share of each of its sections, under each day that it leaves free, and among those with a free weekday.
 - Each move's count for each program is the number of such timetables once that move is made.
 
-**Proved, about `moves`.** A move is safe if it takes away no program's last timetable, and double-books no two sections that aren't today.
-- A new double-booking is found exactly when there is one. If there are several, the pair that's found is the first in the file.
+**Proved, about `moves`.** A move is safe if it takes away no program's last timetable, double-books no two sections that aren't today, and leaves no section that it changes clashing with itself.
+- A new double-booking is found exactly when there is one. If there are several, the pair that's found is the first in the file. The same goes for a changed section that would clash with itself.
 - The move that's printed as recommended is safe, and gives some program more timetables. With `--program`, it gives that program more.
 - Without `--program`, moves are compared by the worst-served program, then the next worst, and so on. With it, they're compared by that program's count first, and only a move that raises that count is better than today.
 - A move is chosen exactly when a safe one is better than today. It's the best safe move, and the earliest if several tie.
 - Each move's verdict follows the same comparison with today. The ranking has every move once, with the safe ones first and from best to worst.
 
 **Proved, about `plan`:**
-- After each step, the counts are exact, every program that had a timetable before that step has one, and no two sections are double-booked that aren't today. No section is changed twice.
+- After each step, the counts are exact, every program that had a timetable before that step has one, and no two sections are double-booked that aren't today. No section is changed twice, or left clashing with itself by the step that changes it.
 - With `--program`, each step gives that program more timetables than it had just before.
 - Each step should be the candidate that `moves` would recommend. What's proved is that the search for a step picks that one from the candidates that it's given, and picks none only if `moves` would recommend none. Building the plan from those searches is only tested.
 - A candidate that isn't one of your own moves changes just one section, which was read as movable, and keeps its building and room.

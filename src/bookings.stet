@@ -1,4 +1,5 @@
-// Finds the sections that a move would double-book, by their rooms or by their teachers.
+// Finds the sections that a move would double-book, by their rooms or by their teachers, or would
+// leave clashing with themselves.
 
 import ./catalog { Catalog, Change, Move, Section, SectionId }
 import ./meetings { Walks, clash, compete_for_a_room }
@@ -116,4 +117,35 @@ spec fn is_no_earlier(catalog: Catalog, changes: [Change], x: Int, y: Int, first
   (i, j) = (min(x, y), max(x, y))
   not is_new_double_booking(catalog, changes, i, j)
     or (first is some((a, b)) and (Int(a), Int(b)) <= (i, j))
+}
+
+pub spec fn is_first_self_clash(catalog: Catalog, changes: [Change], found: SectionId?) -> Bool {
+  opaque
+
+  claim if result { (found is none) == catalog.are_left_clash_free(changes) }
+
+  first = found else return catalog.are_left_clash_free(changes)
+  clashes_with_itself(catalog, changes, first) and every change in changes {
+    if clashes_with_itself(catalog, changes, change.section) { Int(first) <= Int(change.section) }
+  }
+}
+
+spec fn clashes_with_itself(catalog: Catalog, changes: [Change], id: SectionId) -> Bool {
+  (any change in changes { change.section == id }) and any section in catalog.sections {
+    section.id == id and not section.after(changes).is_clash_free(catalog.walks)
+  }
+}
+
+// Returns the earliest section that this move changes, and whose own meetings would then clash.
+pub fn first_self_clash(catalog: Catalog, move: Move) -> SectionId? {
+  proved require catalog.is_consistent()
+  claim is_first_self_clash(catalog, move.changes, result)
+
+  var first: SectionId? = none
+  for change in move.changes {
+    if catalog.changed(change).is_attendable(catalog.walks) { continue }
+    if first is not some(earlier) or change.section < earlier { first = change.section }
+  }
+
+  first
 }

@@ -4,16 +4,18 @@ part proofs/ranking
 
 import big { Nat }
 import ./bookings { Pair }
+import ./catalog { SectionId }
 
 pub data Outcome {
-  counts: List<Nat>,             // each program's number of timetables, in the file's order
-  double_booking: Pair? = none,  // the first that the move adds
+  counts: List<Nat>,              // each program's number of timetables, in the file's order
+  double_booking: Pair? = none,   // the first that the move adds
+  self_clash: SectionId? = none,  // the first changed section that would clash with itself
 }
 
 // Whom the advice is for: whichever program is worst served, or the one at this position.
 pub type Aim = worst_served | program(Size)
 
-pub type Verdict = better | even | worse | strands | double_books(Pair)
+pub type Verdict = better | even | worse | strands | double_books(Pair) | self_clashes(SectionId)
 
 // Whether a program that has a timetable today would be left with none.
 fn is_stranded(today: Nat, after: Nat) -> Bool { not today.is_zero() and after.is_zero() }
@@ -29,7 +31,9 @@ pub fn is_ruled_out(today: [Nat], outcome: Outcome) -> Bool {
   require outcome.counts.size == today.size
   claim result == not is_safe(today, outcome)
 
-  outcome.double_booking is not none or strands_anyone(today, outcome.counts)
+  outcome.double_booking is not none
+    or outcome.self_clash is not none
+    or strands_anyone(today, outcome.counts)
 }
 
 pub fn ascending(outcome: [Nat]) -> List<Nat> {
@@ -99,9 +103,14 @@ pub fn verdict(aim: Aim, today: [Nat], outcome: Outcome) -> Verdict {
     }
   }
 
+  claim if keeps_all_workable(today, outcome.counts) and outcome.double_booking is none {
+    if result is :self_clashes(id) { outcome.self_clash == id } else { outcome.self_clash is none }
+  }
+
   after = outcome.counts
   if strands_anyone(today, after) { return :strands }
   if outcome.double_booking is some(pair) { return :double_books(pair) }
+  if outcome.self_clash is some(id) { return :self_clashes(id) }
   if is_gain(aim, after, today) {
     :better
   } else if is_gain(aim, today, after) {
@@ -151,12 +160,13 @@ pub fn recommend(aim: Aim, today: [Nat], outcomes: [Outcome]) -> Size? {
   require every outcome in outcomes { outcome.counts.size == today.size }
   require aim.is_among(today.size)
 
-  // No program that has a timetable is left with none, nothing is newly double-booked, and whoever
-  // the advice is for is no worse off.
+  // No program that has a timetable is left with none, nothing is newly double-booked, no changed
+  // section clashes with itself, and whoever the advice is for is no worse off.
   claim if result is some(at) {
     at < outcomes.size
       and keeps_all_workable(today, outcomes[at].counts)
       and outcomes[at].double_booking is none
+      and outcomes[at].self_clash is none
       and serves_as_well(aim, outcomes[at].counts, today)
   }
 
@@ -206,7 +216,9 @@ pub fn recommend(aim: Aim, today: [Nat], outcomes: [Outcome]) -> Size? {
 }
 
 pub spec fn is_safe(today: [Nat], outcome: Outcome) -> Bool {
-  keeps_all_workable(today, outcome.counts) and outcome.double_booking is none
+  keeps_all_workable(today, outcome.counts)
+    and outcome.double_booking is none
+    and outcome.self_clash is none
 }
 
 pub spec fn keeps_all_workable(today: [Nat], after: [Nat]) -> Bool {

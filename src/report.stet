@@ -186,6 +186,9 @@ fn verdict_text(catalog: Catalog, verdict: Verdict) -> Text {
       labels = [a, b].map(id => catalog.label(catalog.sections[id]))
       "ruled out, since it double-books {listing(labels)}"
     }
+    :self_clashes(id) => {
+      "ruled out, since {catalog.label(catalog.sections[id])} would clash with itself"
+    }
   }
 }
 

@@ -26,7 +26,8 @@ proof fn step_is_sound(
   require are_counts(counts, now, []), are_counts(step.counts, now, step.move.changes)
   require ranking.keeps_all_workable(counts, step.counts),
     ranking.does_more_for(aim, step.counts, counts),
-    adds_no_double_booking(now, step.move.changes)
+    adds_no_double_booking(now, step.move.changes),
+    now.are_left_clash_free(step.move.changes)
 
   claim now.sections_after(step.move.changes) == catalog.sections_after(step.move.changes + before)
   claim is_sound(catalog, aim, earlier, step)

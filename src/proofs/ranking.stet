@@ -110,6 +110,7 @@ pub proof fn advice_survives_hope(
   require every at, outcome in outcomes {
     is_at_most(outcome.counts, hopes[at].counts)
       and (outcome.double_booking is none) == (hopes[at].double_booking is none)
+      and (outcome.self_clash is none) == (hopes[at].self_clash is none)
   }
 
   require if chosen is some(best) {
