@@ -286,6 +286,20 @@ def test_a_program_that_is_quick_to_count_is_quick_to_explain():
         assert sum(explanation in report for report in reports) >= 10, explanation
 
 
+def faculty_with_a_first_year(big_courses):
+    """Has 400 sections. P0 takes these five courses, and the other programs share 20 small ones."""
+    file = faculty(20, 2, 4, False)
+    file["courses"] += [{**it, "name": "BIG" + it["name"]} for it in big_courses]
+    file["programs"][0]["courses"] = ["BIG" + it["name"] for it in big_courses]
+    return file
+
+
+def test_a_program_of_five_big_courses_is_soon_planned_for():
+    file = faculty_with_a_first_year(faculty(5, 8, 16, False)["courses"])
+    totals = [counts["P0"] for counts in check_plan_against_summary(file, "P0")]
+    assert totals == [18_047_250_619, 22_301_012_389, 25_890_293_070, 29_278_410_653]
+
+
 test_counts_match_a_formula()
 test_a_whole_campus_of_buildings_changes_no_count()
 test_each_components_shares_add_up_to_the_total()
@@ -297,3 +311,4 @@ test_the_best_served_program_is_soon_planned_for_and_gains_at_each_step(20, 4, 8
 test_a_component_of_hundreds_of_sections_is_soon_planned()
 test_the_sections_that_a_placement_rules_out_are_soon_explained()
 test_a_program_that_is_quick_to_count_is_quick_to_explain()
+test_a_program_of_five_big_courses_is_soon_planned_for()
