@@ -124,8 +124,9 @@ def tight_program(rng, course_count, lectures, groups, commitments):
 PLACEMENT = (["tue", "thu"], 8 * 60, 9 * 60)
 
 
-def run(command, file, seconds=None, program=None):
+def run(command, file, seconds=None, program=None, steps=None):
     options = ["--program", program] if program else []
+    options += ["--steps", str(steps)] if steps else []
     start = time.monotonic()
     done = subprocess.run(
         [os.environ["PROGRAM"], command, "-", *options],
@@ -202,12 +203,12 @@ def test_the_recommended_move_helps_and_strands_nobody():
     assert sorted(row[0] for row in after.values()) > sorted(row[0] for row in before.values())
 
 
-def check_plan_against_summary(file, program=None):
+def check_plan_against_summary(file, program=None, limit=3):
     """Makes each step in `file`, and returns the totals of today and of each step."""
     sections = sections_by_label(file)
     assert len(sections) == 400 and len(file["slots"]) == 44
-    steps = run("plan", file, seconds=60, program=program).split("\n\n")[1:]
-    assert steps.pop() == "Stopped after step 3.\n" and len(steps) == 3
+    steps = run("plan", file, seconds=20 * limit, program=program, steps=limit).split("\n\n")[1:]
+    assert steps.pop() == f"Stopped after step {limit}.\n" and len(steps) == limit
     before = {name: total for name, (total, _) in summary(file).items()}
     history = [before]
     for step in steps:
@@ -300,6 +301,17 @@ def test_a_program_of_five_big_courses_is_soon_planned_for():
     assert totals == [18_047_250_619, 22_301_012_389, 25_890_293_070, 29_278_410_653]
 
 
+def test_so_are_other_such_programs_however_many_courses_link_their_labs():
+    for linked in [0, 2, 5]:
+        rng = random.Random(linked)
+        courses = [course(rng, f"C{n}", 8, 16) for n in range(5)]
+        for at, it in enumerate(courses):
+            for n, section in enumerate(it["components"][1]["sections"]):
+                section["linked_to"] = [f"lecture{n % 8}"] if at < linked else []
+        before, after = check_plan_against_summary(faculty_with_a_first_year(courses), "P0", 1)
+        assert after["P0"] > before["P0"]
+
+
 test_counts_match_a_formula()
 test_a_whole_campus_of_buildings_changes_no_count()
 test_each_components_shares_add_up_to_the_total()
@@ -312,3 +324,4 @@ test_a_component_of_hundreds_of_sections_is_soon_planned()
 test_the_sections_that_a_placement_rules_out_are_soon_explained()
 test_a_program_that_is_quick_to_count_is_quick_to_explain()
 test_a_program_of_five_big_courses_is_soon_planned_for()
+test_so_are_other_such_programs_however_many_courses_link_their_labs()
