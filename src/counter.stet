@@ -3,12 +3,14 @@
 // A subproblem is a set of open sections. It asks for one section of each component that has any in
 // the set. The counter takes the first open section or skips it, and adds up the two counts. If the
 // set falls into groups with no conflict between them, it counts each alone and multiplies. Every
-// subproblem is remembered, so a repeated one is counted once.
+// subproblem is remembered, so a repeated one is counted once. A crowded group has too many
+// subproblems for that, and is counted whole by crowds.stet.
 
 part proofs/counter, proofs/uses
 
 import big { Nat }
 import bitset { BitSet }
+import ./crowds
 
 // Sections and components are numbered from 0. The sections' order only affects the speed.
 pub data Graph {
@@ -33,10 +35,18 @@ pub spec fn Graph.is_well_formed(self) -> Bool {
     }
 }
 
+// A subproblem's number of timetables, and how many of them use each section.
+pub data Census { total: Int, uses: List<Int> }
+
 // A solved subproblem. A step only leads to earlier nodes.
 data Node { count: Nat, step: Step, tally: ProofOnly<Tally> = proof_only(Tally { uses: [] }) }
 type NodeId = index of Counter.nodes
-type Step = end | choice(section: Size, taken: NodeId, skipped: NodeId) | split(NodeId, NodeId)
+
+type Step =
+  | end
+  | choice(section: Size, taken: NodeId, skipped: NodeId)
+  | split(NodeId, NodeId)
+  | whole(uses: List<Nat>)
 
 const impossible = NodeId(0)
 const complete = NodeId(1)
@@ -114,6 +124,7 @@ pub fn Counter.uses_by_section(edit self, open: BitSet) -> List<Nat> {
         @pass_down(edit outside, group, ways.mul(rest.count))
         @pass_down(edit outside, rest, ways.mul(group.count))
       }
+      :whole(uses) => for section, count in uses { increase(edit usage[section], ways.mul(count)) }
     }
 
     prove every section, count in usage {
@@ -152,7 +163,7 @@ pub fn Counter.example(edit self, open: BitSet) -> List<Size>? {
   if root == impossible { return none }
   var sections = List<Size>(), pending: List<NodeId> = [root]
   while pending.pop() is some(node) {
-    match node.step {
+    match copy node.step {
       :end => {}
       :choice(section, taken, skipped) => if taken == impossible {
         pending.push(skipped)
@@ -161,6 +172,13 @@ pub fn Counter.example(edit self, open: BitSet) -> List<Size>? {
         pending.push(taken)
       }
       :split(group, rest) => pending.extend([group, rest])
+      :whole(uses) => {
+        used =
+          BitSet.of(List.filled_by(uses.size, at => Size(at)).filter(at => not uses[at].is_zero()))
+        section = @graph.scarcest_option(used)
+        sections.push(section)
+        pending.push(@solve(without(used, @graph.conflicts[section]), true))
+      }
     }
   }
 
@@ -216,10 +234,12 @@ fn Counter.root(edit self, open: BitSet) -> NodeId {
   claim answers(@graph, @nodes, result, @graph.whole_problem(open))
 
   proof root_is_whole(@graph, open)
-  if @graph.members.all(members => open.has_any(members)) { @solve(open) } else { impossible }
+  if @graph.members.all(members => open.has_any(members)) { @solve(open, true) } else { impossible }
 }
 
-fn Counter.solve(edit self, open: BitSet) -> NodeId {
+// A subproblem is outermost until there's been a choice of sections. Only those are counted whole,
+// since the later ones are many and have much in common.
+fn Counter.solve(edit self, open: BitSet, is_outermost: Bool) -> NodeId {
   proved require @graph.covers(open)
   claim answers(@graph, @nodes, result, @graph.subproblem(open))
   claim (old @nodes).is_prefix_of(@nodes) and identical(@graph, old @graph)
@@ -229,38 +249,49 @@ fn Counter.solve(edit self, open: BitSet) -> NodeId {
   first = open.first_from(0) else return complete
   if @known.get(open.key()) is some(node) { return node }
   group = @graph.group_of(first, open)
-  node = if group.has_all(open) {
-    @choose(@graph.only_option(open) else first, open)
+  node = if not group.has_all(open) {
+    @split(group, open, is_outermost)
+  } else if @graph.only_option(open) is some(section) {
+    @choose(section, open, is_outermost)
+  } else if is_outermost and crowds.count(@graph, open) is some(census) {
+    @add_node(natural(census.total), :whole(census.uses.map(count => natural(count))))
   } else {
-    @split(group, open)
+    @choose(first, open, false)
   }
 
   @known.put(copy open.key(), node)
   node
 }
 
-fn Counter.split(edit self, group: BitSet, open: BitSet) -> NodeId {
+fn natural(count: Int) -> Nat { Nat.from_u64(u64(count)) }
+
+fn Counter.split(edit self, group: BitSet, open: BitSet, is_outermost: Bool) -> NodeId {
   proved require @graph.covers(open) and @graph.is_group(group, open)
   claim answers(@graph, @nodes, result, @graph.subproblem(open))
   claim (old @nodes).is_prefix_of(@nodes) and identical(@graph, old @graph)
 
   proof groups_multiply(@graph, group, without(open, group), open)
-  first = @solve(group)
+  first = @solve(group, is_outermost)
   if first == impossible { return impossible }
-  rest = @solve(without(open, group))
+  rest = @solve(without(open, group), is_outermost)
   @add_node(first.count.mul(rest.count), :split(first, rest))
 }
 
-fn Counter.choose(edit self, section: Size, open: BitSet) -> NodeId {
+fn Counter.choose(edit self, section: Size, open: BitSet, is_outermost: Bool) -> NodeId {
   proved require @graph.covers(open) and open.has(section)
   claim answers(@graph, @nodes, result, @graph.subproblem(open))
   claim (old @nodes).is_prefix_of(@nodes) and identical(@graph, old @graph)
 
   proof taken_or_skipped(@graph, @graph.subproblem(open), section, @graph.size())
   proof uses_after_choosing(@graph, @graph.subproblem(open), section)
-  taken = if @graph.after_taking(section, open) is some(rest) { @solve(rest) } else { impossible }
+  taken = if @graph.after_taking(section, open) is some(rest) {
+    @solve(rest, is_outermost)
+  } else {
+    impossible
+  }
+
   skipped = if @graph.after_skipping(section, open) is some(rest) {
-    @solve(rest)
+    @solve(rest, is_outermost)
   } else {
     impossible
   }
@@ -268,7 +299,7 @@ fn Counter.choose(edit self, section: Size, open: BitSet) -> NodeId {
   @add_node(taken.count.add(skipped.count), :choice(section, taken, skipped))
 }
 
-fn Counter.add_node(edit self, take count: Nat, step: Step) -> NodeId {
+fn Counter.add_node(edit self, take count: Nat, take step: Step) -> NodeId {
   proved require step.leads_below(@nodes.size)
   claim Int(result) < @nodes.size and @nodes[result].count.value() == count.value()
   claim every section in 0..@graph.size() {

@@ -1,47 +1,4 @@
-type Component = Int where 0 <= it < 5
-type Position = Int where 0 <= it < 14
-type Components = List<Component> where it.size <= 14
-
-fn graph_of(component_count: Size, component_of: [Size], edges: [(Size, Size)]) -> Graph {
-  var members = List.filled(component_count, BitSet.new())
-  for section, component in component_of { members[component].add(section) }
-  var conflicts = component_of.map(component => members[component])
-  for (a, b) in edges {
-    conflicts[a].add(b)
-    conflicts[b].add(a)
-  }
-
-  Graph { component_of, members, conflicts }
-}
-
-fn all_sections(graph: Graph) -> BitSet { BitSet.new().complement(graph.component_of.size) }
-
-// Lists every timetable, by trying each section of each component in turn.
-fn listed(graph: Graph, open: BitSet) -> List<List<Size>> {
-  var timetables: List<List<Size>> = [[]]
-  for members in graph.members {
-    var longer = List<List<Size>>()
-    for timetable in timetables {
-      for section in members.list() {
-        if open.has(section) and timetable.all(other => not graph.conflicts[other].has(section)) {
-          longer.push(timetable + [section])
-        }
-      }
-    }
-
-    timetables = longer
-  }
-
-  timetables
-}
-
-// Each component gets one section, and then those in `extra`.
-fn drawn_graph(extra: Components, edges: [(Position, Position)]) -> Graph {
-  var component_of: List<Size> = extra.map(component => Size(component))
-  component_of.extend([0, 1, 2, 3, 4])
-  size = component_of.size
-  graph_of(5, component_of, edges.map(((a, b)) => (Size(a % size), Size(b % size))))
-}
+import ./graphs { Components, Position, all_sections, drawn_graph, graph_of, listed }
 
 test "the counts agree with a list of every timetable, as sections are closed" (
   extra: Components,
@@ -107,6 +64,28 @@ fn shared_slots(n: Size) -> Graph {
 test "repeated subproblems are counted once" {
   graph = shared_slots(9)
   var counter = Counter(graph)
-  expect "{counter.count(all_sections(graph))}" == "362880"
+  node = counter.solve(all_sections(graph), is_outermost: false)
+  expect "{counter.nodes[node].count}" == "362880"
   expect counter.known.size < 25_000
+}
+
+test "a crowded group is counted whole, and still gives an example" {
+  graph = shared_slots(9)
+  var counter = Counter(graph)
+  expect "{counter.count(all_sections(graph))}" == "362880" and counter.known.size == 1
+  expect counter.uses_by_section(all_sections(graph)).all(count => "{count}" == "40320")
+  example = counter.example(all_sections(graph)) else panic("there are some")
+  expect Set.of(example.map(it => it % 9)).size == 9 and Set.of(example.map(it => it / 9)).size == 9
+}
+
+test "a crowded group is counted exactly beyond 64 bits" {
+  // Of twelve components with 50 sections each, the first sections are all at one time.
+  var edges = List<(Size, Size)>()
+  for a in 0..12 {
+    for b in 0..a { edges.push((50 * a, 50 * b)) }
+  }
+
+  graph = graph_of(12, List.filled_by(600, section => Size(section / 50)), edges)
+  var counter = Counter(graph)
+  expect counter.count(all_sections(graph)) == Nat.from_u64(49).pow(11).mul(Nat.from_u64(49 + 12))
 }

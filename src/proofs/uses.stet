@@ -9,7 +9,7 @@ spec fn Node.uses(self, section: Int) -> Int { @tally.uses.get(section) else 0 }
 
 spec fn Step.leads_below(self, end: Int) -> Bool {
   match self {
-    :end => true
+    :end | :whole(_) => true
     :choice(_, a, b) | :split(a, b) => Int(a) < end and Int(b) < end
   }
 }
@@ -19,6 +19,7 @@ spec fn Step.uses(self, nodes: [Node], section: Int) -> Int {
 
   match self {
     :end => 0
+    :whole(uses) => if uses.get(section) is some(count) { count.value() } else { 0 }
     :choice(chosen, taken, skipped) => {
       own = if section == chosen { nodes[Int(taken)].count.value() } else { 0 }
       own + nodes[Int(taken)].uses(section) + nodes[Int(skipped)].uses(section)
