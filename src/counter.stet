@@ -124,7 +124,7 @@ pub fn Counter.uses_by_section(edit self, open: BitSet) -> List<Nat> {
         @pass_down(edit outside, group, ways.mul(rest.count))
         @pass_down(edit outside, rest, ways.mul(group.count))
       }
-      :whole(uses) => for section, count in uses { increase(edit usage[section], ways.mul(count)) }
+      :whole(uses) => add_multiple(edit usage, ways, uses)
     }
 
     prove every section, count in usage {
@@ -154,6 +154,17 @@ fn Counter.pass_down(self, edit outside: List<Nat>, to: NodeId, ways: Nat) {
 
 fn increase(edit total: Nat, amount: Nat) { total = total.add(amount) }
 
+fn add_multiple(edit totals: List<Nat>, times: Nat, amounts: [Nat]) {
+  claim totals.size == old totals.size
+  claim every at, total in totals {
+    total.value()
+      == (old totals)[at].value()
+        + if at < amounts.size { times.value() * amounts[at].value() } else { 0 }
+  }
+
+  for at, amount in amounts { increase(edit totals[at], times.mul(amount)) }
+}
+
 // Returns the sections of one of those timetables, if there are any.
 pub fn Counter.example(edit self, open: BitSet) -> List<Size>? {
   proved require @graph.covers(open)
@@ -173,8 +184,11 @@ pub fn Counter.example(edit self, open: BitSet) -> List<Size>? {
       }
       :split(group, rest) => pending.extend([group, rest])
       :whole(uses) => {
-        used =
-          BitSet.of(List.filled_by(uses.size, at => Size(at)).filter(at => not uses[at].is_zero()))
+        var used = BitSet.new()
+        for at in 0..@graph.conflicts.size {
+          if not uses[at].is_zero() { used.add(at) }
+        }
+
         section = @graph.scarcest_option(used)
         sections.push(section)
         pending.push(@solve(without(used, @graph.conflicts[section]), true))

@@ -10,6 +10,9 @@ const most_components = 20
 
 // Returns none if the group is better left to the counter.
 pub fn count(graph: Graph, open: BitSet) -> Census? {
+  proved require graph.is_well_formed() and graph.covers(open)
+  claim if result is some(census) { graph.is_census_of(graph.subproblem(open), census) }
+
   if not is_crowded(graph, options_in(graph, open)) { return none }
   sweep.count(graph, open) catch :too_many_timetables { return none }
 }

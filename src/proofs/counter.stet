@@ -32,7 +32,7 @@ pub spec fn Graph.whole_problem(self, open: BitSet) -> Problem {
 }
 
 // What the counter solves: one open section for each component that has any.
-spec fn Graph.subproblem(self, open: BitSet) -> Problem {
+pub spec fn Graph.subproblem(self, open: BitSet) -> Problem {
   opaque
 
   claim @fits(result)
@@ -115,6 +115,14 @@ pub spec fn Graph.uses(self, problem: Problem, section: Int) -> Int {
   @ways(problem) - @ways(problem.skipping(section))
 }
 
+pub spec fn Graph.is_census_of(self, problem: Problem, census: Census) -> Bool {
+  require @is_well_formed(), @fits(problem)
+
+  census.total == @ways(problem)
+    and census.uses.size == @size()
+    and every section in 0..@size() { census.uses[section] == @uses(problem, section) }
+}
+
 // The node has the problem's count, and its uses of each section.
 spec fn answers(graph: Graph, nodes: [Node], id: NodeId, problem: Problem) -> Bool {
   require graph.is_well_formed(), graph.fits(problem)
@@ -126,7 +134,7 @@ spec fn answers(graph: Graph, nodes: [Node], id: NodeId, problem: Problem) -> Bo
     }
 }
 
-spec fn Graph.is_dead_end(self, problem: Problem) -> Bool {
+pub spec fn Graph.is_dead_end(self, problem: Problem) -> Bool {
   any component in 0..problem.needed.size {
     problem.needed[component] and not @has_option(problem.open, component)
   }
@@ -172,7 +180,7 @@ proof fn no_option(graph: Graph, problem: Problem, component: Int, end: Int) {
   }
 }
 
-proof fn dead_end(graph: Graph, problem: Problem) {
+pub proof fn dead_end(graph: Graph, problem: Problem) {
   about graph.is_dead_end(problem)
 
   require graph.is_well_formed(), graph.fits(problem), graph.is_dead_end(problem)
@@ -197,18 +205,36 @@ proof fn root_is_whole(graph: Graph, open: BitSet) {
   }
 }
 
-// Sections from `end` on make no difference.
+// Sections from `end` on make no difference, and nor do those whose components aren't needed.
 proof fn same_below(graph: Graph, a: Problem, b: Problem, end: Int) {
   decreases end
   require graph.is_well_formed(), graph.fits(a), graph.fits(b), 0 <= end <= graph.size()
   require every component in 0..graph.members.size { a.needed[component] == b.needed[component] }
-  require every section in 0..end { a.open[section] == b.open[section] }
+  require every section in 0..end {
+    a.open[section] == b.open[section] or not a.needed[graph.component_of[section]]
+  }
+
   claim graph.ways_below(a, end) == graph.ways_below(b, end)
 
   if end > 0 {
     same_below(graph, a, b, end - 1)
     same_below(graph, graph.taking(a, end - 1), graph.taking(b, end - 1), end - 1)
   }
+}
+
+pub proof fn only_needed_matter(graph: Graph, a: Problem, b: Problem) {
+  require graph.is_well_formed(), graph.fits(a), graph.fits(b)
+  require every component in 0..graph.members.size { a.needed[component] == b.needed[component] }
+  require every section in 0..graph.size() {
+    a.open[section] == b.open[section] or not a.needed[graph.component_of[section]]
+  }
+
+  claim graph.ways(a) == graph.ways(b)
+  claim every section in 0..graph.size() { graph.uses(a, section) == graph.uses(b, section) } by {
+    same_below(graph, a.skipping(section), b.skipping(section), graph.size())
+  }
+
+  same_below(graph, a, b, graph.size())
 }
 
 // Any open section can be decided first.

@@ -70,7 +70,7 @@ proof fn one_weight_changes(nodes: [Node], before: [Nat], after: [Nat], at: Int,
   if end > 0 { one_weight_changes(nodes, before, after, at, end - 1) }
 }
 
-proof fn no_ways_no_uses(graph: Graph, problem: Problem, section: Int) {
+pub proof fn no_ways_no_uses(graph: Graph, problem: Problem, section: Int) {
   about graph.uses(problem, section)
 
   require graph.is_well_formed(), graph.fits(problem), 0 <= section < graph.size()
@@ -82,7 +82,7 @@ proof fn no_ways_no_uses(graph: Graph, problem: Problem, section: Int) {
   taken_or_skipped(graph, problem, section, graph.size())
 }
 
-proof fn uses_after_choosing(graph: Graph, problem: Problem, chosen: Int) {
+pub proof fn uses_after_choosing(graph: Graph, problem: Problem, chosen: Int) {
   require graph.is_well_formed(), graph.fits(problem), 0 <= chosen < graph.size()
   require problem.open[chosen], problem.needed[graph.component_of[chosen]]
 
