@@ -140,9 +140,9 @@ def number(text):
     return int(text.replace(",", ""))
 
 
-def summary(file):
+def summary(file, seconds=None):
     """Returns each program's total, and how many of those leave a weekday free."""
-    rows = re.findall(r"^(P\d+) +([\d,]+) +([\d,]+)$", run("summary", file), re.M)
+    rows = re.findall(r"^(P\d+) +([\d,]+) +([\d,]+)$", run("summary", file, seconds), re.M)
     return {name: (number(total), number(free)) for name, total, free in rows}
 
 
@@ -312,6 +312,24 @@ def test_so_are_other_such_programs_however_many_courses_link_their_labs():
         assert after["P0"] > before["P0"]
 
 
+def scattered_program(rng, course_count, size, meetings=2, ordinary_courses=()):
+    """Has one program, whose sections each meet several times a week at unrelated hours."""
+    courses = [
+        {"name": f"C{n}", "components": [{"name": "class", "sections": [
+            {"name": f"S{i}", "meetings": [tutorial(rng) for _ in range(meetings)]}
+            for i in range(size)
+        ]}]}
+        for n in range(course_count)
+    ] + list(ordinary_courses)
+    program = {"name": "P0", "courses": [it["name"] for it in courses]}
+    return {"walks": walks(rng), "courses": courses, "programs": [program]}
+
+
+def test_eight_courses_that_meet_twice_a_week_are_soon_counted():
+    file = scattered_program(random.Random(1), 8, 30)
+    assert summary(file, seconds=30) == {"P0": (21_081_454_613, 1_085_173_268)}
+
+
 test_counts_match_a_formula()
 test_a_whole_campus_of_buildings_changes_no_count()
 test_each_components_shares_add_up_to_the_total()
@@ -325,3 +343,4 @@ test_the_sections_that_a_placement_rules_out_are_soon_explained()
 test_a_program_that_is_quick_to_count_is_quick_to_explain()
 test_a_program_of_five_big_courses_is_soon_planned_for()
 test_so_are_other_such_programs_however_many_courses_link_their_labs()
+test_eight_courses_that_meet_twice_a_week_are_soon_counted()
