@@ -178,6 +178,14 @@ def test_a_whole_campus_of_buildings_changes_no_count():
     assert len(before) == 200 and summary(file) == before
 
 
+def sums_of_shares(report):
+    """Adds up the shares of each component in one program's detail."""
+    sums = collections.Counter()
+    for component, count in re.findall(r"^(C\d+ \w+) \w+ +([\d,]+) ", report, re.M):
+        sums[component] += number(count)
+    return list(sums.values())
+
+
 def test_each_components_shares_add_up_to_the_total():
     file = university()
     totals = summary(file)
@@ -185,10 +193,7 @@ def test_each_components_shares_add_up_to_the_total():
     assert len(totals) == len(reports) == 200
     for report in reports:
         total, _ = totals[report.split()[0]]
-        sums = collections.Counter()
-        for component, count in re.findall(r"^(C\d+ \w+) \w+ +([\d,]+) ", report, re.M):
-            sums[component] += number(count)
-        assert list(sums.values()) == ([total] * 15 if total else []), report
+        assert sums_of_shares(report) == ([total] * 15 if total else []), report
 
 
 def test_the_recommended_move_helps_and_strands_nobody():
@@ -330,6 +335,17 @@ def test_eight_courses_that_meet_twice_a_week_are_soon_counted():
     assert summary(file, seconds=30) == {"P0": (21_081_454_613, 1_085_173_268)}
 
 
+def test_so_are_other_scattered_programs_and_their_shares_add_up():
+    """They have few courses or many, up to 80 sections in each, and perhaps an ordinary course."""
+    rng = random.Random(2)
+    for shape in [(8, 30), (6, 80), (11, 12), (8, 30, 3), (6, 30, 2, [course(rng, "C6", 4, 10)])]:
+        file = scattered_program(rng, *shape)
+        report = run("detail", file, seconds=30)
+        total = number(re.match(r"P0 has ([\d,]+) timetables", report)[1])
+        components = sum(len(it["components"]) for it in file["courses"])
+        assert total > 10_000_000 and sums_of_shares(report) == [total] * components
+
+
 test_counts_match_a_formula()
 test_a_whole_campus_of_buildings_changes_no_count()
 test_each_components_shares_add_up_to_the_total()
@@ -344,3 +360,4 @@ test_a_program_that_is_quick_to_count_is_quick_to_explain()
 test_a_program_of_five_big_courses_is_soon_planned_for()
 test_so_are_other_such_programs_however_many_courses_link_their_labs()
 test_eight_courses_that_meet_twice_a_week_are_soon_counted()
+test_so_are_other_scattered_programs_and_their_shares_add_up()
