@@ -2,6 +2,7 @@
 // choice only affects the speed, and its numbers come from timing made-up programs.
 
 import bitset { BitSet }
+import ./backtrack
 import ./counter { Census, Graph }
 import ./sweep
 
@@ -13,8 +14,19 @@ pub fn count(graph: Graph, open: BitSet) -> Census? {
   proved require graph.is_well_formed() and graph.covers(open)
   claim if result is some(census) { graph.is_census_of(graph.subproblem(open), census) }
 
-  if not is_crowded(graph, options_in(graph, open)) { return none }
-  sweep.count(graph, open) catch :too_many_timetables { return none }
+  options = options_in(graph, open)
+  if not is_crowded(graph, options) { return none }
+
+  // Only trying a sweep shows whether its states repeat. It may cost about as much as a short
+  // backtracking would, and a smaller share of a long one, so that it stays within memory.
+  steps = steps_to_backtrack(graph, options)
+  most_states = min(steps / 1000.0, 10.0 * steps.sqrt()).to_int_clamped(0, Int.max_value())
+  sweep.count(graph, open, most_states) catch e {
+    match e {
+      :too_many_states => backtrack.count(graph, open)
+      :too_many_timetables => return none
+    }
+  }
 }
 
 // Lists the open sections of each component that has any, with the fewest first.
@@ -39,6 +51,24 @@ fn is_crowded(graph: Graph, options: [BitSet]) -> Bool {
   }
 
   3 * competing > 2 * pairs
+}
+
+// Estimates the starts that backtracking would try, as if conflicts were spread evenly. The last
+// component isn't tried, and the one before it costs a tenth as much as the others.
+fn steps_to_backtrack(graph: Graph, options: [BitSet]) -> F64 {
+  var starts = 1.0, steps = 0.0
+  for at in 0..options.size - 1 {
+    own = options[at]
+    starts *= F64(own.count())
+    for earlier in options[..at] {
+      starts *= 1.0
+        - F64(conflicts_between(graph, own, earlier)) / F64(own.count() * earlier.count())
+    }
+
+    steps += if at == options.size - 2 { starts } else { 10.0 * starts }
+  }
+
+  steps
 }
 
 fn conflicts_between(graph: Graph, a: BitSet, b: BitSet) -> Int {

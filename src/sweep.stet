@@ -16,7 +16,7 @@ import ./counter {
   taken_or_skipped, uses_after_choosing, without,
 }
 
-pub type GaveUp = too_many_timetables
+pub type GaveUp = too_many_timetables | too_many_states
 
 // With more than this, most of a row's counts are of subsets that no start leaves.
 const most_tracked = 6
@@ -31,6 +31,7 @@ type Sweep {
   full: Mask,
   run_ends: List<Size>,  // for each section, the end of the run that's decided along with it
   closes: List<BitSet>,  // for each section, what taking it removes from a state
+  most_states: Int,
 }
   claim @graph.is_well_formed() and @bit_of.size == @graph.members.size
   claim every a in 0..@bit_of.size, b in 0..@bit_of.size { a == b or @bit_of[a] & @bit_of[b] == 0 }
@@ -50,18 +51,19 @@ data Edge { to: Size, taken: Size?, bit: Mask, view: ProofOnly<List<Bool>> }
 // What the way back needs of a state.
 data Origin { starts: Row, edges: List<Edge> }
 
-pub fn count(graph: Graph, open: BitSet) -> Census {
+// Gives up if a layer has more than `most_states`, or a number outgrows an Int.
+pub fn count(graph: Graph, open: BitSet, most_states: Int) -> Census {
   proved require graph.is_well_formed() and graph.covers(open)
   claim if succeeds { graph.is_census_of(graph.subproblem(open), result) }
 
-  count_tracking(graph, open, components_to_track(graph, open))
+  count_tracking(graph, open, components_to_track(graph, open), most_states)
 }
 
-fn count_tracking(graph: Graph, open: BitSet, tracked: [Size]) -> Census {
+fn count_tracking(graph: Graph, open: BitSet, tracked: [Size], most_states: Int) -> Census {
   proved require graph.is_well_formed() and graph.covers(open)
   claim if succeeds { graph.is_census_of(graph.subproblem(open), result) }
 
-  sweep = Sweep(graph, tracked)
+  sweep = Sweep(graph, tracked, most_states)
   var first = State { open, starts: sweep.zeros() }, uses = List.filled(graph.conflicts.size, 0)
   first.starts[sweep.full] = 1
   spec start = first.starts
@@ -101,7 +103,7 @@ fn components_to_track(graph: Graph, open: BitSet) -> List<Size> {
   found.sorted().first_items(most_tracked).map(((_, component)) => component)
 }
 
-fn Sweep.new(graph: Graph, tracked: [Size]) -> Sweep {
+fn Sweep.new(graph: Graph, tracked: [Size], most_states: Int) -> Sweep {
   require tracked.size <= most_tracked
   proved require graph.is_well_formed()
   claim identical(result.graph, graph)
@@ -115,7 +117,7 @@ fn Sweep.new(graph: Graph, tracked: [Size]) -> Sweep {
     closed_by(graph, section, bit_of[graph.component_of[section]] != 0, run_ends[section])
   })
 
-  Sweep { graph, bit_of, full: (1 << tracked.size) - 1, run_ends, closes }
+  Sweep { graph, bit_of, full: (1 << tracked.size) - 1, run_ends, closes, most_states }
 }
 
 // A tracked component's sections in later runs stay open, so that states don't differ by them.
@@ -193,6 +195,7 @@ fn Sweep.count_layer(self, take states: List<State>, edit uses: List<Int>) -> Li
     }
 
     origins.push(@expand(state, @run_ends[first], edit next))
+    if next.states.size > @most_states { fail GaveUp.too_many_states }
   }
 
   next.known = Map()
