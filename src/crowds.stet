@@ -17,16 +17,20 @@ pub fn count(graph: Graph, open: BitSet) -> Census? {
   options = options_in(graph, open)
   if not is_crowded(graph, options) { return none }
 
-  // Only trying a sweep shows whether its states repeat. It may cost about as much as a short
-  // backtracking would, and a smaller share of a long one, so that it stays within memory.
-  steps = steps_to_backtrack(graph, options)
-  most_states = min(steps / 1000.0, 10.0 * steps.sqrt()).to_int_clamped(0, Int.max_value())
-  sweep.count(graph, open, most_states) catch e {
+  // Only trying a sweep shows whether its states repeat.
+  sweep.count(graph, open, states_worth_trying(graph, options)) catch e {
     match e {
       :too_many_states => backtrack.count(graph, open)
       :too_many_timetables => return none
     }
   }
+}
+
+// A sweep may cost about as much as a short backtracking would, and a smaller share of a long one,
+// so that it stays within memory.
+fn states_worth_trying(graph: Graph, options: [BitSet]) -> Int {
+  steps = steps_to_backtrack(graph, options)
+  min(steps / 1000.0, 10.0 * steps.sqrt()).to_int_clamped(0, Int.max_value())
 }
 
 // Lists the open sections of each component that has any, with the fewest first.

@@ -206,7 +206,7 @@ proof fn root_is_whole(graph: Graph, open: BitSet) {
 }
 
 // Sections from `end` on make no difference, and nor do those whose components aren't needed.
-proof fn same_below(graph: Graph, a: Problem, b: Problem, end: Int) {
+pub proof fn same_below(graph: Graph, a: Problem, b: Problem, end: Int) {
   decreases end
   require graph.is_well_formed(), graph.fits(a), graph.fits(b), 0 <= end <= graph.size()
   require every component in 0..graph.members.size { a.needed[component] == b.needed[component] }
