@@ -346,6 +346,24 @@ def test_so_are_other_scattered_programs_and_their_shares_add_up():
         assert total > 10_000_000 and sums_of_shares(report) == [total] * components
 
 
+def side_by_side_program(rng, tutorials, at_once, lab_days):
+    """Has a course for each list of days, with `at_once` labs on each of those afternoons."""
+    courses = [course(rng, f"C{n}", 6, tutorials) for n in range(len(lab_days))]
+    for it, days in zip(courses, lab_days):
+        it["components"][1]["sections"] = [
+            {"name": f"lab{day}{n}", "meetings": [meeting(rng, [day], 14 * 60, 170)]}
+            for day in days for n in range(at_once)
+        ]
+    program = {"name": "P0", "courses": [it["name"] for it in courses]}
+    return {"walks": walks(rng), "courses": courses, "programs": [program]}
+
+
+def test_the_sections_that_labs_side_by_side_rule_out_are_soon_explained():
+    report = run("detail", side_by_side_program(random.Random(1), 28, 6, [DAYS] * 5), seconds=15)
+    reasons = re.findall(r"^C\d+ \w+ \w+ +0 +0%  (.*)$", report, re.M)
+    assert len(reasons) == 57 and all(re.match(r"ruled out by .*C\d lab", it) for it in reasons)
+
+
 test_counts_match_a_formula()
 test_a_whole_campus_of_buildings_changes_no_count()
 test_each_components_shares_add_up_to_the_total()
@@ -361,3 +379,4 @@ test_a_program_of_five_big_courses_is_soon_planned_for()
 test_so_are_other_such_programs_however_many_courses_link_their_labs()
 test_eight_courses_that_meet_twice_a_week_are_soon_counted()
 test_so_are_other_scattered_programs_and_their_shares_add_up()
+test_the_sections_that_labs_side_by_side_rule_out_are_soon_explained()
