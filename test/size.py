@@ -275,6 +275,12 @@ def test_the_sections_that_a_placement_rules_out_are_soon_explained():
     assert len(unused) > 200 and all(reason.startswith("  ruled out by ") for reason in unused)
 
 
+def detail_about_as_soon_as_summary(file):
+    start = time.monotonic()
+    run("summary", file)
+    return run("detail", file, seconds=5 + 5 * (time.monotonic() - start))
+
+
 def test_a_program_that_is_quick_to_count_is_quick_to_explain():
     """Each is held down by a few fixed classes, and has far more timetables without any one."""
     reports = []
@@ -284,10 +290,7 @@ def test_a_program_that_is_quick_to_count_is_quick_to_explain():
         clash = [(["mon"], 9 * 60, 50)] * 2
         commitments = [[PLACEMENT], half_days, clash][seed % 3]
         sizes = rng.randint(5, 7), rng.randint(5, 8), rng.choice([12, 20, 24])
-        file = tight_program(rng, *sizes, commitments)
-        start = time.monotonic()
-        run("summary", file)
-        reports.append(run("detail", file, seconds=5 + 5 * (time.monotonic() - start)))
+        reports.append(detail_about_as_soon_as_summary(tight_program(rng, *sizes, commitments)))
     for explanation in ["ruled out by", "can't be taken together"]:
         assert sum(explanation in report for report in reports) >= 10, explanation
 
@@ -364,6 +367,20 @@ def test_the_sections_that_labs_side_by_side_rule_out_are_soon_explained():
     assert len(reasons) == 57 and all(re.match(r"ruled out by .*C\d lab", it) for it in reasons)
 
 
+def test_so_is_any_program_whose_labs_are_short_of_afternoons():
+    """Some of its courses share as many afternoons as there are of them, or one too few."""
+    reports = []
+    for seed in range(20):
+        rng = random.Random(seed)
+        tight = rng.randint(3, 5)
+        lab_days = [rng.sample(DAYS, tight - seed % 2)] * tight + [DAYS] * (5 - tight)
+        rng.shuffle(lab_days)
+        file = side_by_side_program(rng, rng.randint(20, 30), rng.randint(4, 15), lab_days)
+        reports.append(detail_about_as_soon_as_summary(file))
+    assert all("ruled out by" in report for report in reports[0::2])
+    assert all("can't be taken together" in report for report in reports[1::2])
+
+
 test_counts_match_a_formula()
 test_a_whole_campus_of_buildings_changes_no_count()
 test_each_components_shares_add_up_to_the_total()
@@ -380,3 +397,4 @@ test_so_are_other_such_programs_however_many_courses_link_their_labs()
 test_eight_courses_that_meet_twice_a_week_are_soon_counted()
 test_so_are_other_scattered_programs_and_their_shares_add_up()
 test_the_sections_that_labs_side_by_side_rule_out_are_soon_explained()
+test_so_is_any_program_whose_labs_are_short_of_afternoons()
