@@ -217,30 +217,81 @@ pub fn Counter.obstacle(edit self, open: BitSet) -> List<Size> {
   components
 }
 
-// Stops at the first way that it finds. Leaving out one component can open so many that counting
-// them would take minutes, even where the whole program is counted at once.
+// Searches just the components that have proved hard to fill, and fills the rest as they come. One
+// that can't be filled that way is hard too. A search of them all would meet the same dead end
+// again for every choice that has nothing to do with it.
 fn Counter.is_solvable(edit self, open: BitSet) -> Bool {
   proved require @graph.covers(open)
   claim result == (@graph.ways(@graph.subproblem(open)) > 0)
   claim identical(@nodes, old @nodes) and identical(@graph, old @graph)
 
-  proof nothing_open(@graph, @graph.subproblem(open), @graph.size())
-  proof key_stands_for(@graph, open)
-  first = open.first_from(0) else return true
-  if @known.get(open.key()) is some(node) { return node != impossible }
-  group = @graph.group_of(first, open)
-  is_found = if group.has_all(open) {
-    section = @graph.scarcest_option(open)
-    proof taken_or_skipped(@graph, @graph.subproblem(open), section, @graph.size())
-    (@graph.after_taking(section, open) is some(rest) and @is_solvable(rest))
-      or (@graph.after_skipping(section, open) is some(others) and @is_solvable(others))
-  } else {
-    proof groups_multiply(@graph, group, without(open, group), open)
-    @is_solvable(group) and @is_solvable(without(open, group))
+  var hard = BitSet.new()
+  while @search(hard) is some(sections) {
+    invariant identical(@nodes, old @nodes) and identical(@graph, old @graph)
+    invariant @graph.are_some_components(hard, open)
+
+    stuck = @graph.stuck_after(sections, open) else return true
+    hard.add_all(@graph.members[stuck])
+    hard.retain_all(open)
   }
 
-  if not is_found { @known.put(copy open.key(), impossible) }
-  is_found
+  proof fewer_are_no_harder(@graph, @graph.subproblem(open), @graph.subproblem(hard), @graph.size())
+  false
+}
+
+// Stops at the first way that it finds. Leaving out one component can open so many that counting
+// them would take minutes, even where the whole program is counted at once.
+fn Counter.search(edit self, open: BitSet) -> List<Size>? {
+  proved require @graph.covers(open)
+  claim (result is not none) == (@graph.ways(@graph.subproblem(open)) > 0)
+  claim identical(@nodes, old @nodes) and identical(@graph, old @graph)
+
+  proof nothing_open(@graph, @graph.subproblem(open), @graph.size())
+  proof key_stands_for(@graph, open)
+  first = open.first_from(0) else return []
+  if @known.get(open.key()) == impossible { return none }
+  group = @graph.group_of(first, open)
+  if group.has_all(open) {
+    section = @graph.scarcest_option(open)
+    proof taken_or_skipped(@graph, @graph.subproblem(open), section, @graph.size())
+    if @graph.after_taking(section, open) is some(rest) and @search(rest) is some(found) {
+      return found + [section]
+    }
+
+    if @graph.after_skipping(section, open) is some(rest) and @search(rest) is some(found) {
+      return found
+    }
+  } else {
+    proof groups_multiply(@graph, group, without(open, group), open)
+    if @search(group) is some(found) and @search(without(open, group)) is some(others) {
+      return found + others
+    }
+  }
+
+  @known.put(copy open.key(), impossible)
+  none
+}
+
+// Takes these sections and then any others, without going back on one. Returns a component that's
+// left with no section, or none if they're all filled.
+fn Graph.stuck_after(self, start: [Size], open: BitSet) -> Size? {
+  proved require @is_well_formed() and @covers(open)
+  claim if result is none { @ways(@subproblem(open)) > 0 }
+
+  var left = copy open
+  while left.first_from(0) is not none {
+    invariant @covers(left) and @ways(@subproblem(left)) <= @ways(@subproblem(open))
+
+    section = start.first_where(it => left.has(it)) else @scarcest_option(left)
+    proof taken_or_skipped(self, @subproblem(left), section, @size())
+    left = @after_taking(section, left) else {
+      rest = without(left, @conflicts[section])
+      return @emptied(section, left, rest) else panic("taking it was a dead end")
+    }
+  }
+
+  proof nothing_open(self, @subproblem(left), @size())
+  none
 }
 
 fn Counter.root(edit self, open: BitSet) -> NodeId {
@@ -380,12 +431,7 @@ fn Graph.after_taking(self, section: Size, open: BitSet) -> BitSet? {
   }
 
   rest = without(open, @conflicts[section])
-  for component, members in @members {
-    if component == @component_of[section] { continue }
-    if not rest.has_any(members) and open.has_any(members) { return none }
-  }
-
-  rest
+  if @emptied(section, open, rest) is none { rest } else { none }
 }
 
 fn Graph.after_skipping(self, section: Size, open: BitSet) -> BitSet? {
@@ -399,6 +445,16 @@ fn Graph.after_skipping(self, section: Size, open: BitSet) -> BitSet? {
 
   rest = without_one(open, section)
   if rest.has_any(@members[@component_of[section]]) { rest } else { none }
+}
+
+// Finds another component that taking this section leaves with none in `rest`.
+fn Graph.emptied(self, section: Size, open: BitSet, rest: BitSet) -> Size? {
+  for component, members in @members {
+    if component == @component_of[section] { continue }
+    if not rest.has_any(members) and open.has_any(members) { return component }
+  }
+
+  none
 }
 
 pub fn without(set: BitSet, removed: BitSet) -> BitSet {

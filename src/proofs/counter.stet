@@ -258,6 +258,38 @@ pub proof fn taken_or_skipped(graph: Graph, problem: Problem, section: Int, end:
   }
 }
 
+// `part` has all the open sections of some components, and no others.
+spec fn Graph.are_some_components(self, part: BitSet, open: BitSet) -> Bool {
+  (every at: Int {
+    if part.has(at) { open.has(at) }
+  })
+    and every a in 0..@size(), b in 0..@size() {
+      if part.has(a) and open.has(b) and @component_of[a] == @component_of[b] { part.has(b) }
+    }
+}
+
+// A way to fill all the components is a way to fill some of them.
+proof fn fewer_are_no_harder(graph: Graph, whole: Problem, part: Problem, end: Int) {
+  decreases end
+  require graph.is_well_formed(), graph.fits(whole), graph.fits(part), 0 <= end <= graph.size()
+  require every at in 0..graph.members.size { whole.needed[at] or not part.needed[at] }
+  require every at in 0..end {
+    if whole.open[at] and part.needed[graph.component_of[at]] { part.open[at] }
+  }
+
+  claim if graph.ways_below(whole, end) > 0 { graph.ways_below(part, end) > 0 }
+
+  if end > 0 {
+    last = end - 1
+    fewer_are_no_harder(graph, whole, part, last)
+    if part.needed[graph.component_of[last]] {
+      fewer_are_no_harder(graph, graph.taking(whole, last), graph.taking(part, last), last)
+    } else {
+      fewer_are_no_harder(graph, graph.taking(whole, last), part, last)
+    }
+  }
+}
+
 // `a` and `b` share out the whole's sections and components, with no conflict between them.
 spec fn Graph.divides(self, whole: Problem, a: Problem, b: Problem) -> Bool {
   @is_well_formed()
