@@ -23,7 +23,7 @@ data Level { component: Size, sections: List<Size> }
 type Fits = [u64; 64]
 type Uses = [Int; 64]
 
-type Table { graph: Graph, levels: List<Level>, fits: List<List<Fits>> }
+type Table { graph: read Graph, levels: List<Level>, fits: List<List<Fits>> }
   claim @graph.is_well_formed() and @fits.size == @levels.size
   claim every level in @levels { is_level(@graph, level) and level.sections.size <= 64 }
   claim every j in 0..@levels.size, i in 0..j { @levels[i].component != @levels[j].component }

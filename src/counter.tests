@@ -1,3 +1,4 @@
+import random
 import ./graphs { Components, Position, all_sections, drawn_graph, graph_of, listed }
 
 test "the counts agree with a list of every timetable, as sections are closed" (
@@ -88,4 +89,30 @@ test "a crowded group is counted exactly beyond 64 bits" {
   graph = graph_of(12, List.filled_by(600, section => Size(section / 50)), edges)
   var counter = Counter(graph)
   expect counter.count(all_sections(graph)) == Nat.from_u64(49).pow(11).mul(Nat.from_u64(49 + 12))
+}
+
+// Has nine components of ten sections in 20 slots, one with a single section, and one apart.
+fn crowded_graph(seed: u64) -> Graph {
+  var rng = random.new(seed), edges = List<(Size, Size)>()
+  var sections = List.filled_by(91, at => (rng.below(20), Size(at / 10)))
+  sections.extend([(20, 10), (21, 10)])
+  sections.sort()
+  for a, (slot, _) in sections {
+    for b in 0..a {
+      if sections[b].0 == slot { edges.push((a, b)) }
+    }
+  }
+
+  graph_of(11, sections.map(((_, component)) => component), edges)
+}
+
+test "a crowded group among others gets the counts that taking and skipping would give it" {
+  graph = crowded_graph(u64(each(0..4)))
+  open = all_sections(graph)
+  var usual = Counter(graph), stepwise = Counter(graph)
+  _ = stepwise.solve(open, is_outermost: false)
+  expect usual.count(open) == stepwise.count(open) and usual.nodes.any(it => it.step is :whole(_))
+  expect usual.uses_by_section(open) == stepwise.uses_by_section(open)
+  example = usual.example(open) else panic("there are some")
+  expect example.size == 11 and listed(graph, BitSet.of(example)).size == 1
 }

@@ -6,19 +6,26 @@ import ./backtrack
 import ./counter { Census, Graph }
 import ./sweep
 
-// Beyond this, a week is so tight that it pays more to take each last option at once.
-const most_components = 20
+// A smaller group is counted before it could be looked over.
+const fewest_sections = 50
+
+// Nor is there anything to gain where backtracking would take fewer steps than this.
+const fewest_steps = 300_000.0
 
 // Returns none if the group is better left to the counter.
 pub fn count(graph: Graph, open: BitSet) -> Census? {
   proved require graph.is_well_formed() and graph.covers(open)
   claim if result is some(census) { graph.is_census_of(graph.subproblem(open), census) }
 
+  if open.count() < fewest_sections { return none }
   options = options_in(graph, open)
   if not is_crowded(graph, options) { return none }
 
+  steps = steps_to_backtrack(graph, options)
+  if steps < fewest_steps { return none }
+
   // Only trying a sweep shows whether its states repeat.
-  sweep.count(graph, open, states_worth_trying(graph, options)) catch e {
+  sweep.count(graph, open, states_worth_trying(steps)) catch e {
     match e {
       :too_many_states => backtrack.count(graph, open)
       :too_many_timetables => return none
@@ -28,8 +35,7 @@ pub fn count(graph: Graph, open: BitSet) -> Census? {
 
 // A sweep may cost about as much as a short backtracking would, and a smaller share of a long one,
 // so that it stays within memory.
-fn states_worth_trying(graph: Graph, options: [BitSet]) -> Int {
-  steps = steps_to_backtrack(graph, options)
+fn states_worth_trying(steps: F64) -> Int {
   min(steps / 1000.0, 10.0 * steps.sqrt()).to_int_clamped(0, Int.max_value())
 }
 
@@ -42,10 +48,12 @@ fn options_in(graph: Graph, open: BitSet) -> List<BitSet> {
   options
 }
 
-// The components have many sections each, and most of them compete with most others.
+// The components have many sections each, and most of them compete with most others. The more there
+// are, the more sections it takes, such as 6 each for 15 and 10 each for 20. With fewer, it pays to
+// take each last option at once, as the counter does.
 fn is_crowded(graph: Graph, options: [BitSet]) -> Bool {
   sections = options.sum(members => members.count())
-  if options.size > most_components or 3 * sections < options.size * options.size { return false }
+  if 40 * sections < options.size.pow(3) { return false }
   var pairs = 0, competing = 0
   for at, a in options {
     for b in options[..at] {
