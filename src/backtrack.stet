@@ -49,7 +49,8 @@ fn add_up(graph: Graph, pieces: [BitSet]) -> Census {
   var sum = Census { total: 0, uses: List.filled(graph.conflicts.size, 0) }
   censuses = count_each(graph, pieces)
   for done, census in censuses {
-    invariant sum.total == total_ways(graph, pieces[..done]) and sum.uses.size == graph.size()
+    // The sum is the census of the pieces so far.
+    invariant sum.total == total_ways(graph, pieces[..done])
     invariant every section in 0..graph.size() {
       sum.uses[section] == total_uses(graph, pieces[..done], section)
     }
@@ -148,11 +149,6 @@ fn count_piece(graph: Graph, open: BitSet) -> Census {
   prove table.needs(problem, 0, levels.size)
   var found = List.filled(levels.size, [0; 64]), uses = List.filled(graph.conflicts.size, 0)
   total = table.descend(masks, edit found, proof_only(problem))
-  prove every section in 0..graph.size() {
-    open.has(section) or graph.uses(problem, section) == 0
-  } by {
-    no_ways_no_uses(graph, problem, section)
-  }
 
   for depth, level in levels {
     invariant uses.size == graph.size() and every section in 0..uses.size {
@@ -202,15 +198,9 @@ fn mask_where(level: Level, is_wanted: fn(Size) -> Bool) -> u64 {
     has_bit(result, at) == (at < level.sections.size and is_wanted(level.sections[at]))
   }
 
-  proof zero_has_no_bits()
   var mask = u64(0)
   for at, section in level.sections {
-    invariant every it in 0..64 {
-      has_bit(mask, it) == (it < at and is_wanted(level.sections[it]))
-    }
-
-    proof set_bit_if(mask, at, true)
-    if is_wanted(section) { mask |= u64(1) <<% at }
+    if is_wanted(section) { mask |= u64(1) << at }
   }
 
   mask
@@ -235,7 +225,8 @@ fn Table.descend(self, masks: [u64], edit uses: List<Uses>, problem: ProofOnly<P
   var total = 0, left = masks[last], rest = copy masks[..last]
   spec var undecided: Problem = problem
   while left != 0 {
-    invariant @stands_for(undecided, masks[..last] + [left]) and rest.size == last
+    // `undecided` is the problem without the last level's sections that have been tried.
+    invariant @stands_for(undecided, masks[..last] + [left])
     invariant total + @graph.ways(undecided) == @graph.ways(problem) and uses.size == @levels.size
     invariant every depth, level in @levels, at, section in level.sections {
       uses[depth][at] + @graph.uses(undecided, section)

@@ -227,7 +227,6 @@ fn Counter.is_solvable(edit self, open: BitSet) -> Bool {
 
   var hard = BitSet.new()
   while @search(hard) is some(sections) {
-    invariant identical(@nodes, old @nodes) and identical(@graph, old @graph)
     invariant @graph.are_some_components(hard, open)
 
     stuck = @graph.stuck_after(sections, open) else return true

@@ -45,7 +45,8 @@ type Sweep {
 data State { open: BitSet, starts: Row }
 data Layer { states: List<State> = [], known: Map<List<u64>, Size> = Map() }
 
-// Leads to a state of the next layer, by taking one section of the run or none.
+// Leads to a state of the next layer, by taking one section of the run or none. `bit` is that of
+// the component that it fills.
 data Edge { to: Size, taken: Size?, bit: Mask, view: ProofOnly<List<Bool>> }
 
 // What the way back needs of a state.
@@ -162,10 +163,6 @@ fn ends_of_runs(graph: Graph) -> List<Size> {
 fn Sweep.flag(self, component: Size) -> Size { @graph.conflicts.size + component }
 fn Sweep.zeros(self) -> Row { List.filled(@full + 1, 0) }
 
-fn Sweep.needs(self, open: BitSet, mask: Mask, component: Size) -> Bool {
-  open.has(@flag(component)) and mask & @bit_of[component] == @bit_of[component]
-}
-
 // Returns each state's ways to finish, and adds the uses of the sections that are open in them.
 fn Sweep.count_layer(self, take states: List<State>, edit uses: List<Int>) -> List<Row> {
   proved require @have_rows(states) and uses.size == @graph.size()
@@ -236,9 +233,13 @@ fn Sweep.last_row(self, open: BitSet) -> Row {
     nothing_open(@graph, @problem(@view(open), mask), @graph.size())
   }
 
-  List.filled_by(@full + 1, mask => {
-    if any component in 0..@bit_of.size { @needs(open, mask, component) } { 0 } else { 1 }
-  })
+  List.filled_by(@full + 1, mask => if @needs_any(open, mask) { 0 } else { 1 })
+}
+
+fn Sweep.needs_any(self, open: BitSet, mask: Mask) -> Bool {
+  claim result == @problem(@view(open), mask).needed.has(true)
+
+  any component, bit in @bit_of { open.has(@flag(component)) and mask & bit == bit }
 }
 
 // Decides the state's sections below `end`, in each way that might lead to a timetable.
@@ -260,8 +261,6 @@ fn Sweep.expand(self, take state: State, end: Size, edit next: Layer) -> Origin 
 
   var left = take state.open, origin = Origin { starts: take state.starts, edges: [] }
   while left.first_from(0) is some(section) and section < end {
-    invariant @is_layer(next) and @views(old next.states).is_prefix_of(@views(next.states))
-    invariant @leads_into(origin, @views(next.states)) and origin.starts == (old state).starts
     invariant every mask in 0..@full + 1 {
       @ways_along(origin.edges, mask) + @ways(@view(left), 0, mask)
         == @ways(@view((old state).open), 0, mask)
@@ -355,7 +354,6 @@ fn Sweep.position_of(self, take open: BitSet, edit layer: Layer) -> Size {
   }
 
   proof idle_row(self, @zeros(), @view(open), 0, @full + 1)
-  prove @view(BitSet.of_words(open.key())) == @view(open)
   if layer.known.get(open.key()) is some(at) { return at }
   layer.known.put(copy open.key(), layer.states.size)
   layer.states.push(State { open, starts: @zeros() })
@@ -369,8 +367,6 @@ fn pass_forward(starts: [Int], bit: Mask, edit later: [Int]) {
   }
 
   for mask in bit..starts.size {
-    invariant is_passed_forward(starts, bit, old later, later, mask)
-
     if mask & bit == bit { later[mask - bit] = sum(later[mask - bit], starts[mask]) }
   }
 }
@@ -393,11 +389,6 @@ fn Sweep.gather(self, origin: Origin, below: [Row], edit uses: List<Int>) -> Row
 
   var finishes = @zeros()
   for done, edge in origin.edges {
-    invariant finishes.size == @full + 1 and uses.size == @graph.size()
-    invariant every mask in 0..@full + 1 {
-      finishes[mask] == @ways_along(origin.edges[..done], mask)
-    }
-
     invariant every it in 0..uses.size {
       uses[it] == (old uses)[it] + @owed(origin.starts, origin.edges[..done], it)
     }
@@ -424,9 +415,6 @@ fn Sweep.pass_back(self, starts: [Int], edge: Edge, later: [Int], edit finishes:
   var through = 0
   for mask in 0..starts.size {
     invariant through == @row_ways(starts, edge.view, bit, mask)
-    invariant every it in 0..@full + 1 {
-      finishes[it] == (old finishes)[it] + if it < mask { @ways(edge.view, bit, it) } else { 0 }
-    }
 
     if mask & bit != bit { continue }
     finishes[mask] = sum(finishes[mask], later[mask - bit])

@@ -103,24 +103,18 @@ proof fn empty_mask(table: Table, problem: Problem, depth: Int) {
   require table.graph.fits(problem), 0 <= depth < table.levels.size
   require problem.needed[table.levels[depth].component], table.is_mask(problem, depth, 0)
   claim table.graph.ways(problem) == 0
-  claim every section in 0..table.graph.size() { table.graph.uses(problem, section) == 0 } by {
-    no_ways_no_uses(table.graph, problem, section)
-  }
+  claim every section in 0..table.graph.size() { table.graph.uses(problem, section) == 0 }
 
-  zero_has_no_bits()
-  prove not table.graph.has_option(problem.open, table.levels[depth].component)
   dead_end(table.graph, problem)
 }
 
 proof fn nothing_needed(graph: Graph, problem: Problem) {
   require graph.is_well_formed(), graph.fits(problem), not problem.needed.has(true)
   claim graph.ways(problem) == 1
-  claim every section in 0..graph.size() { graph.uses(problem, section) == 0 } by {
-    taken_or_skipped(graph, problem, section, graph.size())
-  }
+  claim every section in 0..graph.size() { graph.uses(problem, section) == 0 }
 
   closed = Problem { ..problem, open: problem.open.map(_ => false) }
-  only_needed_matter(graph, problem, closed)
+  only_needed_matter(graph, problem, closed)  // So every section might as well be closed.
   nothing_open(graph, closed, graph.size())
 }
 
@@ -137,11 +131,6 @@ proof fn mask_after_taking(
 
   spec taken = table.graph.taking(problem, table.levels[own].sections[at])
   claim table.is_mask(taken, depth, mask & table.fits[own][depth][at])
-
-  fits = table.fits[own][depth][at]
-  prove every it in 0..64 {
-    has_bit(mask & fits, it) == (has_bit(mask, it) and has_bit(fits, it))
-  }
 }
 
 proof fn mask_after_skipping(table: Table, problem: Problem, depth: Int, mask: u64) {
@@ -153,8 +142,6 @@ proof fn mask_after_skipping(table: Table, problem: Problem, depth: Int, mask: u
   claim at < sections.size
     and problem.open[sections[at]]
     and table.is_mask(problem.skipping(sections[at]), depth, mask & (mask - 1))
-
-  lowest_bit(mask)
 }
 
 proof fn one_level(table: Table, problem: Problem, depth: Int, mask: u64) {
@@ -190,7 +177,6 @@ proof fn uses_of_a_pair(table: Table, problem: Problem, masks: [u64], own: Int, 
   taken_or_skipped(table.graph, problem, section, table.graph.size())
   if own < 2 {
     other = 1 - own
-    mask_after_taking(table, problem, own, at, other, masks[other])
     one_level(
       table,
       table.graph.taking(problem, section),
@@ -208,7 +194,6 @@ proof fn ways_are_pairs(table: Table, problem: Problem, first: u64, second: u64)
   if second == 0 {
     empty_mask(table, problem, 1)
   } else {
-    lowest_bit(second)
     one_decision(table, problem, [first, second])
     at = second.trailing_zeros()
     uses_of_a_pair(table, problem, [first, second], 1, at)
@@ -316,7 +301,6 @@ proof fn halves_add_up(graph: Graph, component: Int, whole: Problem, a: Problem,
       b.skipping(it),
       graph.size(),
     )
-    ways_of_halves(graph, component, whole, a, b, graph.size())
   }
 
   ways_of_halves(graph, component, whole, a, b, graph.size())

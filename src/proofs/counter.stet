@@ -233,8 +233,6 @@ pub proof fn only_needed_matter(graph: Graph, a: Problem, b: Problem) {
   claim every section in 0..graph.size() { graph.uses(a, section) == graph.uses(b, section) } by {
     same_below(graph, a.skipping(section), b.skipping(section), graph.size())
   }
-
-  same_below(graph, a, b, graph.size())
 }
 
 // Any open section can be decided first.

@@ -162,7 +162,6 @@ proof fn one_decision(
   prove sweep.problem(sweep.view(left), mask) == problem.skipping(section)
   if problem.needed[component] {
     one_bit_less(mask, bit, 0)
-    taken_or_skipped(graph, problem, section, graph.size())
     uses_after_choosing(graph, problem, section)
     prove every other in 0..sweep.bit_of.size {
       sweep.problem(sweep.view(rest), mask - bit).needed[other]
@@ -228,14 +227,7 @@ proof fn idle_row(sweep: Sweep, starts: [Int], view: [Bool], bit: Int, end: Int)
     sweep.row_uses(starts, view, bit, section, end) == 0
   }
 
-  if end > 0 {
-    idle_row(sweep, starts, view, bit, end - 1)
-    prove every section in 0..sweep.graph.size() {
-      starts[end - 1] == 0 or sweep.uses(view, bit, end - 1, section) == 0
-    } by {
-      no_ways_no_uses(sweep.graph, sweep.problem(view, end - 1 - bit), section)
-    }
-  }
+  if end > 0 { idle_row(sweep, starts, view, bit, end - 1) }
 }
 
 // `after` is `before` with the starts that come in by filling the component that has this bit.
@@ -287,19 +279,6 @@ proof fn last_layer(sweep: Sweep, states: [State]) {
     last_layer(sweep, states[..states.size - 1])
     prove every section in 0..sweep.graph.size(), end in 0..=sweep.full + 1 {
       sweep.row_uses(last.starts, sweep.view(last.open), 0, section, end) == 0
-    } by {
-      closed_is_unused(sweep, last.starts, sweep.view(last.open), section, end)
     }
-  }
-}
-
-proof fn closed_is_unused(sweep: Sweep, starts: [Int], view: [Bool], section: Int, end: Int) {
-  decreases end
-  require 0 <= section < sweep.graph.size(), not has(view, section)
-  claim sweep.row_uses(starts, view, 0, section, end) == 0
-
-  if end > 0 {
-    closed_is_unused(sweep, starts, view, section, end - 1)
-    no_ways_no_uses(sweep.graph, sweep.problem(view, end - 1), section)
   }
 }
