@@ -9,8 +9,8 @@ import ./sweep
 // A smaller group is counted before it could be looked over.
 const fewest_sections = 50
 
-// Nor is there anything to gain where backtracking would take fewer steps than this.
-const fewest_steps = 300_000.0
+// Nor is there anything to gain with fewer timetables than this, finished or not.
+const fewest_starts = 100_000.0
 
 // Returns none if the group is better left to the counter.
 pub fn count(graph: Graph, open: BitSet) -> Census? {
@@ -20,12 +20,11 @@ pub fn count(graph: Graph, open: BitSet) -> Census? {
   if open.count() < fewest_sections { return none }
   options = options_in(graph, open)
   if not is_crowded(graph, options) { return none }
-
-  steps = steps_to_backtrack(graph, options)
-  if steps < fewest_steps { return none }
+  starts = expected_starts(graph, options)
+  if starts.sum() < fewest_starts { return none }
 
   // Only trying a sweep shows whether its states repeat.
-  sweep.count(graph, open, states_worth_trying(steps)) catch e {
+  sweep.count(graph, open, states_worth_trying(starts)) catch e {
     match e {
       :too_many_states => backtrack.count(graph, open)
       :too_many_timetables => return none
@@ -35,7 +34,9 @@ pub fn count(graph: Graph, open: BitSet) -> Census? {
 
 // A sweep may cost about as much as a short backtracking would, and a smaller share of a long one,
 // so that it stays within memory.
-fn states_worth_trying(steps: F64) -> Int {
+fn states_worth_trying(starts: [F64]) -> Int {
+  // Backtracking takes no step for the last component, and quick ones for the one before it.
+  steps = 10.0 * starts[..starts.size - 2].sum() + starts[starts.size - 2]
   min(steps / 1000.0, 10.0 * steps.sqrt()).to_int_clamped(0, Int.max_value())
 }
 
@@ -65,22 +66,20 @@ fn is_crowded(graph: Graph, options: [BitSet]) -> Bool {
   3 * competing > 2 * pairs
 }
 
-// Estimates the starts that backtracking would try, as if conflicts were spread evenly. The last
-// component isn't tried, and the one before it costs a tenth as much as the others.
-fn steps_to_backtrack(graph: Graph, options: [BitSet]) -> F64 {
-  var starts = 1.0, steps = 0.0
-  for at in 0..options.size - 1 {
-    own = options[at]
-    starts *= F64(own.count())
+// Estimates the ways to fill the first component, the first two and so on, as if conflicts were
+// spread evenly.
+fn expected_starts(graph: Graph, options: [BitSet]) -> List<F64> {
+  var starts = List<F64>(), ways = 1.0
+  for at, own in options {
+    ways *= F64(own.count())
     for earlier in options[..at] {
-      starts *= 1.0
-        - F64(conflicts_between(graph, own, earlier)) / F64(own.count() * earlier.count())
+      ways *= 1.0 - F64(conflicts_between(graph, own, earlier)) / F64(own.count() * earlier.count())
     }
 
-    steps += if at == options.size - 2 { starts } else { 10.0 * starts }
+    starts.push(ways)
   }
 
-  steps
+  starts
 }
 
 fn conflicts_between(graph: Graph, a: BitSet, b: BitSet) -> Int {

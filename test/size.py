@@ -339,9 +339,10 @@ def test_eight_courses_that_meet_twice_a_week_are_soon_counted():
 
 
 def test_so_are_other_scattered_programs_and_their_shares_add_up():
-    """They have few courses or many, up to 80 sections in each, and perhaps an ordinary course."""
+    """They have few large courses or many small ones, and perhaps an ordinary course too."""
     rng = random.Random(2)
-    for shape in [(8, 30), (6, 80), (11, 12), (8, 30, 3), (6, 30, 2, [course(rng, "C6", 4, 10)])]:
+    ordinary = [course(rng, "C6", 4, 10)]
+    for shape in [(8, 30), (6, 80), (11, 12), (8, 30, 3), (6, 30, 2, ordinary), (3, 500)]:
         file = scattered_program(rng, *shape)
         report = run("detail", file, seconds=30)
         total = number(re.match(r"P0 has ([\d,]+) timetables", report)[1])
