@@ -106,13 +106,42 @@ It exits with 1 for a mistake in the file, 2 for a wrong command, an unknown pro
 - `buildings`, `walks`, `default_walk_minutes`, `linked_to`, `moves`, `room`, `teachers`, `fixed` and `slots` are optional. The last four change no count.
 
 ## Speed
-Counts are exact at any size. Unrelated components are counted apart and multiplied, repeated subproblems are reused, and programs are shared among the cores. On four cores, a made-up university of 1,000 courses, 200 programs and 200 moves takes about a second for each command. A move is counted again for each program that requires its course, so `moves` took 26 seconds when each move touched a third of the programs.
+Counts are exact at any size. Unrelated components are counted apart and multiplied, repeated subproblems are reused, and programs are shared among the cores. All these times are of made-up files, on four cores. With more cores, more counts are made at once, which takes more memory.
 
-`plan` counts a candidate only while it could still be the best. In made-up faculties of 400 sections, 20 programs of five courses and 44 slots, three steps usually took from a quarter of a second to 5 seconds. It takes longer where counting is slow already. Where the programs have billions of timetables among 15 components, `summary` took 6 to 13 seconds and `plan` 40 to 50. With 20 components each, `summary` took 25 seconds, and `plan` was stopped after 100 seconds and 15 GB. The university of 1,000 courses with 44 slots took 106 seconds and 3 GB.
+A university of 1,000 courses, 200 programs and 200 moves takes under a second for each command. A move is counted again for each program that requires its course, so `moves` took 14 seconds when each move touched a third of the programs.
 
-With `--program`, every candidate that touches that program is counted for it, so the time depends on how hard that program is to count. In such faculties, three steps took under a second for a program with a few thousand timetables, about 4 seconds for 37 million and 11 seconds for 138 million. It's slower where counting is slow already. In a faculty whose `summary` took 5 seconds and whose `plan` took 20, naming a program took from 20 seconds to 86 seconds and 4 GB, for one with 9 billion timetables.
+**Time and memory grow exponentially with the number of components that compete for the same hours in one program,** and sooner if its sections meet at unrelated times. `detail` usually takes from one to three times as long as `summary`, even where labs run side by side or there's no timetable.
 
-Time and memory grow exponentially with the number of components that compete for the same hours in one program. Fifteen, with up to 30 sections each, took 2 seconds. Eighteen took 20 seconds and 3 GB, for 954 billion timetables. Explaining a dead end usually adds little to that.
+| One program | `summary` |
+|-|-|
+| 15 components, with 30 labs a course that run six at a time | 0.1 s |
+| 15 components of up to 30 sections, in lectures, labs and tutorials | 2 s, 0.9 GB |
+| 18 such components of up to 24 | 1 s, 0.8 GB |
+| 21 such components of up to 16 | 7 s, 4 GB |
+| 27 such components of up to 10 | 22 s, 2 GB |
+| 8 courses of 30 sections, which each meet twice at unrelated times | 2 s, 0.2 GB |
+| 8 such courses of 40 sections, 10 of 20, or 18 of 7 | 11 s, up to 1.4 GB |
+| 9 such courses of 30 sections | 18 s, 0.8 GB |
+| **10 such courses of 30 sections** | **205 s,** 2.4 GB |
+
+Each further course of that last kind takes about ten times as long. A crowded program with more than about 10^19 timetables is counted in a much slower way.
+
+`plan` counts a candidate only while it could still be the best. With `--program`, every candidate that touches that program is counted for it, so the time depends on how hard that program is to count. These are for three steps and 44 slots, and the faculties have 20 programs.
+
+| File | `plan` |
+|-|-|
+| A faculty of 400 sections, in programs of five courses of 10 or 20 sections | under 1 s |
+| The same, with 40 sections in each course | 7 s, 0.6 GB |
+| **The same, in programs of six such courses** | **71 s, 6.5 GB** |
+| **The university of 1,000 courses** | **85 s,** 3 GB |
+
+| The program that's named | `plan --program` |
+|-|-|
+| Five courses of 10 or 20 sections | under 1 s |
+| Five courses of 40 sections | 5 to 14 s, up to 2 GB |
+| The same, with every tutorial linked to a lecture | 36 s, 3 GB |
+| Five courses of 50 sections, or six of 32 | 20 to 26 s, 3 GB |
+| **Five courses of 70 sections** | **97 s, 9 GB** |
 
 ## How far to trust it
 Most of the proofs start once the file has been read, and end at the numbers and moves that the reports are given. They hold at any size, of a run that finishes, and don't limit its time or memory.
@@ -120,7 +149,7 @@ Most of the proofs start once the file has been read, and end at the numbers and
 **Proved, about the counts:**
 - Two meetings clash exactly when they run in the same week and a student can't walk from either to the other in time. So classes in different weeks never clash, and overlapping classes in the same week always do.
 - Every counted timetable has exactly one section of each required component, no other sections, and follows its links. It never has a student in two places at once, and leaves time to walk from each class to every later one that week.
-- The counts are exact. Every such timetable is counted once in its program's total, in the share of each of its sections, under each day that it leaves free, and among those with a free weekday.
+- The counts are exact. Every such timetable is counted once in its program's total, in the share of each of its sections, under each day that it leaves free, and among those with a free weekday. That holds for each of the three ways of counting that the program chooses among.
 - Each move's count for each program is the number of such timetables once that move is made.
 
 **Proved, about `moves`.** A move is safe if it takes away no program's last timetable, double-books no two sections that aren't today, and leaves no section that it changes clashing with itself.
@@ -157,4 +186,4 @@ Most of the proofs start once the file has been read, and end at the numbers and
 - That each step of a plan is the one that the search picked, and that the plan goes on until its limit or until no move helps. So without `--program`, it's only tested that each step is an improvement.
 - The order of moves that tie in the ranking, and of those that are ruled out.
 
-The tests compare the counts, the unusable sections, the blame, the shown timetable, the double-bookings, the advice and the plans with a plain model that lists every timetable of small random universities. Those have walks past midnight, within a building and between classes that aren't neighbors, and links in both directions. Large inputs are checked against a formula, and for shares that add up. Each step of a 400-section faculty's plan is checked against `summary`, with and without `--program`. Drawn programs that are quick to count have to be quick to explain.
+The tests compare the counts, the unusable sections, the blame, the shown timetable, the double-bookings, the sections that clash with themselves, the advice and the plans with a plain model that lists every timetable of small random universities. Those have walks past midnight, within a building and between classes that aren't neighbors, and links in both directions. The two ways of counting a crowded program are compared with a list of every timetable of small graphs of conflicts. Large inputs are checked against a formula, and for shares that add up. Each step of a 400-section faculty's plan is checked against `summary`, with and without `--program`. Drawn programs that are quick to count have to be quick to explain, and so do those whose labs are short of afternoons. Drawn programs whose sections meet at unrelated times have to be soon counted, and those of five big courses soon planned for.
