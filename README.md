@@ -14,6 +14,8 @@ Build it with `stet build -o tmp/timetables`. Each command reads the office's fi
     Sections that no program can use:
       CHEM101 lab L1
 
+A free weekday is a day from Monday to Friday with no class in odd weeks or in even ones. A section is listed as unusable if some program requires its course and no program's timetable has it. Courses that no program requires are listed apart, and aren't judged.
+
 `detail` shows the share of a program's timetables that uses each section, what rules out the unused ones, how many leave each weekday free for work, and one timetable in full. Without `--program`, it describes every program.
 
     $ tmp/timetables detail examples/science.json --program Chemistry
@@ -98,12 +100,23 @@ It exits with 1 for a mistake in the file, 2 for a wrong command, an unknown pro
 - With a `default_walk_minutes` and no `buildings`, both ends of each listed walk have to be buildings where some class meets, in any section or any move. To keep a table of the whole campus, list `buildings`.
 - **With a default walk and no `buildings`, a building that's misspelled in a meeting can still go unnoticed,** and its walks then take the default. List `buildings` to catch that.
 - The direct walk has to fit between two classes even with a third between them. So a long walk can rule out a week that a student could keep by way of the middle class's building.
-- No walk is checked from Sunday night into Monday. A class that ends at 24:00 on Sunday goes with one at 00:00 on Monday, however far apart they are.
+- No walk is checked from Sunday night into Monday. A class that ends at 24:00 on Sunday goes with one at 00:00 on Monday, however far apart they are. On other nights, the walk has to fit.
 - A move replaces all the meetings of each section that it changes, so a swap is one move with two changes. `moves` judges each move alone, with all its changes made.
 - A move can't cancel a section, so a change with no meetings is refused. A section that's listed under its course with no meetings fits any timetable, and a move may give it some.
 - A `room` is known by its building and its name. Give it in a move's meetings too, or they have none. **A misspelled room or teacher is taken for another one,** so its double-bookings go unnoticed.
 - `slots` is the grid of teaching times, and only `plan` uses it. A slot that's listed twice, with its days in any order, is refused, and so is a teacher who's listed twice in one section.
 - `buildings`, `walks`, `default_walk_minutes`, `linked_to`, `moves`, `room`, `teachers`, `fixed` and `slots` are optional. The last four change no count.
+
+## What to watch for
+The program gives no warning of any of these.
+
+- A misspelled walk can go unnoticed when there's no `buildings` and no default.
+- Sections at the same hour count as separate timetables, so a large count can hide a single workable week.
+- When a program has no timetable, `summary` calls every section of its courses unusable, unless another program can use it. `detail` gives the cause.
+- Two sections that are double-booked today may be left double-booked in a new way, at any time, and by a room or a teacher.
+- Advice can leave a section that nobody can use, so run `summary` afterward.
+- `plan` can split a joint class unless both its sections are `fixed`.
+- `plan` never puts a section into a slot if its days are separate entries in `meetings`.
 
 ## Speed
 Counts are exact at any size. Unrelated components are counted apart and multiplied, repeated subproblems are reused, and programs are shared among the cores. All these times are of made-up files, on four cores. With more cores, more counts are made at once, which takes more memory.
