@@ -8,7 +8,7 @@ part proofs/backtrack
 
 import bitset { BitSet }
 import parallel
-import ./counter {
+import ./graph {
   Census, Graph, Problem, dead_end, no_ways_no_uses, nothing_open, only_needed_matter, same_below,
   taken_or_skipped, uses_after_choosing, without,
 }

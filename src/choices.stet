@@ -8,9 +8,8 @@ import ./catalog {
   Catalog, Change, ComponentId, Program, Section, can_combine, fit_together, has_no_repeats,
   is_selection, is_timetable, valid_timetables,
 }
-import ./counter {
-  Counter, Graph, Problem, nothing_open, same_uses, taken_or_skipped, without, without_one,
-}
+import ./counter { Counter }
+import ./graph { Graph, Problem, nothing_open, same_uses, taken_or_skipped, without, without_one }
 import ./meetings { Day, Walks, weekdays }
 
 // The counter knows a section by its position in `sections`.

@@ -1,42 +1,19 @@
 // Counts the ways to pick one section of each component, with no two in conflict.
 //
-// A subproblem is a set of open sections. It asks for one section of each component that has any in
-// the set. The counter takes the first open section or skips it, and adds up the two counts. If the
-// set falls into groups with no conflict between them, it counts each alone and multiplies. Every
-// subproblem is remembered, so a repeated one is counted once. A crowded group has too many
+// The counter takes a subproblem's first open section or skips it, and adds up the two counts. If
+// the sections fall into groups with no conflict between them, it counts each alone and multiplies.
+// Every subproblem is remembered, so a repeated one is counted once. A crowded group has too many
 // subproblems for that, and is counted whole by crowds.stet.
 
-part proofs/counter, proofs/uses
+part proofs/counter
 
 import big { Nat }
 import bitset { BitSet }
 import ./crowds
-
-// Sections and components are numbered from 0. The sections' order only affects the speed.
-pub data Graph {
-  component_of: List<Size>,
-  members: List<BitSet>,  // each component's sections
-  // for each section, those it can't be taken with, and its own component's
-  conflicts: List<BitSet>,
+import ./graph {
+  Graph, Problem, fewer_are_no_harder, groups_multiply, key_stands_for, nothing_open, root_is_whole,
+  taken_or_skipped, uses_after_choosing, without,
 }
-
-// The three lists agree, conflicts are mutual, and a component's sections conflict with each other.
-pub spec fn Graph.is_well_formed(self) -> Bool {
-  size = @component_of.size
-  @conflicts.size == size
-    and (every component in @component_of { component < @members.size })
-    and (every component in 0..@members.size, section: Int {
-      @members[component].has(section)
-        == (0 <= section < size and @component_of[section] == component)
-    })
-    and every a in 0..size, b in 0..size {
-      @conflicts[a].has(b) == @conflicts[b].has(a)
-        and (@component_of[a] != @component_of[b] or @conflicts[a].has(b))
-    }
-}
-
-// A subproblem's number of timetables, and how many of them use each section.
-pub data Census { total: Int, uses: List<Int> }
 
 // A solved subproblem. A step only leads to earlier nodes.
 data Node { count: Nat, step: Step, tally: ProofOnly<Tally> = proof_only(Tally { uses: [] }) }
@@ -229,7 +206,7 @@ fn Counter.is_solvable(edit self, open: BitSet) -> Bool {
   while @search(hard) is some(sections) {
     invariant @graph.are_some_components(hard, open)
 
-    stuck = @graph.stuck_after(sections, open) else return true
+    stuck = stuck_after(@graph, sections, open) else return true
     hard.add_all(@graph.members[stuck])
     hard.retain_all(open)
   }
@@ -273,23 +250,24 @@ fn Counter.search(edit self, open: BitSet) -> List<Size>? {
 
 // Takes these sections and then any others, without going back on one. Returns a component that's
 // left with no section, or none if they're all filled.
-fn Graph.stuck_after(self, start: [Size], open: BitSet) -> Size? {
-  proved require @is_well_formed() and @covers(open)
-  claim if result is none { @ways(@subproblem(open)) > 0 }
+fn stuck_after(graph: Graph, start: [Size], open: BitSet) -> Size? {
+  proved require graph.is_well_formed() and graph.covers(open)
+  claim if result is none { graph.ways(graph.subproblem(open)) > 0 }
 
   var left = copy open
   while left.first_from(0) is not none {
-    invariant @covers(left) and @ways(@subproblem(left)) <= @ways(@subproblem(open))
+    invariant graph.covers(left)
+      and graph.ways(graph.subproblem(left)) <= graph.ways(graph.subproblem(open))
 
-    section = start.first_where(it => left.has(it)) else @scarcest_option(left)
-    proof taken_or_skipped(self, @subproblem(left), section, @size())
-    left = @after_taking(section, left) else {
-      rest = without(left, @conflicts[section])
-      return @emptied(section, left, rest) else panic("taking it was a dead end")
+    section = start.first_where(it => left.has(it)) else graph.scarcest_option(left)
+    proof taken_or_skipped(graph, graph.subproblem(left), section, graph.size())
+    left = graph.after_taking(section, left) else {
+      rest = without(left, graph.conflicts[section])
+      return graph.emptied(section, left, rest) else panic("taking it was a dead end")
     }
   }
 
-  proof nothing_open(self, @subproblem(left), @size())
+  proof nothing_open(graph, graph.subproblem(left), graph.size())
   none
 }
 
@@ -376,98 +354,4 @@ fn Counter.add_node(edit self, take count: Nat, take step: Step) -> NodeId {
   if count.is_zero() { return impossible }
   @nodes.push(Node { count, step, tally: proof_only(step.tally(@nodes, @graph.size())) })
   NodeId(@nodes.size - 1)
-}
-
-// Returns the open sections that a chain of conflicts connects to this one.
-fn Graph.group_of(self, section: Size, open: BitSet) -> BitSet {
-  claim @is_group(result, open)
-
-  var unreached = without(open, @conflicts[section]), unvisited = without(open, unreached)
-  while not unreached.is_empty() and unvisited.first_from(0) is some(next) {
-    // Nothing that's unreached conflicts with a section that has been visited.
-    invariant every a in 0..@conflicts.size, b: Int {
-      if open.has(a) and not unreached.has(a) and not unvisited.has(a) and unreached.has(b) {
-        not @conflicts[a].has(b)
-      }
-    }
-
-    unvisited.remove(next)
-    if not unreached.has_any(@conflicts[next]) { continue }
-    unvisited.add_all(unreached)
-    unreached.remove_all(@conflicts[next])
-    unvisited.remove_all(unreached)
-  }
-
-  without(open, unreached)
-}
-
-// Finds a section that's the last one open in its component. Taking it at once ends dead ends
-// early.
-fn Graph.only_option(self, open: BitSet) -> Size? {
-  claim if result is some(section) { open.has(section) }
-
-  members = try @members.first_where(members => open.count_shared(members) == 1)
-  members.iter().first_where(section => open.has(section))
-}
-
-// Returns an open section of the component that has the fewest, where a dead end shows soonest.
-fn Graph.scarcest_option(self, open: BitSet) -> Size {
-  claim open.has(result)
-
-  members = @members.min_by(members => (not open.has_any(members), open.count_shared(members)))
-    else panic("there's a component")
-  members.iter().first_where(section => open.has(section)) else panic("a section is open")
-}
-
-// These return none if a component would be left with no section, and so drop out of the set.
-fn Graph.after_taking(self, section: Size, open: BitSet) -> BitSet? {
-  proved require @is_well_formed() and @covers(open) and open.has(section)
-  spec problem = @taking(@subproblem(open), section)
-  claim if result is some(rest) {
-    @covers(rest) and @subproblem(rest) == problem
-  } else {
-    @is_dead_end(problem)
-  }
-
-  rest = without(open, @conflicts[section])
-  if @emptied(section, open, rest) is none { rest } else { none }
-}
-
-fn Graph.after_skipping(self, section: Size, open: BitSet) -> BitSet? {
-  proved require @is_well_formed() and @covers(open) and open.has(section)
-  spec problem = @subproblem(open).skipping(section)
-  claim if result is some(rest) {
-    @covers(rest) and @subproblem(rest) == problem
-  } else {
-    @is_dead_end(problem)
-  }
-
-  rest = without_one(open, section)
-  if rest.has_any(@members[@component_of[section]]) { rest } else { none }
-}
-
-// Finds another component that taking this section leaves with none in `rest`.
-fn Graph.emptied(self, section: Size, open: BitSet, rest: BitSet) -> Size? {
-  for component, members in @members {
-    if component == @component_of[section] { continue }
-    if not rest.has_any(members) and open.has_any(members) { return component }
-  }
-
-  none
-}
-
-pub fn without(set: BitSet, removed: BitSet) -> BitSet {
-  claim every at: Int { result.has(at) == (set.has(at) and not removed.has(at)) }
-
-  var rest = copy set
-  rest.remove_all(removed)
-  rest
-}
-
-pub fn without_one(set: BitSet, removed: Int) -> BitSet {
-  claim every at: Int { result.has(at) == (set.has(at) and at != removed) }
-
-  var rest = copy set
-  rest.remove(removed)
-  rest
 }

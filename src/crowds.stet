@@ -3,7 +3,7 @@
 
 import bitset { BitSet }
 import ./backtrack
-import ./counter { Census, Graph }
+import ./graph { Census, Graph }
 import ./sweep
 
 // A smaller group is counted before it could be looked over.

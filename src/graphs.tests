@@ -2,7 +2,7 @@
 
 import bitset { BitSet }
 import random
-import ./counter { Census, Graph }
+import ./graph { Census, Graph }
 
 pub type Component = Int where 0 <= it < 5
 pub type Position = Int where 0 <= it < 14

@@ -11,7 +11,7 @@
 part proofs/sweep
 
 import bitset { BitSet }
-import ./counter {
+import ./graph {
   Census, Graph, Problem, dead_end, no_ways_no_uses, nothing_open, only_needed_matter,
   taken_or_skipped, uses_after_choosing, without,
 }
