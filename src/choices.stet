@@ -11,6 +11,7 @@ import ./catalog {
 import ./counter { Counter }
 import ./graph { Graph, Problem, nothing_open, same_uses, taken_or_skipped, without, without_one }
 import ./meetings { Day, Walks, weekdays }
+import ./obstacles
 
 // The counter knows a section by its position in `sections`.
 pub type Choices {
@@ -156,7 +157,7 @@ pub fn Choices.example(edit self) -> List<Section>? {
 
 // For a program with no timetable, returns components that can't all be taken.
 pub fn Choices.obstacle(edit self) -> List<ComponentId> {
-  @counter.obstacle(@attendable).map(at => @components[at])
+  obstacles.obstacle(edit @counter, @attendable).map(at => @components[at])
 }
 
 // For an attendable section that no timetable uses, returns the other components that rule it out.
@@ -164,7 +165,9 @@ pub fn Choices.obstacle_to(edit self, section: Section) -> List<ComponentId> {
   at = @sections.find_where(it => it.id == section.id) else panic("it's one of the program's")
   var open = without(@attendable, @counter.graph.conflicts[at])
   open.add(at)
-  @counter.obstacle(open).map(it => @components[it]).filter(id => id != section.component)
+  obstacles.obstacle(edit @counter, open)
+    .map(it => @components[it])
+    .filter(id => id != section.component)
 }
 
 // Returns what the program's total would be after each of these changes alone. They're all to one

@@ -11,8 +11,8 @@ import big { Nat }
 import bitset { BitSet }
 import ./crowds
 import ./graph {
-  Graph, Problem, fewer_are_no_harder, groups_multiply, key_stands_for, nothing_open, root_is_whole,
-  taken_or_skipped, uses_after_choosing, without,
+  Graph, Problem, groups_multiply, key_stands_for, nothing_open, root_is_whole, taken_or_skipped,
+  uses_after_choosing, without,
 }
 
 // A solved subproblem. A step only leads to earlier nodes.
@@ -176,99 +176,20 @@ pub fn Counter.example(edit self, open: BitSet) -> List<Size>? {
   sections
 }
 
-// Given sections that make no timetable, returns some components that can't all be filled from
-// them, but could be without any one.
-pub fn Counter.obstacle(edit self, open: BitSet) -> List<Size> {
-  proved require @graph.covers(open)
+// These two let a search that doesn't count share the dead ends that have been found.
+pub fn Counter.knows_impossible(self, open: BitSet) -> Bool {
+  claim if result { @graph.ways(@graph.subproblem(open)) == 0 }
 
-  if @graph.members.find_where(members => not open.has_any(members)) is some(empty) {
-    return [empty]
-  }
-
-  var kept = copy open, components = List<Size>()
-  for component in 0..@graph.members.size {
-    fewer = without(kept, @graph.members[component])
-    if @is_solvable(fewer) { components.push(component) } else { kept = fewer }
-  }
-
-  components
-}
-
-// Searches just the components that have proved hard to fill, and fills the rest as they come. One
-// that can't be filled that way is hard too. A search of them all would meet the same dead end
-// again for every choice that has nothing to do with it.
-fn Counter.is_solvable(edit self, open: BitSet) -> Bool {
-  proved require @graph.covers(open)
-  claim result == (@graph.ways(@graph.subproblem(open)) > 0)
-  claim identical(@nodes, old @nodes) and identical(@graph, old @graph)
-
-  var hard = BitSet.new()
-  while @search(hard) is some(sections) {
-    invariant @graph.are_some_components(hard, open)
-
-    stuck = stuck_after(@graph, sections, open) else return true
-    hard.add_all(@graph.members[stuck])
-    hard.retain_all(open)
-  }
-
-  proof fewer_are_no_harder(@graph, @graph.subproblem(open), @graph.subproblem(hard), @graph.size())
-  false
-}
-
-// Stops at the first way that it finds. Leaving out one component can open so many that counting
-// them would take minutes, even where the whole program is counted at once.
-fn Counter.search(edit self, open: BitSet) -> List<Size>? {
-  proved require @graph.covers(open)
-  claim (result is not none) == (@graph.ways(@graph.subproblem(open)) > 0)
-  claim identical(@nodes, old @nodes) and identical(@graph, old @graph)
-
-  proof nothing_open(@graph, @graph.subproblem(open), @graph.size())
   proof key_stands_for(@graph, open)
-  first = open.first_from(0) else return []
-  if @known.get(open.key()) == impossible { return none }
-  group = @graph.group_of(first, open)
-  if group.has_all(open) {
-    section = @graph.scarcest_option(open)
-    proof taken_or_skipped(@graph, @graph.subproblem(open), section, @graph.size())
-    if @graph.after_taking(section, open) is some(rest) and @search(rest) is some(found) {
-      return found + [section]
-    }
-
-    if @graph.after_skipping(section, open) is some(rest) and @search(rest) is some(found) {
-      return found
-    }
-  } else {
-    proof groups_multiply(@graph, group, without(open, group), open)
-    if @search(group) is some(found) and @search(without(open, group)) is some(others) {
-      return found + others
-    }
-  }
-
-  @known.put(copy open.key(), impossible)
-  none
+  @known.get(open.key()) == impossible
 }
 
-// Takes these sections and then any others, without going back on one. Returns a component that's
-// left with no section, or none if they're all filled.
-fn stuck_after(graph: Graph, start: [Size], open: BitSet) -> Size? {
-  proved require graph.is_well_formed() and graph.covers(open)
-  claim if result is none { graph.ways(graph.subproblem(open)) > 0 }
+pub fn Counter.remember_impossible(edit self, open: BitSet) {
+  proved require @graph.ways(@graph.subproblem(open)) == 0
+  claim identical(@nodes, old @nodes) and identical(@graph, old @graph)
 
-  var left = copy open
-  while left.first_from(0) is not none {
-    invariant graph.covers(left)
-      and graph.ways(graph.subproblem(left)) <= graph.ways(graph.subproblem(open))
-
-    section = start.first_where(it => left.has(it)) else graph.scarcest_option(left)
-    proof taken_or_skipped(graph, graph.subproblem(left), section, graph.size())
-    left = graph.after_taking(section, left) else {
-      rest = without(left, graph.conflicts[section])
-      return graph.emptied(section, left, rest) else panic("taking it was a dead end")
-    }
-  }
-
-  proof nothing_open(graph, graph.subproblem(left), graph.size())
-  none
+  proof key_stands_for(@graph, open)
+  @known.put(copy open.key(), impossible)
 }
 
 fn Counter.root(edit self, open: BitSet) -> NodeId {

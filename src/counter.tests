@@ -1,5 +1,6 @@
 import random
 import ./graphs { Components, Position, all_sections, drawn_graph, graph_of, listed }
+import ./obstacles
 
 test "the counts agree with a list of every timetable, as sections are closed" (
   extra: Components,
@@ -26,7 +27,7 @@ fn expect_as_listed(edit counter: Counter, open: BitSet) {
     expect timetables.any(timetable => timetable.sorted() == example.sorted())
   } else {
     expect timetables.is_empty()
-    obstacle = counter.obstacle(open)
+    obstacle = obstacles.obstacle(edit counter, open)
     expect not can_fill(counter.graph, open, obstacle)
     for spared in obstacle {
       expect can_fill(counter.graph, open, obstacle.filter(component => component != spared))
