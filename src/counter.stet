@@ -3,7 +3,7 @@
 // The counter takes a subproblem's first open section or skips it, and adds up the two counts. If
 // the sections fall into groups with no conflict between them, it counts each alone and multiplies.
 // Every subproblem is remembered, so a repeated one is counted once. A crowded group has too many
-// subproblems for that, and is counted whole by crowds.stet.
+// subproblems for that, and is handed to crowds.stet.
 
 part proofs/counter
 
@@ -23,7 +23,11 @@ type Step =
   | end
   | choice(section: Size, taken: NodeId, skipped: NodeId)
   | split(NodeId, NodeId)
-  | whole(uses: List<Nat>)
+  | crowd(uses: List<Nat>)  // counted by crowds.stet, which gives no steps
+
+// A subproblem is outermost until there's been a real choice of sections. Only those are handed to
+// crowds.stet, since the inner ones are many and have much in common.
+type Depth = outermost | inner
 
 const impossible = NodeId(0)
 const complete = NodeId(1)
@@ -101,7 +105,7 @@ pub fn Counter.uses_by_section(edit self, open: BitSet) -> List<Nat> {
         @pass_down(edit outside, group, ways.mul(rest.count))
         @pass_down(edit outside, rest, ways.mul(group.count))
       }
-      :whole(uses) => add_multiple(edit usage, ways, uses)
+      :crowd(uses) => add_multiple(edit usage, ways, uses)
     }
 
     prove every section, count in usage {
@@ -160,7 +164,9 @@ pub fn Counter.example(edit self, open: BitSet) -> List<Size>? {
         pending.push(taken)
       }
       :split(group, rest) => pending.extend([group, rest])
-      :whole(uses) => {
+      // A crowd has no steps to follow. So take a section that some timetable uses, and solve
+      // what that leaves, which has to have a timetable too.
+      :crowd(uses) => {
         var used = BitSet.new()
         for at in 0..@graph.conflicts.size {
           if not uses[at].is_zero() { used.add(at) }
@@ -168,7 +174,7 @@ pub fn Counter.example(edit self, open: BitSet) -> List<Size>? {
 
         section = @graph.scarcest_option(used)
         sections.push(section)
-        pending.push(@solve(without(used, @graph.conflicts[section]), true))
+        pending.push(@solve(without(used, @graph.conflicts[section]), :outermost))
       }
     }
   }
@@ -197,12 +203,14 @@ fn Counter.root(edit self, open: BitSet) -> NodeId {
   claim answers(@graph, @nodes, result, @graph.whole_problem(open))
 
   proof root_is_whole(@graph, open)
-  if @graph.members.all(members => open.has_any(members)) { @solve(open, true) } else { impossible }
+  if @graph.members.all(members => open.has_any(members)) {
+    @solve(open, :outermost)
+  } else {
+    impossible
+  }
 }
 
-// A subproblem is outermost until there's been a choice of sections. Only those are counted whole,
-// since the later ones are many and have much in common.
-fn Counter.solve(edit self, open: BitSet, is_outermost: Bool) -> NodeId {
+fn Counter.solve(edit self, open: BitSet, depth: Depth) -> NodeId {
   proved require @graph.covers(open)
   claim answers(@graph, @nodes, result, @graph.subproblem(open))
   claim (old @nodes).is_prefix_of(@nodes) and identical(@graph, old @graph)
@@ -213,13 +221,13 @@ fn Counter.solve(edit self, open: BitSet, is_outermost: Bool) -> NodeId {
   if @known.get(open.key()) is some(node) { return node }
   group = @graph.group_of(first, open)
   node = if not group.has_all(open) {
-    @split(group, open, is_outermost)
+    @split(group, open, depth)
   } else if @graph.only_option(open) is some(section) {
-    @choose(section, open, is_outermost)
-  } else if is_outermost and crowds.count(@graph, open) is some(census) {
-    @add_node(natural(census.total), :whole(census.uses.map(count => natural(count))))
+    @choose(section, open, depth)
+  } else if depth == :outermost and crowds.count(@graph, open) is some(census) {
+    @add_node(natural(census.total), :crowd(census.uses.map(count => natural(count))))
   } else {
-    @choose(first, open, false)
+    @choose(first, open, :inner)
   }
 
   @known.put(copy open.key(), node)
@@ -228,19 +236,19 @@ fn Counter.solve(edit self, open: BitSet, is_outermost: Bool) -> NodeId {
 
 fn natural(count: Int) -> Nat { Nat.from_u64(u64(count)) }
 
-fn Counter.split(edit self, group: BitSet, open: BitSet, is_outermost: Bool) -> NodeId {
+fn Counter.split(edit self, group: BitSet, open: BitSet, depth: Depth) -> NodeId {
   proved require @graph.covers(open) and @graph.is_group(group, open)
   claim answers(@graph, @nodes, result, @graph.subproblem(open))
   claim (old @nodes).is_prefix_of(@nodes) and identical(@graph, old @graph)
 
   proof groups_multiply(@graph, group, without(open, group), open)
-  first = @solve(group, is_outermost)
+  first = @solve(group, depth)
   if first == impossible { return impossible }
-  rest = @solve(without(open, group), is_outermost)
+  rest = @solve(without(open, group), depth)
   @add_node(first.count.mul(rest.count), :split(first, rest))
 }
 
-fn Counter.choose(edit self, section: Size, open: BitSet, is_outermost: Bool) -> NodeId {
+fn Counter.choose(edit self, section: Size, open: BitSet, depth: Depth) -> NodeId {
   proved require @graph.covers(open) and open.has(section)
   claim answers(@graph, @nodes, result, @graph.subproblem(open))
   claim (old @nodes).is_prefix_of(@nodes) and identical(@graph, old @graph)
@@ -248,13 +256,13 @@ fn Counter.choose(edit self, section: Size, open: BitSet, is_outermost: Bool) ->
   proof taken_or_skipped(@graph, @graph.subproblem(open), section, @graph.size())
   proof uses_after_choosing(@graph, @graph.subproblem(open), section)
   taken = if @graph.after_taking(section, open) is some(rest) {
-    @solve(rest, is_outermost)
+    @solve(rest, depth)
   } else {
     impossible
   }
 
   skipped = if @graph.after_skipping(section, open) is some(rest) {
-    @solve(rest, is_outermost)
+    @solve(rest, depth)
   } else {
     impossible
   }

@@ -66,12 +66,12 @@ fn shared_slots(n: Size) -> Graph {
 test "repeated subproblems are counted once" {
   graph = shared_slots(9)
   var counter = Counter(graph)
-  node = counter.solve(all_sections(graph), is_outermost: false)
+  node = counter.solve(all_sections(graph), :inner)
   expect "{counter.nodes[node].count}" == "362880"
   expect counter.known.size < 25_000
 }
 
-test "a crowded group is counted whole, and still gives an example" {
+test "a crowded group is counted as one subproblem, and still gives an example" {
   graph = shared_slots(9)
   var counter = Counter(graph)
   expect "{counter.count(all_sections(graph))}" == "362880" and counter.known.size == 1
@@ -111,8 +111,8 @@ test "a crowded group among others gets the counts that taking and skipping woul
   graph = crowded_graph(u64(each(0..4)))
   open = all_sections(graph)
   var usual = Counter(graph), stepwise = Counter(graph)
-  _ = stepwise.solve(open, is_outermost: false)
-  expect usual.count(open) == stepwise.count(open) and usual.nodes.any(it => it.step is :whole(_))
+  _ = stepwise.solve(open, :inner)
+  expect usual.count(open) == stepwise.count(open) and usual.nodes.any(it => it.step is :crowd(_))
   expect usual.uses_by_section(open) == stepwise.uses_by_section(open)
   example = usual.example(open) else panic("there are some")
   expect example.size == 11 and listed(graph, BitSet.of(example)).size == 1

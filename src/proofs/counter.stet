@@ -20,7 +20,7 @@ spec fn answers(graph: Graph, nodes: [Node], id: NodeId, problem: Problem) -> Bo
 
 spec fn Step.leads_below(self, end: Int) -> Bool {
   match self {
-    :end | :whole(_) => true
+    :end | :crowd(_) => true
     :choice(_, a, b) | :split(a, b) => Int(a) < end and Int(b) < end
   }
 }
@@ -30,7 +30,7 @@ spec fn Step.uses(self, nodes: [Node], section: Int) -> Int {
 
   match self {
     :end => 0
-    :whole(uses) => if uses.get(section) is some(count) { count.value() } else { 0 }
+    :crowd(uses) => if uses.get(section) is some(count) { count.value() } else { 0 }
     :choice(chosen, taken, skipped) => {
       own = if section == chosen { nodes[Int(taken)].count.value() } else { 0 }
       own + nodes[Int(taken)].uses(section) + nodes[Int(skipped)].uses(section)
