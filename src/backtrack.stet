@@ -96,7 +96,7 @@ fn levels_of(graph: Graph, open: BitSet) -> List<Level> {
   claim are_levels_of(graph, open, result)
 
   var levels = List<Level>()
-  for component, members in graph.members {
+  for component in 0..graph.members.size {
     invariant every level in levels {
       is_level_of(graph, open, level) and level.component < component
     }
@@ -108,9 +108,7 @@ fn levels_of(graph: Graph, open: BitSet) -> List<Level> {
       }
     }
 
-    var options = copy members
-    options.retain_all(open)
-    sections = options.list()
+    sections = graph.options_of(component, open).list()
     if not sections.is_empty() { levels.push(Level { component, sections }) }
   }
 

@@ -42,8 +42,7 @@ fn states_worth_trying(starts: [F64]) -> Int {
 
 // Lists the open sections of each component that has any, with the fewest first.
 fn options_in(graph: Graph, open: BitSet) -> List<BitSet> {
-  var options = copy graph.members
-  for edit members in options { members.retain_all(open) }
+  var options = List.filled_by(graph.members.size, component => graph.options_of(component, open))
   options.retain(members => not members.is_empty())
   options.sort_by(members => members.count())
   options

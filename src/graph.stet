@@ -33,6 +33,18 @@ pub spec fn Graph.is_well_formed(self) -> Bool {
 // A subproblem's number of timetables, and how many of them use each section.
 pub data Census { total: Int, uses: List<Int> }
 
+// Returns a component's open sections.
+pub fn Graph.options_of(self, component: Size, open: BitSet) -> BitSet {
+  require component < @members.size
+  claim every at: Int {
+    result.has(at) == (@members[component].has(at) and open.has(at))
+  }
+
+  var options = copy @members[component]
+  options.retain_all(open)
+  options
+}
+
 // Returns the open sections that a chain of conflicts connects to this one.
 pub fn Graph.group_of(self, section: Size, open: BitSet) -> BitSet {
   claim @is_group(result, open)

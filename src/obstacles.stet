@@ -40,8 +40,7 @@ fn is_solvable(edit counter: Counter, open: BitSet) -> Bool {
     invariant graph.are_some_components(hard, open)
 
     stuck = stuck_after(counter.graph, sections, open) else return true
-    hard.add_all(counter.graph.members[stuck])
-    hard.retain_all(open)
+    hard.add_all(counter.graph.options_of(stuck, open))
   }
 
   proof fewer_are_no_harder(graph, graph.subproblem(open), graph.subproblem(hard), graph.size())

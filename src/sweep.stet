@@ -20,9 +20,10 @@ pub type GaveUp = too_many_timetables | too_many_states
 
 // With more than this, most of a row's counts are of subsets that no start leaves.
 const most_tracked = 6
+const longest_row = 1 << most_tracked
 
 // A set of tracked components that are still to be filled, with one bit for each.
-type Mask = Int where 0 <= it < 1 << most_tracked
+type Mask = Int where 0 <= it < longest_row
 type Row = List<Int>
 
 type Sweep {
@@ -75,7 +76,7 @@ fn count_tracking(graph: Graph, open: BitSet, tracked: [Size], most_states: Int)
         == (open.has(at) or (0 <= flagged < component and open.has_any(graph.members[flagged])))
     }
 
-    if open.has_any(members) { first.open.add(sweep.flag(component)) }
+    if open.has_any(members) { first.open.add(flag(graph, component)) }
   }
 
   prove sweep.problem(sweep.view(first.open), sweep.full) == graph.subproblem(open)
@@ -90,7 +91,7 @@ fn components_to_track(graph: Graph, open: BitSet) -> List<Size> {
   var found = List<(Int, Size)>()
   for component, members in graph.members {
     others = without(open, members)
-    reaches = members.list().filter(section => open.has(section)).map(section => {
+    reaches = graph.options_of(component, open).list().map(section => {
       var conflicts = copy graph.conflicts[section]
       conflicts.retain_all(others)
       max((conflicts.last() else section) - section, 0)
@@ -140,7 +141,7 @@ fn closed_by(graph: Graph, section: Size, is_tracked: Bool, run_end: Size) -> Bi
     if graph.conflicts[section].has(other) and not stays_open { closed.add(other) }
   }
 
-  if not is_tracked { closed.add(graph.conflicts.size + own) }
+  if not is_tracked { closed.add(flag(graph, own)) }
   closed
 }
 
@@ -160,7 +161,9 @@ fn ends_of_runs(graph: Graph) -> List<Size> {
   ends
 }
 
-fn Sweep.flag(self, component: Size) -> Size { @graph.conflicts.size + component }
+// In a state, the components' flags are numbered after the sections.
+fn flag(graph: Graph, component: Size) -> Size { graph.conflicts.size + component }
+
 fn Sweep.zeros(self) -> Row { List.filled(@full + 1, 0) }
 
 // Returns each state's ways to finish, and adds the uses of the sections that are open in them.
@@ -239,7 +242,7 @@ fn Sweep.last_row(self, open: BitSet) -> Row {
 fn Sweep.needs_any(self, open: BitSet, mask: Mask) -> Bool {
   claim result == @problem(@view(open), mask).needed.has(true)
 
-  any component, bit in @bit_of { open.has(@flag(component)) and mask & bit == bit }
+  any component, bit in @bit_of { open.has(flag(@graph, component)) and mask & bit == bit }
 }
 
 // Decides the state's sections below `end`, in each way that might lead to a timetable.
@@ -278,7 +281,7 @@ fn Sweep.expand(self, take state: State, end: Size, edit next: Layer) -> Origin 
     rest = without(left, @closes[section])
     component = @graph.component_of[section]
     proof one_decision_in_a_row(self, section, before, left, rest, origin.starts, @full + 1)
-    if left.has(@flag(component)) {
+    if left.has(flag(@graph, component)) {
       @follow(edit origin, section, @bit_of[component], rest, edit next)
     }
   }
@@ -341,7 +344,7 @@ fn Sweep.is_dead_end(self, open: BitSet) -> Bool {
   }
 
   any component, members in @graph.members {
-    @bit_of[component] == 0 and open.has(@flag(component)) and not open.has_any(members)
+    @bit_of[component] == 0 and open.has(flag(@graph, component)) and not open.has_any(members)
   }
 }
 
@@ -361,7 +364,7 @@ fn Sweep.position_of(self, take open: BitSet, edit layer: Layer) -> Size {
 }
 
 fn pass_forward(starts: [Int], bit: Mask, edit later: [Int]) {
-  proved require later.size == starts.size <= 1 << most_tracked
+  proved require later.size == starts.size <= longest_row
   claim if succeeds {
     is_passed_forward(starts, bit, old later, later, starts.size)
   }

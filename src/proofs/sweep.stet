@@ -32,7 +32,7 @@ spec fn Sweep.view(self, open: BitSet) -> [Bool] {
 spec fn has(view: [Bool], at: Int) -> Bool { 0 <= at < view.size and view[at] }
 
 spec fn holds(mask: Int, bit: Int) -> Bool {
-  0 <= mask < 64 and 0 <= bit < 64 and mask & bit == bit
+  0 <= mask < longest_row and 0 <= bit < longest_row and mask & bit == bit
 }
 
 spec fn Sweep.problem(self, view: [Bool], mask: Int) -> Problem {
