@@ -1,6 +1,8 @@
 // Counts a crowded group of components by going through the week once, a few sections at a time.
 //
-// A state is what's left to decide after some start, and starts that leave the same share a state.
+// A start is a partial timetable, of the sections that the sweep has passed. A state is what's left
+// to decide after some start, and starts that leave the same share a state.
+//
 // Most subproblems differ only in which tutorials and labs have been filled already. So a state
 // doesn't say that of a few tracked components, and has a row with a count for each subset of them.
 // One lookup then does the work of dozens.
@@ -86,8 +88,13 @@ fn count_tracking(graph: Graph, open: BitSet, tracked: [Size], most_states: Int)
 }
 
 // A tracked component's sections stay in a state after it's filled. So it only pays to track one
-// whose sections have few conflicts far ahead, unlike a lecture that meets again or is linked.
+// whose sections have few conflicts far ahead, unlike a lecture that meets again or is linked. A
+// section's reach is how many places ahead its last conflict with another component is.
 fn components_to_track(graph: Graph, open: BitSet) -> List<Size> {
+  // The sections are in order of time, so an eighth of them is a little over half of a weekday.
+  // That's further than a class that meets once usually reaches, and short of another day. The
+  // exact share only affects the speed.
+  far = graph.conflicts.size / 8
   var found = List<(Int, Size)>()
   for component, members in graph.members {
     others = without(open, members)
@@ -99,7 +106,7 @@ fn components_to_track(graph: Graph, open: BitSet) -> List<Size> {
 
     if reaches.is_empty() { continue }
     reach = reaches.sum() / reaches.size
-    if reach < graph.conflicts.size / 8 { found.push((reach, component)) }
+    if reach < far { found.push((reach, component)) }
   }
 
   found.sorted().first_items(most_tracked).map(((_, component)) => component)
