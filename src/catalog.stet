@@ -145,13 +145,6 @@ pub spec fn Section.is_clash_free(self, walks: Walks) -> Bool {
   every j in 0..@meetings.size, i in 0..j { not clash(@meetings[i], @meetings[j], walks) }
 }
 
-// Each section that these changes are about could be taught and taken afterward.
-pub spec fn Catalog.are_left_clash_free(self, changes: [Change]) -> Bool {
-  every section in @sections, change in changes {
-    if change.section == section.id { section.after(changes).is_clash_free(@walks) }
-  }
-}
-
 // Whether a student can attend all of this section's own meetings.
 pub fn Section.is_attendable(self, walks: Walks) -> Bool {
   claim result == @is_clash_free(walks)

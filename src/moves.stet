@@ -2,11 +2,9 @@
 
 import big { Nat }
 import parallel
-import ./bookings {
-  first_new_double_booking, first_self_clash, is_first_double_booking, is_first_self_clash,
-}
 import ./catalog { Catalog, Change, ComponentId, Move, Program, other_changes_leave_the_count }
 import ./choices { Choices, totals_after_each }
+import ./objections { first_objection, is_first_objection }
 import ./ranking { Aim, Outcome }
 
 // Each program's number of timetables today, and each move's outcome.
@@ -22,8 +20,7 @@ pub spec fn are_counts(counts: [Nat], catalog: Catalog, changes: [Change]) -> Bo
 pub spec fn are_outcomes(outcomes: [Outcome], catalog: Catalog) -> Bool {
   outcomes.size == catalog.moves.size and every at, move in catalog.moves {
     are_counts(outcomes[at].counts, catalog, move.changes)
-      and is_first_double_booking(catalog, move.changes, outcomes[at].double_booking)
-      and is_first_self_clash(catalog, move.changes, outcomes[at].self_clash)
+      and is_first_objection(catalog, move.changes, outcomes[at].objection)
   }
 }
 
@@ -54,20 +51,18 @@ pub fn forecast(catalog: Catalog) -> Forecast {
   Forecast { today, outcomes: outcomes_with(catalog, counts_after_each(catalog, today)) }
 }
 
-// Puts each move's first new double-booking and first self-clash beside its counts.
+// Puts each move's first objection beside its counts.
 pub fn outcomes_with(catalog: Catalog, take counts: List<List<Nat>>) -> List<Outcome> {
   proved require catalog.is_consistent() and counts.size == catalog.moves.size
   claim result.size == catalog.moves.size and every at, move in catalog.moves {
     result[at].counts == (old counts)[at]
-      and is_first_double_booking(catalog, move.changes, result[at].double_booking)
-      and is_first_self_clash(catalog, move.changes, result[at].self_clash)
+      and is_first_objection(catalog, move.changes, result[at].objection)
   }
 
-  pairs = parallel.map(catalog.moves, move => first_new_double_booking(catalog, move))
+  found = parallel.map(catalog.moves, move => first_objection(catalog, move))
   var outcomes = List<Outcome>()
   for at, move_counts in take counts {
-    self_clash = first_self_clash(catalog, catalog.moves[at])
-    outcomes.push(Outcome { counts: move_counts, double_booking: pairs[at], self_clash })
+    outcomes.push(Outcome { counts: move_counts, objection: found[at] })
   }
 
   outcomes

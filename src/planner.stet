@@ -3,10 +3,10 @@
 part proofs/planner
 
 import big { Nat }
-import ./bookings { adds_no_double_booking }
 import ./candidates { candidates }
 import ./catalog { Catalog, Change, Move }
 import ./moves { are_counts, helps_the_named }
+import ./objections { adds_no_double_booking, leaves_no_self_clash }
 import ./ranking { Aim }
 import ./search
 
@@ -35,7 +35,7 @@ pub spec fn is_sound(catalog: Catalog, aim: Aim, earlier: [Step], step: Step) ->
     and helps_the_named(catalog, aim, before, after)
     and strands_nobody
     and adds_no_double_booking(catalog, after)
-    and catalog.are_left_clash_free(step.move.changes)
+    and leaves_no_self_clash(catalog, step.move.changes)
     and changes_nothing_twice
 }
 

@@ -3,19 +3,17 @@
 part proofs/ranking
 
 import big { Nat }
-import ./bookings { Pair }
-import ./catalog { SectionId }
+import ./objections { Objection }
 
 pub data Outcome {
-  counts: List<Nat>,              // each program's number of timetables, in the file's order
-  double_booking: Pair? = none,   // the first that the move adds
-  self_clash: SectionId? = none,  // the first changed section that would clash with itself
+  counts: List<Nat>,             // each program's number of timetables, in the file's order
+  objection: Objection? = none,  // what rules the move out, whatever its counts are
 }
 
 // Whom the advice is for: whichever program is worst served, or the one at this position.
 pub type Aim = worst_served | program(Size)
 
-pub type Verdict = better | even | worse | strands | double_books(Pair) | self_clashes(SectionId)
+pub type Verdict = better | even | worse | strands | refused(Objection)
 
 // Whether a program that has a timetable today would be left with none.
 fn is_stranded(today: Nat, after: Nat) -> Bool { not today.is_zero() and after.is_zero() }
@@ -31,9 +29,7 @@ pub fn is_ruled_out(today: [Nat], outcome: Outcome) -> Bool {
   require outcome.counts.size == today.size
   claim result == not is_safe(today, outcome)
 
-  outcome.double_booking is not none
-    or outcome.self_clash is not none
-    or strands_anyone(today, outcome.counts)
+  outcome.objection is not none or strands_anyone(today, outcome.counts)
 }
 
 pub fn ascending(outcome: [Nat]) -> List<Nat> {
@@ -96,21 +92,12 @@ pub fn verdict(aim: Aim, today: [Nat], outcome: Outcome) -> Verdict {
   claim (result == :worse)
     == (is_safe(today, outcome) and does_more_for(aim, today, outcome.counts))
   claim if keeps_all_workable(today, outcome.counts) {
-    if result is :double_books(pair) {
-      outcome.double_booking == pair
-    } else {
-      outcome.double_booking is none
-    }
-  }
-
-  claim if keeps_all_workable(today, outcome.counts) and outcome.double_booking is none {
-    if result is :self_clashes(id) { outcome.self_clash == id } else { outcome.self_clash is none }
+    if result is :refused(it) { outcome.objection == it } else { outcome.objection is none }
   }
 
   after = outcome.counts
   if strands_anyone(today, after) { return :strands }
-  if outcome.double_booking is some(pair) { return :double_books(pair) }
-  if outcome.self_clash is some(id) { return :self_clashes(id) }
+  if outcome.objection is some(objection) { return :refused(objection) }
   if is_gain(aim, after, today) {
     :better
   } else if is_gain(aim, today, after) {
@@ -160,13 +147,12 @@ pub fn recommend(aim: Aim, today: [Nat], outcomes: [Outcome]) -> Size? {
   require every outcome in outcomes { outcome.counts.size == today.size }
   require aim.is_among(today.size)
 
-  // No program that has a timetable is left with none, nothing is newly double-booked, no changed
-  // section clashes with itself, and whoever the advice is for is no worse off.
+  // No program that has a timetable is left with none, there's no objection to the move, and
+  // whoever the advice is for is no worse off.
   claim if result is some(at) {
     at < outcomes.size
       and keeps_all_workable(today, outcomes[at].counts)
-      and outcomes[at].double_booking is none
-      and outcomes[at].self_clash is none
+      and outcomes[at].objection is none
       and serves_as_well(aim, outcomes[at].counts, today)
   }
 
@@ -216,9 +202,7 @@ pub fn recommend(aim: Aim, today: [Nat], outcomes: [Outcome]) -> Size? {
 }
 
 pub spec fn is_safe(today: [Nat], outcome: Outcome) -> Bool {
-  keeps_all_workable(today, outcome.counts)
-    and outcome.double_booking is none
-    and outcome.self_clash is none
+  keeps_all_workable(today, outcome.counts) and outcome.objection is none
 }
 
 pub spec fn keeps_all_workable(today: [Nat], after: [Nat]) -> Bool {

@@ -1,3 +1,5 @@
+import ./catalog { SectionId }
+
 fn counts(numbers: [Int]) -> List<Nat> { numbers.map(n => Nat.from_u64(u64(n))) }
 
 fn advice(today: [Int], outcomes: [List<Int>], aim: Aim = :worst_served) -> Size? {
@@ -38,27 +40,31 @@ test "moves that tie for a named program go by the worst served, the next worst,
 
 type Few = Int where 0 <= it <= 3
 
+const some_objections: List<Objection?> = [
+  none,
+  :double_booking((SectionId(0), SectionId(1))),
+  :self_clash(SectionId(1)),
+  :self_clash(SectionId(0)),
+]
+
 fn merit(aim: Aim, totals: [Int]) -> List<Int> {
   if aim is :program(named) { [totals[named]] } else { totals.sorted() }
 }
 
 test "the ranking, the verdicts and the advice agree with sorted lists of Ints" (
   today: [Few; 3],
-  drawn: List<([Few; 3], Bool, Bool)>,
+  drawn: List<([Few; 3], Few)>,
 ) {
   aim = each(Aim.worst_served, :program(0), :program(1), :program(2))
   before = today.map(n => Int(n))
-  afters = drawn.map(((after, _, _)) => after.map(n => Int(n)))
-  pair = (SectionId(0), SectionId(1))
-  outcomes = drawn.map(((after, is_double_booked, is_clashing)) => Outcome {
+  afters = drawn.map(((after, _)) => after.map(n => Int(n)))
+  outcomes = drawn.map(((after, objection_at)) => Outcome {
     counts: counts(after.map(n => Int(n))),
-    double_booking: if is_double_booked { pair } else { none },
-    self_clash: if is_clashing { pair.1 } else { none },
+    objection: some_objections[objection_at],
   })
 
   strands = afters.map(after => any at in 0..3 { before[at] > 0 and after[at] == 0 })
-  is_safe =
-    List.filled_by(drawn.size, at => not strands[at] and not drawn[at].1 and not drawn[at].2)
+  is_safe = List.filled_by(drawn.size, at => not strands[at] and outcomes[at].objection is none)
   expected = List
     .filled_by(afters.size, at => Size(at))
     .sorted_by(at => (not is_safe[at], (merit(aim, afters[at]) + afters[at].sorted()).map(n => -n)))
@@ -67,9 +73,8 @@ test "the ranking, the verdicts and the advice agree with sorted lists of Ints" 
   for at, after in afters {
     judged = verdict(aim, counts(before), outcomes[at])
     expect (judged == :strands) == strands[at]
-    expect (judged == :double_books(pair)) == (drawn[at].1 and not strands[at])
-    expect (judged == :self_clashes(pair.1))
-      == (drawn[at].2 and not drawn[at].1 and not strands[at])
+    given: Objection? = if judged is :refused(objection) { objection } else { none }
+    expect given == if strands[at] { none } else { outcomes[at].objection }
     expect (judged == :better) == (is_safe[at] and merit(aim, after) > merit(aim, before))
     expect (judged == :worse) == (is_safe[at] and merit(aim, after) < merit(aim, before))
   }

@@ -3,9 +3,9 @@
 import big { Nat }
 import parallel
 import unicode
-import ./bookings { adds_no_double_booking }
 import ./catalog { Catalog, ComponentId, Move, Program, Section, SectionId }
 import ./moves { helps_the_named }
+import ./objections { adds_no_double_booking, leaves_no_self_clash }
 import ./planner { StepLimit }
 import ./ranking { Aim, Verdict }
 import ./meetings { Meeting, time_range, weekdays }
@@ -182,11 +182,11 @@ fn verdict_text(catalog: Catalog, verdict: Verdict) -> Text {
     :even => "no better than today"
     :worse => "worse than today"
     :strands => "ruled out, since it takes away a program's last timetable"
-    :double_books((a, b)) => {
+    :refused(:double_booking((a, b))) => {
       labels = [a, b].map(id => catalog.label(catalog.sections[id]))
       "ruled out, since it double-books {listing(labels)}"
     }
-    :self_clashes(id) => {
+    :refused(:self_clash(id)) => {
       "ruled out, since {catalog.label(catalog.sections[id])} would clash with itself"
     }
   }
@@ -204,7 +204,7 @@ fn recommendation(catalog: Catalog, aim: Aim, move: Move) -> Text {
   proved require adds_no_double_booking(catalog, move.changes)
 
   // No section that it changes clashes with itself.
-  proved require catalog.are_left_clash_free(move.changes)
+  proved require leaves_no_self_clash(catalog, move.changes)
 
   // Some program has more timetables.
   proved require any program in catalog.programs {

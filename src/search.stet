@@ -9,9 +9,9 @@ part proofs/search
 
 import big { Nat }
 import parallel
-import ./bookings { adds_no_double_booking, is_first_double_booking, is_first_self_clash }
 import ./catalog { Catalog, Program, count_is_at_most }
 import ./moves { are_counts, are_outcomes }
+import ./objections { adds_no_double_booking, is_first_objection, leaves_no_self_clash }
 import ./ranking {
   Aim, Outcome, advice_survives_hope, does_more_for, is_at_most, is_better, is_first_best, is_gain,
   is_ruled_out, keeps_all_workable,
@@ -33,8 +33,7 @@ spec fn Estimates.are_fair(self, catalog: Catalog) -> Bool {
     and @uncounted.size == catalog.moves.size
     and (every m, move in catalog.moves {
       @outcomes[m].counts.size == catalog.programs.size
-        and is_first_double_booking(catalog, move.changes, @outcomes[m].double_booking)
-        and is_first_self_clash(catalog, move.changes, @outcomes[m].self_clash)
+        and is_first_objection(catalog, move.changes, @outcomes[m].objection)
     })
     and every m, move in catalog.moves, p, program in catalog.programs {
       (estimate, exact) =
@@ -51,7 +50,7 @@ pub fn best_move(catalog: Catalog, aim: Aim, today: [Nat]) -> Best? {
     best.at < catalog.moves.size
       and are_counts(best.counts, catalog, catalog.moves[best.at].changes)
       and adds_no_double_booking(catalog, catalog.moves[best.at].changes)
-      and catalog.are_left_clash_free(catalog.moves[best.at].changes)
+      and leaves_no_self_clash(catalog, catalog.moves[best.at].changes)
       and keeps_all_workable(today, best.counts)
       and does_more_for(aim, best.counts, today)
   }

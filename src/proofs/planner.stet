@@ -27,7 +27,7 @@ proof fn step_is_sound(
   require ranking.keeps_all_workable(counts, step.counts),
     ranking.does_more_for(aim, step.counts, counts),
     adds_no_double_booking(now, step.move.changes),
-    now.are_left_clash_free(step.move.changes)
+    leaves_no_self_clash(now, step.move.changes)
 
   claim now.sections_after(step.move.changes) == catalog.sections_after(step.move.changes + before)
   claim is_sound(catalog, aim, earlier, step)

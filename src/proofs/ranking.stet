@@ -109,8 +109,7 @@ pub proof fn advice_survives_hope(
   require hopes.size == outcomes.size, is_first_best(aim, today, hopes, chosen)
   require every at, outcome in outcomes {
     is_at_most(outcome.counts, hopes[at].counts)
-      and (outcome.double_booking is none) == (hopes[at].double_booking is none)
-      and (outcome.self_clash is none) == (hopes[at].self_clash is none)
+      and (outcome.objection is none) == (hopes[at].objection is none)
   }
 
   require if chosen is some(best) {

@@ -1,11 +1,43 @@
-// Finds the sections that a move would double-book, by their rooms or by their teachers, or would
-// leave clashing with themselves.
+// Finds what rules out a move whatever its counts are: that it would double-book two sections, by
+// their rooms or by their teachers, or leave one clashing with itself.
+//
+// To add a reason, give Objection a case, and add it to first_objection and is_first_objection. The
+// compiler then asks report.stet for its wording, and all the advice respects it.
 
 import ./catalog { Catalog, Change, Move, Section, SectionId }
 import ./meetings { Walks, clash, compete_for_a_room }
 
 // Two sections, in the file's order.
 pub type Pair = (SectionId, SectionId)
+
+pub type Objection = double_booking(Pair) | self_clash(SectionId)
+
+// If there are several, a double-booking comes before a self-clash.
+pub fn first_objection(catalog: Catalog, move: Move) -> Objection? {
+  proved require catalog.is_consistent()
+  claim is_first_objection(catalog, move.changes, result)
+
+  if first_new_double_booking(catalog, move) is some(pair) { return :double_booking(pair) }
+  if first_self_clash(catalog, move) is some(id) { return :self_clash(id) }
+  none
+}
+
+pub spec fn is_first_objection(catalog: Catalog, changes: [Change], found: Objection?) -> Bool {
+  opaque
+
+  claim if result {
+    (found is none)
+      == (adds_no_double_booking(catalog, changes) and leaves_no_self_clash(catalog, changes))
+  }
+
+  match found {
+    some(:double_booking(pair)) => is_first_double_booking(catalog, changes, pair)
+    some(:self_clash(id)) => {
+      adds_no_double_booking(catalog, changes) and is_first_self_clash(catalog, changes, id)
+    }
+    none => adds_no_double_booking(catalog, changes) and leaves_no_self_clash(catalog, changes)
+  }
+}
 
 pub spec fn are_double_booked(a: Section, b: Section, walks: Walks) -> Bool {
   have_one_teacher = any teacher in a.teachers { b.teachers.has(teacher) }
@@ -28,7 +60,7 @@ pub spec fn adds_no_double_booking(catalog: Catalog, changes: [Change]) -> Bool 
   }
 }
 
-pub spec fn is_first_double_booking(catalog: Catalog, changes: [Change], found: Pair?) -> Bool {
+spec fn is_first_double_booking(catalog: Catalog, changes: [Change], found: Pair?) -> Bool {
   opaque
   (first, second) = found else return adds_no_double_booking(catalog, changes)
   is_new_double_booking(catalog, changes, Int(first), Int(second))
@@ -51,7 +83,7 @@ fn books_anything(section: Section) -> Bool {
 }
 
 // Returns the earliest two sections that are double-booked after this move, but not before.
-pub fn first_new_double_booking(catalog: Catalog, move: Move) -> Pair? {
+fn first_new_double_booking(catalog: Catalog, move: Move) -> Pair? {
   proved require catalog.is_consistent()
   claim is_first_double_booking(catalog, move.changes, result)
 
@@ -119,12 +151,19 @@ spec fn is_no_earlier(catalog: Catalog, changes: [Change], x: Int, y: Int, first
     or (first is some((a, b)) and (Int(a), Int(b)) <= (i, j))
 }
 
-pub spec fn is_first_self_clash(catalog: Catalog, changes: [Change], found: SectionId?) -> Bool {
+// Each section that these changes are about could be taught and taken afterward.
+pub spec fn leaves_no_self_clash(catalog: Catalog, changes: [Change]) -> Bool {
+  every section in catalog.sections, change in changes {
+    if change.section == section.id { section.after(changes).is_clash_free(catalog.walks) }
+  }
+}
+
+spec fn is_first_self_clash(catalog: Catalog, changes: [Change], found: SectionId?) -> Bool {
   opaque
 
-  claim if result { (found is none) == catalog.are_left_clash_free(changes) }
+  claim if result { (found is none) == leaves_no_self_clash(catalog, changes) }
 
-  first = found else return catalog.are_left_clash_free(changes)
+  first = found else return leaves_no_self_clash(catalog, changes)
   clashes_with_itself(catalog, changes, first) and every change in changes {
     if clashes_with_itself(catalog, changes, change.section) { Int(first) <= Int(change.section) }
   }
@@ -137,7 +176,7 @@ spec fn clashes_with_itself(catalog: Catalog, changes: [Change], id: SectionId) 
 }
 
 // Returns the earliest section that this move changes, and whose own meetings would then clash.
-pub fn first_self_clash(catalog: Catalog, move: Move) -> SectionId? {
+fn first_self_clash(catalog: Catalog, move: Move) -> SectionId? {
   proved require catalog.is_consistent()
   claim is_first_self_clash(catalog, move.changes, result)
 
