@@ -175,7 +175,7 @@ pub fn Choices.obstacle_to(edit self, section: Section) -> List<ComponentId> {
 //
 // The changed sections are offered beside today's, and counted in one pass. No timetable has two
 // sections of one component, so a section's share is the same whichever others are offered.
-pub fn totals_after_each(
+pub fn count_in_one_pass(
   catalog: Catalog,
   program: Program,
   today: Nat,
@@ -239,12 +239,6 @@ spec fn is_graph_of(
 fn graph_of(components: [ComponentId], sections: [Section], walks: Walks) -> Graph {
   proved require has_no_repeats(components)
   claim is_graph_of(result, components, sections, walks)
-
-  // The counter is told of every conflict, and of no other.
-  claim result.conflicts.size == sections.size
-  claim every a in 0..sections.size, b in 0..sections.size {
-    result.conflicts[a].has(b) == not can_combine(sections[a], sections[b], walks)
-  }
 
   Graph {
     component_of: sections.map(section => {

@@ -70,7 +70,7 @@ test "changes that are counted together get the totals that they get alone" (see
   for program in catalog.programs {
     for component in program.components {
       changes = all.filter(change => catalog.changed(change).component == component)
-      expect totals_after_each(catalog, program, total_after(catalog, program, []), changes)
+      expect count_in_one_pass(catalog, program, total_after(catalog, program, []), changes)
         == changes.map(change => total_after(catalog, program, [change]))
     }
   }

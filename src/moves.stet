@@ -1,9 +1,14 @@
 // Works out what each proposed move would do, if it were the only one made.
+//
+// `forecast` counts every move for every program. A caller that wants fewer can use:
+// - `counts_today`, for every program with no move made,
+// - `count_batch`, for one program after each of several moves, which may share one pass, and
+// - `count_pairs_from_scratch`, for any pairs of a move and a program, which share no work.
 
 import big { Nat }
 import parallel
 import ./catalog { Catalog, Change, ComponentId, Move, Program, other_changes_leave_the_count }
-import ./choices { Choices, totals_after_each }
+import ./choices { Choices, count_in_one_pass }
 import ./objections { first_objection, is_first_objection }
 import ./ranking { Aim, Outcome }
 
@@ -39,7 +44,7 @@ pub fn counts_today(catalog: Catalog) -> List<Nat> {
   proved require catalog.is_consistent()
   claim are_counts(result, catalog, [])
 
-  parallel.map(catalog.programs, program => total(catalog, program, []))
+  parallel.map(catalog.programs, program => count_from_scratch(catalog, program, []))
 }
 
 pub fn forecast(catalog: Catalog) -> Forecast {
@@ -48,7 +53,7 @@ pub fn forecast(catalog: Catalog) -> Forecast {
   claim are_outcomes(result.outcomes, catalog)
 
   today = counts_today(catalog)
-  Forecast { today, outcomes: outcomes_with(catalog, counts_after_each(catalog, today)) }
+  Forecast { today, outcomes: outcomes_with(catalog, count_all_moves(catalog, today)) }
 }
 
 // Puts each move's first objection beside its counts.
@@ -68,17 +73,18 @@ pub fn outcomes_with(catalog: Catalog, take counts: List<List<Nat>>) -> List<Out
   outcomes
 }
 
-fn counts_after_each(catalog: Catalog, today: List<Nat>) -> List<List<Nat>> {
+// Returns each move's counts. Only the programs that it touches are counted again.
+fn count_all_moves(catalog: Catalog, today: List<Nat>) -> List<List<Nat>> {
   proved require catalog.is_consistent() and are_counts(today, catalog, [])
   claim result.size == catalog.moves.size
     and every at, move in catalog.moves { are_counts(result[at], catalog, move.changes) }
 
-  recounts = recounts_for(catalog)
-  filled_in(catalog.moves.size, today, recounts, recount(catalog, recounts))
+  pairs = touched_pairs(catalog)
+  filled_in(catalog.moves.size, today, pairs, count_pairs_from_scratch(catalog, pairs))
 }
 
 // Counts the timetables for each pair of a move's position and a program's.
-pub fn recount(catalog: Catalog, pairs: [(Size, Size)]) -> List<Nat> {
+pub fn count_pairs_from_scratch(catalog: Catalog, pairs: [(Size, Size)]) -> List<Nat> {
   proved require catalog.is_consistent()
   claim result.size == pairs.size and every at, (m, p) in pairs {
     m < catalog.moves.size
@@ -91,7 +97,8 @@ pub fn recount(catalog: Catalog, pairs: [(Size, Size)]) -> List<Nat> {
   var counts = List.filled(pairs.size, Nat.zero())
   counts.parallel_each((at, edit count) => {
     (move_at, program_at) = pairs[at]
-    count = total(catalog, catalog.programs[program_at], catalog.moves[move_at].changes)
+    count =
+      count_from_scratch(catalog, catalog.programs[program_at], catalog.moves[move_at].changes)
   })
 
   counts
@@ -101,36 +108,36 @@ pub fn recount(catalog: Catalog, pairs: [(Size, Size)]) -> List<Nat> {
 fn filled_in(
   move_count: Size,
   today: List<Nat>,
-  recounts: [(Size, Size)],
+  pairs: [(Size, Size)],
   totals: [Nat],
 ) -> List<List<Nat>> {
   claim result.size == move_count and every outcome in result { outcome.size == today.size }
   claim every m in 0..move_count, p in 0..today.size {
-    if recounts.has((m, p)) {
-      any at in 0..recounts.size { recounts[at] == (m, p) and result[m][p] == totals[at] }
+    if pairs.has((m, p)) {
+      any at in 0..pairs.size { pairs[at] == (m, p) and result[m][p] == totals[at] }
     } else {
       result[m][p] == today[p]
     }
   }
 
   var outcomes = List.filled(move_count, today)
-  for at, (move_at, program_at) in recounts { outcomes[move_at][program_at] = totals[at] }
+  for at, (move_at, program_at) in pairs { outcomes[move_at][program_at] = totals[at] }
   outcomes
 }
 
 // Pairs each move's position with that of each program that requires a section that it changes.
-fn recounts_for(catalog: Catalog) -> List<(Size, Size)> {
+fn touched_pairs(catalog: Catalog) -> List<(Size, Size)> {
   proved require catalog.is_consistent()
   claim every m, move in catalog.moves, p, program in catalog.programs {
     result.has((m, p)) or is_untouched(catalog, program, move)
   }
 
-  var recounts = List<(Size, Size)>()
+  var pairs = List<(Size, Size)>()
   for move_at, move in catalog.moves {
-    for program_at in programs_touched_by(catalog, move) { recounts.push((move_at, program_at)) }
+    for program_at in programs_touched_by(catalog, move) { pairs.push((move_at, program_at)) }
   }
 
-  recounts
+  pairs
 }
 
 // Returns the position of each program that requires a section that the move changes.
@@ -160,7 +167,7 @@ pub fn components_of(catalog: Catalog, move: Move) -> List<ComponentId> {
 
 // Returns a program's total after each of the moves at these positions, given its total today. It's
 // much quicker if each changes one section, and those are of one component.
-pub fn totals(catalog: Catalog, program_at: Size, today: Nat, batch: [Size]) -> List<Nat> {
+pub fn count_batch(catalog: Catalog, program_at: Size, today: Nat, batch: [Size]) -> List<Nat> {
   proved require catalog.is_consistent() and program_at < catalog.programs.size
   proved require today.value() == catalog.timetable_count(catalog.programs[program_at], [])
   claim result.size == batch.size and every at, move_at in batch {
@@ -175,13 +182,13 @@ pub fn totals(catalog: Catalog, program_at: Size, today: Nat, batch: [Size]) -> 
       and changed.all(it => it == [component])
       and program.components.has(component) {
     changes = batch.map(at => catalog.moves[at].changes[0])
-    totals_after_each(catalog, program, today, changes)
+    count_in_one_pass(catalog, program, today, changes)
   } else {
-    recount(catalog, batch.map(move_at => (move_at, program_at)))
+    count_pairs_from_scratch(catalog, batch.map(move_at => (move_at, program_at)))
   }
 }
 
-fn total(catalog: Catalog, program: Program, changes: [Change]) -> Nat {
+fn count_from_scratch(catalog: Catalog, program: Program, changes: [Change]) -> Nat {
   proved require catalog.is_consistent() and catalog.offers(program)
   claim result.value() == catalog.timetable_count(program, changes)
 

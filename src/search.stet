@@ -147,7 +147,7 @@ fn Estimates.count_move(edit self, catalog: Catalog, move_at: Size) {
   claim @are_fair(catalog)
 
   pairs = @uncounted[move_at].map(program_at => (move_at, program_at))
-  totals = moves.recount(catalog, pairs)
+  totals = moves.count_pairs_from_scratch(catalog, pairs)
   for at, (m, p) in pairs { @record(catalog, m, p, totals[at]) }
 }
 
@@ -165,7 +165,7 @@ fn Estimates.count_program(
   batches = in_batches(catalog, rivals)
   var totals = List.filled(batches.size, List<Nat>())
   totals.parallel_each((at, edit counts) => {
-    counts = moves.totals(catalog, program_at, today[program_at], batches[at])
+    counts = moves.count_batch(catalog, program_at, today[program_at], batches[at])
   })
 
   for batch_at, batch in batches {
