@@ -358,3 +358,67 @@ test "any start or end in a drawn file is refused if its hour is one digit from 
     expect mistake_in("{before}0{hour}:01-0{hour}:02{after}") == "nothing"
   }
 }
+
+test "a file with several mistakes is told of them in a fixed order, as each is mended" {
+  walk = WalkEntry { from: "Town", to: "Shed", minutes: 5 }
+  class = MeetingEntry { days: [:mon], time: "09:00-09:50", building: "Hill" }
+  section = SectionEntry {
+    name: "A",
+    meetings: [MeetingEntry { ..class, days: [:mon, :tue, :tue, :mon], time: "9-10" }],
+    linked_to: ["B"],
+    teachers: ["Roe", "Doe", "Doe", "Roe"],
+  }
+
+  lab = ComponentEntry { name: "lab", sections: [section] }
+  change = ChangeEntry {
+    course: "CHEM",
+    section: "A",
+    meetings: [MeetingEntry { ..class, building: "Farm" }],
+  }
+
+  var file = File {
+    buildings: some(some(["Town", "Town"])),
+    walks: [walk, walk],
+    courses: [CourseEntry { name: "CHEM", components: [lab, lab] }],
+    programs: [],
+    moves: [MoveEntry { name: "M", changes: [change, change] }],
+    slots: [SlotEntry { days: [], time: "10:00-09:00" }],
+  }
+
+  expect_mistake(file, "the walk from Town to Shed is listed twice")
+  file.walks = [walk]
+  expect_mistake(file, "slot 1: 10:00-09:00 has to end after it starts")
+  file.slots[0].time = class.time
+  expect_mistake(file, "slot 1 has no days")
+  file.slots = []
+  expect_mistake(file, "section CHEM A: 9-10 isn't a time such as 09:00-09:50")
+  file.courses[0].components[0].sections[0].meetings[0].time = class.time
+  expect_mistake(file, "section CHEM A: tue is listed twice")
+  file.courses[0].components[0].sections[0].meetings = [class]
+  expect_mistake(file, "section CHEM A: teacher Doe is listed twice")
+  file.courses[0].components[0].sections[0].teachers = []
+  expect_mistake(file, "component CHEM lab is listed twice")
+  file.courses[0].components.truncate(1)
+  expect_mistake(file, "section CHEM A is linked to B, which isn't a section of that course")
+  file.courses[0].components[0].sections[0].linked_to = []
+  expect_mistake(file, "there are no programs")
+  file.programs = [ProgramEntry { name: "Chemistry", courses: ["CHEM", "BIO"] }]
+  expect_mistake(file, "program Chemistry requires BIO, which isn't a course")
+  file.programs[0].courses = ["CHEM"]
+  expect_mistake(file, "move M changes CHEM A twice")
+  file.moves[0].changes = [change]
+  expect_mistake(file, "building Town is listed twice")
+  file.buildings = some(some(["Town"]))
+  expect_mistake(file, "the walk from Town to Shed: Shed isn't listed in buildings")
+  file.walks = []
+  expect_mistake(file, "section CHEM A: Hill isn't listed in buildings")
+  file.buildings = some(some(["Hill"]))
+  expect_mistake(file, "move M changes CHEM A: Farm isn't listed in buildings")
+  file.buildings = some(some(["Hill", "Farm"]))
+  expect_mistake(
+    file,
+    "no walk is listed between Hill and Farm, and there's no default_walk_minutes",
+  )
+}
+
+fn expect_mistake(file: File, message: Str) { expect mistake_in(json.encode(file)) == message }
