@@ -1,4 +1,5 @@
 import ./candidates { candidates }
+import ./entries { File }
 import ./model
 import ./office
 
@@ -10,7 +11,7 @@ test "so it is in the files that are known to reach the rarer rules" {
   for seed in model.fixed_seeds { expect_totals_as_listed(model.random_file(seed)) }
 }
 
-fn expect_totals_as_listed(file: office.File) {
+fn expect_totals_as_listed(file: File) {
   catalog = office.build_catalog(file)
   for at, program in catalog.programs {
     var choices = Choices(catalog, program)

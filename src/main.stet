@@ -2,6 +2,7 @@ import cli
 import io
 import system
 import ./catalog { Catalog }
+import ./entries { Mistake }
 import ./office
 import ./planner { StepLimit }
 import ./ranking { Aim }
@@ -39,7 +40,7 @@ Plan is cli.Cli { steps as "--steps N", program as "--program NAME" }
 
 fn load(file: cli.FileOrDash) -> Catalog {
   input = io.reader_or_stdin(file.path())
-  text = input.read_all().into_text() else fail office.Mistake { message: "the file isn't UTF-8" }
+  text = input.read_all().into_text() else fail Mistake { message: "the file isn't UTF-8" }
   office.read_catalog(text)
 }
 
@@ -74,7 +75,7 @@ fn main() -> u8 {
   options = cli.read<Options>("timetables") catch e { return cli.report(e) }
   text = run(options.command) catch e {
     return match e {
-      office.Mistake(it) => io.report(1, "timetables: {system.unquoted_line(it.message)}")
+      Mistake(it) => io.report(1, "timetables: {system.unquoted_line(it.message)}")
       UnknownProgram(it) => io.report(2, "timetables: there's no program called {it.name}")
       io.Error(reason) => io.report(2, "timetables: {reason}")
     }

@@ -1,10 +1,10 @@
 import json
 import server/scenarios { CommandResult, run_command }
-import ./meetings { Day, Weeks }
-import ./office {
+import ./entries {
   ChangeEntry, ComponentEntry, CourseEntry, File, MeetingEntry, MoveEntry, ProgramEntry,
   SectionEntry, SlotEntry, WalkEntry,
 }
+import ./meetings { Day, Weeks }
 
 const science: [u8] = embed "../examples/science.json"
 

@@ -2,11 +2,11 @@
 // files to try it on. It calls none of the program's rules.
 
 import random
-import ./meetings { Day, Weeks }
-import ./office {
+import ./entries {
   ChangeEntry, ComponentEntry, CourseEntry, File, MeetingEntry, MoveEntry, ProgramEntry,
   SectionEntry, SlotEntry, WalkEntry,
 }
+import ./meetings { Day, Weeks }
 
 pub data Pick { course: Text, component: Text, section: SectionEntry }
 

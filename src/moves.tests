@@ -1,8 +1,9 @@
+import ./entries { File }
 import ./model
 import ./office
 import ./ranking
 
-fn model_totals(file: office.File) -> List<Nat> {
+fn model_totals(file: File) -> List<Nat> {
   file.programs.map(program => Nat.from_u64(u64(model.timetables(file, program).size)))
 }
 

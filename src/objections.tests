@@ -1,8 +1,9 @@
+import ./entries { File }
 import ./model
 import ./office
 
 // The model's double-bookings come before its sections that clash with themselves.
-fn expect_objections_as_listed(file: office.File) {
+fn expect_objections_as_listed(file: File) {
   catalog = office.build_catalog(file)
   for at, move in catalog.moves {
     found = first_objection(catalog, move).map(objection => match objection {

@@ -1,58 +1,16 @@
-// Reads the office's JSON file, and checks the names in it.
+// Reads the office's JSON file into a catalog, and refuses it at its first mistake.
 
-import json { Json }
+import json
 import scan
 import ./catalog {
   Catalog, Change, Component, ComponentId, Link, Move, Program, Section, SectionId, are_grouped,
   has_no_repeats,
 }
-import ./meetings { Day, Meeting, Minutes, Slot, Walks, Weeks, minutes_per_day }
-
-pub data Mistake { message: Text }
-
-// Names are printed in reports as they are.
-type Name = Text where is_printable(it), "can't be blank or have control characters"
-
-fn is_printable(name: Str) -> Bool {
-  not name.is_blank() and not name.char_list().any(char => char.is_unsafe_to_print())
+import ./entries {
+  ComponentEntry, CourseEntry, File, MeetingEntry, Mistake, MoveEntry, Name, ProgramEntry,
+  SectionEntry, SlotEntry, WalkEntry,
 }
-
-pub data File {
-  buildings: List<Name>?? = none,  // tells a null, which is refused, from a missing list
-  walks: List<WalkEntry> = [],
-  default_walk_minutes: Minutes? = none,
-  courses: List<CourseEntry>,
-  programs: List<ProgramEntry>,
-  moves: List<MoveEntry> = [],
-  slots: List<SlotEntry> = [],
-}
-
-File is Json
-
-pub data WalkEntry { from: Name, to: Name, minutes: Minutes }
-pub data ProgramEntry { name: Name, courses: List<Name> }
-pub data CourseEntry { name: Name, components: List<ComponentEntry> }
-pub data ComponentEntry { name: Name, sections: List<SectionEntry> }
-pub data MoveEntry { name: Name, changes: List<ChangeEntry> }
-pub data ChangeEntry { course: Name, section: Name, meetings: List<MeetingEntry> }
-pub data SlotEntry { days: List<Day>, time: Text }
-
-pub data SectionEntry {
-  name: Name,
-  meetings: List<MeetingEntry>,
-  linked_to: List<Name> = [],
-  teachers: List<Name> = [],
-  fixed: Bool = false,
-}
-
-// The same class on each of several days. `time` is written as "09:00-09:50".
-pub data MeetingEntry {
-  days: List<Day>,
-  time: Text,
-  building: Name,
-  room: Name? = none,
-  weeks: Weeks = :weekly,
-}
+import ./meetings { Day, Meeting, Minutes, Slot, Walks, minutes_per_day }
 
 // Where a course's parts are in the catalog.
 data Course { components: List<ComponentId> = [], sections: Map<Text, SectionId> = Map() }

@@ -1,3 +1,4 @@
+import ./entries { ChangeEntry }
 import ./model
 
 const sample = """

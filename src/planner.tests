@@ -1,7 +1,8 @@
+import ./entries { File }
 import ./model
 import ./office
 
-fn expect_plan_as_listed(file: office.File, named: Size?, limit: StepLimit) {
+fn expect_plan_as_listed(file: File, named: Size?, limit: StepLimit) {
   aim: Aim = if named is some(at) { :program(at) } else { :worst_served }
   found = plan(office.build_catalog(file), aim, limit)
   expected = model.plan(file, named, limit)

@@ -1,6 +1,7 @@
+import ./entries { File, ProgramEntry }
 import ./meetings { Day }
 import ./model { Pick, Required }
-import ./office { File, ProgramEntry }
+import ./office
 
 fn percent_of(part: u64, whole: u64) -> Text { percent(Nat.from_u64(part), Nat.from_u64(whole)) }
 
