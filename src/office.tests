@@ -1,4 +1,4 @@
-import ./entries { ChangeEntry }
+import ./entries { ChangeEntry, WalkEntry }
 import ./model
 
 const sample = """
