@@ -2,7 +2,7 @@
 // change the counts unnoticed.
 
 import ./catalog { Catalog, SectionId }
-import ./entries { File, Mistake, Name, WalkEntry }
+import ./entries { File, Mistake, Name, WalkEntry, distinct }
 
 // No walk, section or move has a building that isn't listed.
 pub spec fn names_only(listed: [Name], walks: [WalkEntry], catalog: Catalog) -> Bool {
@@ -27,7 +27,10 @@ pub fn check(file: File, catalog: Catalog) {
   }
 
   match file.buildings {
-    some(some(listed)) => refuse_unlisted_buildings(read_buildings(listed), file.walks, catalog)
+    some(some(listed)) => {
+      known = distinct<Text>(listed, name => "building {name}")
+      refuse_unlisted_buildings(known, file.walks, catalog)
+    }
     some(none) => fail Mistake { message: "buildings has to be a list, and not null" }
     none => if file.default_walk_minutes is not none {
       refuse_walks_to_no_class(file.walks, catalog)
@@ -35,21 +38,6 @@ pub fn check(file: File, catalog: Catalog) {
   }
 
   refuse_missing_walks(catalog)
-}
-
-fn read_buildings(listed: [Name]) -> Set<Text> {
-  claim if succeeds {
-    every building: Text {
-      result.has(building) == any name in listed { name == building }
-    }
-  }
-
-  var known = Set<Text>()
-  for name in listed {
-    if not known.add(name) { fail Mistake { message: "building {name} is listed twice" } }
-  }
-
-  known
 }
 
 fn refuse_unlisted_buildings(known: Set<Text>, walks: [WalkEntry], catalog: Catalog) {

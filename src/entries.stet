@@ -48,3 +48,17 @@ pub data MeetingEntry {
   room: Name? = none,
   weeks: Weeks = :weekly,
 }
+
+// Returns the items in their order, and refuses the first that's a repeat. `name` says what it is.
+pub fn distinct<T: Key + Copy>(items: [T], name: fn(T) -> Text) -> Set<T> {
+  claim if succeeds {
+    every item: T { result.has(item) == items.has(item) }
+  }
+
+  var seen = Set<T>()
+  for item in items {
+    if not seen.add(item) { fail Mistake { message: "{name(item)} is listed twice" } }
+  }
+
+  seen
+}

@@ -8,8 +8,8 @@ import ./catalog {
   has_no_repeats,
 }
 import ./entries {
-  ComponentEntry, CourseEntry, File, MeetingEntry, Mistake, MoveEntry, Name, ProgramEntry,
-  SectionEntry, SlotEntry,
+  ComponentEntry, CourseEntry, File, MeetingEntry, Mistake, MoveEntry, ProgramEntry, SectionEntry,
+  SlotEntry, distinct,
 }
 import ./meetings { Day, Meeting, Minutes, Slot, Walks, minutes_per_day }
 
@@ -169,7 +169,7 @@ fn add_component(edit catalog: Catalog, edit course: Course, title: Str, entry: 
     if course.sections.has(section.name) { fail Mistake { message: "{label} is listed twice" } }
     id = SectionId(catalog.sections.size)
     meetings = read_meetings(section.meetings, label)
-    teachers = read_teachers(section.teachers, label)
+    teachers = distinct<Text>(section.teachers, name => "{label}: teacher {name}").keys()
     is_movable = not section.fixed and section.meetings.size == 1
     catalog.sections.push(Section {
       id,
@@ -207,25 +207,12 @@ fn add_links(edit catalog: Catalog, course: Course, title: Str, entry: SectionEn
   catalog.sections[id].links = targets.map((component, sections) => Link { component, sections })
 }
 
-fn read_teachers(names: [Name], label: Str) -> List<Text> {
-  var teachers = Set<Text>()
-  for name in names {
-    if not teachers.add(name) {
-      fail Mistake { message: "{label}: teacher {name} is listed twice" }
-    }
-  }
-
-  teachers.keys()
-}
-
 fn read_meetings(entries: [MeetingEntry], label: Str) -> List<Meeting> {
   claim if succeeds { are_plainly_timed(entries) }
 
   var meetings = List<Meeting>()
   for entry in entries {
-    (start, end) = read_times(entry.time, label)
-    if entry.days.is_empty() { fail Mistake { message: "{label}: a meeting has no days" } }
-    check_days(entry.days, label)
+    (start, end) = read_when(entry.days, entry.time, label, () => "{label}: a meeting")
     for day in entry.days {
       meetings.push(Meeting {
         day,
@@ -249,11 +236,8 @@ fn read_slots(entries: [SlotEntry]) -> List<Slot> {
   var slots = Set<Slot>()
   for at, entry in entries {
     label = "slot {at + 1}"
-    (start, end) = read_times(entry.time, label)
-    check_days(entry.days, label)
-    days = entry.days.sorted_by(day => Int(day))
-    if days.is_empty() { fail Mistake { message: "{label} has no days" } }
-    slot = Slot { days, start, end }
+    (start, end) = read_when(entry.days, entry.time, label, () => label)
+    slot = Slot { days: entry.days.sorted_by(day => Int(day)), start, end }
     if not slots.add(slot) {
       fail Mistake { message: "slot {slot.label()} is listed twice" }
     }
@@ -262,10 +246,12 @@ fn read_slots(entries: [SlotEntry]) -> List<Slot> {
   slots.keys()
 }
 
-fn check_days(days: [Day], label: Str) {
-  for at, day in days {
-    if days[..at].has(day) { fail Mistake { message: "{label}: {day} is listed twice" } }
-  }
+// Checks the days and the time of a meeting or a slot, which `name` names, and returns its times.
+fn read_when(days: [Day], time: Str, label: Str, name: fn() -> Text) -> (Minutes, Minutes) {
+  times = read_times(time, label)
+  if days.is_empty() { fail Mistake { message: "{name()} has no days" } }
+  _ = distinct(days, day => "{label}: {day}")
+  times
 }
 
 fn read_times(text: Str, label: Str) -> (Minutes, Minutes) {
