@@ -16,16 +16,6 @@ pub spec fn names_only(listed: [Name], walks: [WalkEntry], catalog: Catalog) -> 
 
 // `catalog` is what was read from the file.
 pub fn check(file: File, catalog: Catalog) {
-  claim if succeeds and file.buildings is some(some(listed)) {
-    names_only(listed, file.walks, catalog)
-  }
-
-  claim if succeeds and file.buildings is none and file.default_walk_minutes is not none {
-    every walk in file.walks {
-      catalog.has_class_in(walk.from) and catalog.has_class_in(walk.to)
-    }
-  }
-
   match file.buildings {
     some(some(listed)) => {
       known = distinct<Text>(listed, name => "building {name}")

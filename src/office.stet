@@ -71,33 +71,11 @@ pub fn build_catalog(file: File) -> Catalog {
     }
   }
 
+  // This order decides which of several mistakes the office is told of.
   var catalog = Catalog { walks: read_walks(file), slots: read_slots(file.slots) }
-  var courses = Map<Text, Course>()
-  for entry in file.courses {
-    if courses.has(entry.name) {
-      fail Mistake { message: "course {entry.name} is listed twice" }
-    }
-
-    courses[entry.name] = add_course(edit catalog, entry)
-  }
-
-  for entry in file.programs {
-    if catalog.programs.any(program => program.name == entry.name) {
-      fail Mistake { message: "program {entry.name} is listed twice" }
-    }
-
-    catalog.programs.push(read_program(catalog, entry, courses))
-  }
-
-  if catalog.programs.is_empty() { fail Mistake { message: "there are no programs" } }
-  for entry in file.moves {
-    if catalog.moves.any(move => move.name == entry.name) {
-      fail Mistake { message: "move {entry.name} is listed twice" }
-    }
-
-    catalog.moves.push(read_move(entry, courses))
-  }
-
+  courses = add_courses(edit catalog, file.courses)
+  catalog.programs = read_programs(catalog, file.programs, courses)
+  catalog.moves = read_moves(file.moves, courses)
   buildings.check(file, catalog)
   catalog
 }
@@ -119,6 +97,29 @@ fn read_walks(file: File) -> Walks {
   }
 
   walks
+}
+
+// Adds the courses' components and sections, and returns where each course's are, by its name.
+fn add_courses(edit catalog: Catalog, entries: [CourseEntry]) -> Map<Text, Course> {
+  proved require are_grouped(catalog.sections, catalog.components)
+  claim if succeeds {
+    are_grouped(catalog.sections, catalog.components)
+      and (every title, course in result { course.is_among(catalog.components, title) })
+      and every entry in entries, part in entry.components, section in part.sections {
+        are_plainly_timed(section.meetings)
+      }
+  }
+
+  var courses = Map<Text, Course>()
+  for entry in entries {
+    if courses.has(entry.name) {
+      fail Mistake { message: "course {entry.name} is listed twice" }
+    }
+
+    courses[entry.name] = add_course(edit catalog, entry)
+  }
+
+  courses
 }
 
 fn add_course(edit catalog: Catalog, entry: CourseEntry) -> Course {
@@ -284,7 +285,30 @@ fn parse_time(text: Str) -> Minutes? {
   if minute >= 60 { none } else { Minutes.of(hour * 60 + minute) }
 }
 
-// Only the claims read `catalog`.
+// Only the claims of these two read `catalog`.
+fn read_programs(
+  catalog: Catalog,
+  entries: [ProgramEntry],
+  courses: Map<Text, Course>,
+) -> List<Program> {
+  proved require every title, course in courses { course.is_among(catalog.components, title) }
+  claim if succeeds {
+    every program in result { catalog.offers(program) }
+  }
+
+  if entries.is_empty() { fail Mistake { message: "there are no programs" } }
+  var programs = List<Program>()
+  for entry in entries {
+    if programs.any(program => program.name == entry.name) {
+      fail Mistake { message: "program {entry.name} is listed twice" }
+    }
+
+    programs.push(read_program(catalog, entry, courses))
+  }
+
+  programs
+}
+
 fn read_program(catalog: Catalog, entry: ProgramEntry, courses: Map<Text, Course>) -> Program {
   proved require every title, course in courses { course.is_among(catalog.components, title) }
   claim if succeeds { catalog.offers(result) }
@@ -307,6 +331,23 @@ fn read_program(catalog: Catalog, entry: ProgramEntry, courses: Map<Text, Course
   }
 
   Program { name: entry.name, components }
+}
+
+fn read_moves(entries: [MoveEntry], courses: Map<Text, Course>) -> List<Move> {
+  claim if succeeds {
+    every entry in entries, change in entry.changes { are_plainly_timed(change.meetings) }
+  }
+
+  var moves = List<Move>()
+  for entry in entries {
+    if moves.any(move => move.name == entry.name) {
+      fail Mistake { message: "move {entry.name} is listed twice" }
+    }
+
+    moves.push(read_move(entry, courses))
+  }
+
+  moves
 }
 
 fn read_move(entry: MoveEntry, courses: Map<Text, Course>) -> Move {
