@@ -1,16 +1,33 @@
 import json
 import server/scenarios { CommandResult, run_command }
-import ./entries {
-  ChangeEntry, ComponentEntry, CourseEntry, File, MeetingEntry, MoveEntry, ProgramEntry,
-  SectionEntry, SlotEntry, WalkEntry,
+import ./commands/builders {
+  afternoon_lab, agriculture, agriculture_program, at_eleven, at_the_farm, biology_at_eleven,
+  change, chemistry_program, clashing_lectures, class, course, fixed, lecture, move,
+  p3_on_wednesday, program, section, slot, t1_on_tuesday, two_programs, walk,
 }
-import ./meetings { Day, Weeks }
+import ./entries { ChangeEntry, File, MeetingEntry, SectionEntry, SlotEntry }
 
 const science: [u8] = embed "../examples/science.json"
 
 fn with_example(scene: fn()) {
   files: [(Str, [u8])] = [("science.json", science)]
   scenarios.run(main, autostart: false, files: files, scene)
+}
+
+// Every command refuses the file with this message.
+fn expect_refusal(file: File, message: Str) {
+  with_example(() => {
+    for command in ["summary", "detail", "moves", "plan"] {
+      expect run_command("{command} -", input: json.encode(file))
+        == CommandResult { exit_code: 1, stderr: "timetables: {message}\n" }
+    }
+  })
+}
+
+fn expect_report(command: Str, file: File, report: Str) {
+  with_example(() => {
+    expect run_command("{command} -", input: json.encode(file)) == CommandResult { stdout: report }
+  })
 }
 
 const summary = """
@@ -119,54 +136,6 @@ test "moves ranks the tempting move last, since it strands Biology" with scenari
   with_example(() => expect run_command("moves science.json") == CommandResult { stdout: ranked })
 }
 
-// Soil section A starts at the farm ten minutes after chemistry ends in Main.
-const agriculture = """
-  "courses": [
-    \{"name": "CHEM", "components": [\{"name": "lecture", "sections": [
-      \{"name": "A", "meetings": [\{"days": ["mon"], "time": "09:00-09:50", "building": "Main"}]}]}]},
-    \{"name": "SOIL", "components": [\{"name": "lecture", "sections": [
-      \{"name": "A", "meetings": [\{"days": ["mon"], "time": "10:00-12:00", "building": "Farm"}]},
-      \{"name": "B", "meetings": [\{"days": ["tue"], "time": "10:00-12:00", "building": "Farm"}]}]}]}],
-  "programs": [\{"name": "Agriculture", "courses": ["CHEM", "SOIL"]}]
-  """
-
-const default_walk = `"default_walk_minutes": 10`
-const two_buildings = `"buildings": ["Main", "Farm"]`
-
-fn file_of(fields: [Str]) -> Text { "\{{fields.join(", ")}}" }
-
-fn walks_from_main(walks: [(Str, Int)]) -> Text {
-  entries = walks.map(((to, minutes)) => {
-    "\{\"from\": \"Main\", \"to\": \"{to}\", \"minutes\": {minutes}}"
-  })
-
-  `"walks": [` + entries.join(", ") + "]"
-}
-
-fn meeting(day: Str, time: Str, building: Str) -> Text {
-  "\{\"days\": [\"{day}\"], \"time\": \"{time}\", \"building\": \"{building}\"}"
-}
-
-fn move_of_soil_a(name: Str, meetings: Str) -> Text {
-  change = `{"course": "SOIL", "section": "A", "meetings": [` + meetings + "]}"
-  `"moves": [{"name": "` + name + `", "changes": [` + change + "]}]"
-}
-
-fn expect_refusal(file: Str, message: Str) {
-  with_example(() => {
-    for command in ["summary", "detail", "moves", "plan"] {
-      expect run_command("{command} -", input: file)
-        == CommandResult { exit_code: 1, stderr: "timetables: {message}\n" }
-    }
-  })
-}
-
-fn expect_report(command: Str, file: Str, report: Str) {
-  with_example(() => {
-    expect run_command("{command} -", input: file) == CommandResult { stdout: report }
-  })
-}
-
 const only_soil_b = """
   Program      Timetables  With a free weekday
   Agriculture           1                    1
@@ -177,50 +146,74 @@ const only_soil_b = """
   """
 
 test "a section can't meet in a building that isn't on the list" with scenarios {
-  misspelled = agriculture.replace(`"Farm"}]},`, `"Fram"}]},`)
+  misspelled = agriculture([class([:mon], time: "10:00-12:00", building: "Fram")])
   expect_refusal(
-    file_of([default_walk, two_buildings, walks_from_main([("Farm", 40)]), misspelled]),
+    File { ..misspelled, buildings: some(some(["Main", "Farm"])) },
     "section SOIL A: Fram isn't listed in buildings",
   )
 }
 
 test "a move can't use a building that isn't on the list" with scenarios {
-  move = move_of_soil_a("Bring soil closer", meeting("mon", "10:00-12:00", "Annex"))
-  expect_refusal(
-    file_of([default_walk, two_buildings, walks_from_main([("Farm", 40)]), agriculture, move]),
-    "move Bring soil closer changes SOIL A: Annex isn't listed in buildings",
-  )
+  in_the_annex = class([:mon], time: "10:00-12:00", building: "Annex")
+  file = File {
+    ..agriculture(),
+    buildings: some(some(["Main", "Farm"])),
+    moves: [move("Bring soil closer", [change("SOIL", "A", [in_the_annex])])],
+  }
+
+  expect_refusal(file, "move Bring soil closer changes SOIL A: Annex isn't listed in buildings")
 }
 
 test "an office that lists its buildings can keep the walks of the whole campus" with scenarios {
-  campus = `"buildings": ["Main", "Farm", "Library", "Gym"]`
-  walks = walks_from_main([("Farm", 40), ("Library", 5)])
-  expect_report("summary", file_of([default_walk, campus, walks, agriculture]), only_soil_b)
+  file = File {
+    ..agriculture(),
+    buildings: some(some(["Main", "Farm", "Library", "Gym"])),
+    walks: [walk("Main", "Farm", 40), walk("Main", "Library", 5)],
+  }
+
+  expect_report("summary", file, only_soil_b)
 }
 
 test "the direct walk has to fit past a class in between, but not into Monday" with scenarios {
-  chemistry_a = meeting("mon", "09:00-09:50", "Main")
-  later = [meeting("mon", "10:00-10:50", "Hall"), meeting("sun", "23:00-24:00", "Main")]
-  courses = agriculture
-    .replace(chemistry_a, "{chemistry_a}, {later.join(", ")}")
-    .replace(meeting("mon", "10:00-12:00", "Farm"), meeting("mon", "11:00-12:00", "Farm"))
-    .replace(meeting("tue", "10:00-12:00", "Farm"), meeting("mon", "00:00-01:00", "Farm"))
-  walks = walks_from_main([("Farm", 90)])
-  expect_report("summary", file_of([default_walk, walks, courses]), only_soil_b)
+  meetings: List<MeetingEntry> = [
+    class([:mon]),
+    class([:mon], time: "10:00-10:50", building: "Hall"),
+    class([:sun], time: "23:00-24:00"),
+  ]
+
+  file = File {
+    walks: [walk("Main", "Farm", 90)],
+    default_walk_minutes: 10,
+    courses: [
+      course("CHEM", "lecture", [SectionEntry { name: "A", meetings }]),
+      course("SOIL", "lecture", [
+        section("A", at_the_farm(:mon, "11:00-12:00")),
+        section("B", at_the_farm(:mon, "00:00-01:00")),
+      ]),
+    ],
+    programs: [agriculture_program],
+  }
+
+  expect_report("summary", file, only_soil_b)
 }
 
 test "a walk to a misspelled building isn't passed over for the default" with scenarios {
   expect_refusal(
-    file_of([default_walk, walks_from_main([("farm", 40)]), agriculture]),
+    File { ..agriculture(), walks: [walk("Main", "farm", 40)] },
     "the walk from Main to farm: no class meets in farm. "
       + "If it's spelled right, listing buildings allows such a walk",
   )
 }
 
 test "a walk may end where only a move would put a class" with scenarios {
-  walks = walks_from_main([("Farm", 40), ("Annex", 5)])
-  move = move_of_soil_a("Bring soil closer", meeting("mon", "09:55-11:55", "Annex"))
-  expect_report("moves", file_of([default_walk, walks, agriculture, move]), """
+  in_the_annex = class([:mon], time: "09:55-11:55", building: "Annex")
+  file = File {
+    ..agriculture(),
+    walks: [walk("Main", "Farm", 40), walk("Main", "Annex", 5)],
+    moves: [move("Bring soil closer", [change("SOIL", "A", [in_the_annex])])],
+  }
+
+  expect_report("moves", file, """
     Worst served today: Agriculture, with 1 timetable
 
     1. Bring soil closer: better than today
@@ -233,21 +226,23 @@ test "a walk may end where only a move would put a class" with scenarios {
 }
 
 test "cancelling a section is refused, and not recommended as a gain" with scenarios {
-  clashing = agriculture.replace(
-    meeting("mon", "10:00-12:00", "Farm"),
-    meeting("mon", "09:00-12:00", "Farm"),
-  )
+  clashing = agriculture([at_the_farm(:mon, "09:00-12:00")])
   expect_refusal(
-    file_of([default_walk, clashing, move_of_soil_a("Cancel SOIL A", "")]),
+    File { ..clashing, walks: [], moves: [move("Cancel SOIL A", [change("SOIL", "A", [])])] },
     "move Cancel SOIL A changes SOIL A to have no meetings, but a move can't cancel a section",
   )
 }
 
 test "a section may have no meetings, and a move may give it some" with scenarios {
-  walks = walks_from_main([("Farm", 40), ("Library", 5)])
-  unscheduled = agriculture.replace(meeting("mon", "10:00-12:00", "Farm"), "")
-  move = move_of_soil_a("Teach soil in person", meeting("wed", "10:00-12:00", "Farm"))
-  expect_report("summary", file_of([walks, unscheduled, move]), """
+  in_person = change("SOIL", "A", [at_the_farm(:wed, "10:00-12:00")])
+  file = File {
+    ..agriculture(soil_a: []),
+    walks: [walk("Main", "Farm", 40), walk("Main", "Library", 5)],
+    default_walk_minutes: none,
+    moves: [move("Teach soil in person", [in_person])],
+  }
+
+  expect_report("summary", file, """
     Program      Timetables  With a free weekday
     Agriculture           2                    2
 
@@ -255,29 +250,6 @@ test "a section may have no meetings, and a move may give it some" with scenario
 
     """)
 }
-
-// These write a file's parts. A class is in Main from 09:00 to 09:50, unless it says otherwise.
-
-fn class(days: [Day], room: Text? = none, time: Str = "09:00-09:50") -> MeetingEntry {
-  MeetingEntry { days, time, building: "Main", room }
-}
-
-fn section(name: Str, only: MeetingEntry, teachers: [Text] = []) -> SectionEntry {
-  SectionEntry { name, meetings: [only], teachers: teachers.map(it => it) }
-}
-
-fn course(name: Str, component: Str, sections: [SectionEntry]) -> CourseEntry {
-  CourseEntry { name, components: [ComponentEntry { name: component, sections }] }
-}
-
-fn move(name: Str, changes: [(Str, Str, MeetingEntry)]) -> MoveEntry {
-  MoveEntry {
-    name,
-    changes: changes.map(it => ChangeEntry { course: it.0, section: it.1, meetings: [it.2] }),
-  }
-}
-
-const agriculture_program = ProgramEntry { name: "Agriculture", courses: ["CHEM", "SOIL"] }
 
 test "a move is ruled out for a new double-booking, but a swap or a joint class isn't"
     with scenarios {
@@ -290,20 +262,20 @@ test "a move is ruled out for a new double-booking, but a swap or a joint class 
     ],
     programs: [agriculture_program],
     moves: [
-      move("Chemistry on Wednesday", [("CHEM", "L1", class([:wed], "1"))]),
-      move("Soil into the joint class's room", [("SOIL", "S1", class([:mon], "1"))]),
+      move("Chemistry on Wednesday", [change("CHEM", "L1", [class([:wed], "1")])]),
+      move("Soil into the joint class's room", [change("SOIL", "S1", [class([:mon], "1")])]),
       move("Swap the soil labs", [
-        ("SOIL", "S1", class([:mon], "2")),
-        ("SOIL", "S2", class([:tue], "1")),
+        change("SOIL", "S1", [class([:mon], "2")]),
+        change("SOIL", "S2", [class([:tue], "1")]),
       ]),
       move("Joint class on Thursday", [
-        ("CHEM", "L1", class([:thu], "1")),
-        ("GEO", "G1", class([:thu], "1")),
+        change("CHEM", "L1", [class([:thu], "1")]),
+        change("GEO", "G1", [class([:thu], "1")]),
       ]),
     ],
   }
 
-  expect_report("moves", json.encode(file), """
+  expect_report("moves", file, """
     Worst served today: Agriculture, with 1 timetable
 
     1. Joint class on Thursday: better than today
@@ -327,19 +299,9 @@ test "a move is ruled out for a new double-booking, but a swap or a joint class 
     """)
 }
 
-fn fixed(section: SectionEntry) -> SectionEntry { SectionEntry { ..section, fixed: true } }
-
-fn slot(days: [Day], time: Str = "09:00-09:50") -> SlotEntry { SlotEntry { days, time } }
-
-// A lecture with one section, which is called A.
-fn lecture(name: Str, day: Day, is_fixed: Bool = false) -> CourseEntry {
-  course(name, "lecture", [SectionEntry { ..section("A", class([day])), fixed: is_fixed }])
-}
-
 test "plan passes over slots of another shape, a taken room and a teacher's walk" with scenarios {
-  at_farm = MeetingEntry { ..class([:wed], time: "10:10-11:00"), building: "Farm" }
   file = File {
-    walks: [WalkEntry { from: "Main", to: "Farm", minutes: 30 }],
+    walks: [walk("Main", "Farm", 30)],
     slots: [
       slot([:fri], "09:00-10:20"),
       slot([:thu, :fri]),
@@ -353,15 +315,15 @@ test "plan passes over slots of another shape, a taken room and a teacher's walk
       course("SOIL", "lecture", [section("A", class([:mon], "1"), ["T1"])]),
       course("ART", "lecture", [
         section("A", class([:tue], "1", "09:30-10:20")),
-        section("B", at_farm, ["T2", "T1"]),
-        section("C", MeetingEntry { ..class([:thu], "1"), building: "Farm" }),
+        section("B", at_the_farm(:wed, "10:10-11:00"), ["T2", "T1"]),
+        section("C", class([:thu], "1", building: "Farm")),
         section("D", class([:thu], "1", "09:50-10:40")),
       ]),
     ],
     programs: [agriculture_program],
   }
 
-  expect_report("plan", json.encode(file), """
+  expect_report("plan", file, """
     Worst served today: Agriculture, with 0 timetables
 
     Step 1: SOIL lecture A to Thu 09:00-09:50
@@ -383,8 +345,8 @@ test "a step doesn't take away the timetable that an earlier one gave" with scen
       lecture("PHYS", :tue, is_fixed: true),
     ],
     programs: [
-      ProgramEntry { name: "Agriculture", courses: ["CHEM", "SOIL", "MATH"] },
-      ProgramEntry { name: "Physics", courses: ["MATH", "PHYS"] },
+      program("Agriculture", ["CHEM", "SOIL", "MATH"]),
+      program("Physics", ["MATH", "PHYS"]),
     ],
   }
 
@@ -402,17 +364,9 @@ test "a step doesn't take away the timetable that an earlier one gave" with scen
 
     """
 
-  expect_report("plan", json.encode(file), steps + "No further move helps.\n")
-  expect_report(
-    "plan --steps {Int.max_value()}",
-    json.encode(file),
-    steps + "No further move helps.\n",
-  )
-  expect_report("plan --steps 2", json.encode(file), steps + "Stopped after step 2.\n")
-}
-
-fn afternoon_lab(days: [Day], room: Str, weeks: Weeks) -> MeetingEntry {
-  MeetingEntry { ..class(days, room, "14:00-17:00"), weeks }
+  expect_report("plan", file, steps + "No further move helps.\n")
+  expect_report("plan --steps {Int.max_value()}", file, steps + "No further move helps.\n")
+  expect_report("plan --steps 2", file, steps + "Stopped after step 2.\n")
 }
 
 test "a lab in odd weeks may keep its slot, and go to the even ones" with scenarios {
@@ -426,10 +380,10 @@ test "a lab in odd weeks may keep its slot, and go to the even ones" with scenar
       course("SOIL", "lab", [fixed(section("S1", afternoon_lab([:tue, :thu], "Dry", :odd)))]),
       course("ART", "studio", [fixed(section("A", afternoon_lab([:tue], "Wet", :odd)))]),
     ],
-    programs: [ProgramEntry { name: "Chemistry", courses: ["CHEM", "SOIL"] }],
+    programs: [program("Chemistry", ["CHEM", "SOIL"])],
   }
 
-  expect_report("plan", json.encode(file), """
+  expect_report("plan", file, """
     Worst served today: Chemistry, with 1 timetable
 
     Step 1: CHEM lab L1 to Tue Thu 14:00-17:00, even weeks
@@ -441,8 +395,8 @@ test "a lab in odd weeks may keep its slot, and go to the even ones" with scenar
     """)
 }
 
-fn with_an_own_move() -> Text {
-  json.encode(File {
+fn with_an_own_move() -> File {
+  File {
     slots: [slot([:fri])],
     courses: [
       lecture("CHEM", :mon, is_fixed: true),
@@ -454,9 +408,9 @@ fn with_an_own_move() -> Text {
         section("C", class([:thu], time: "11:00-11:50")),
       ]),
     ],
-    programs: [agriculture_program, ProgramEntry { name: "Physics", courses: ["MATH", "PHYS"] }],
-    moves: [move("Chemistry at noon", [("CHEM", "A", class([:mon], time: "12:00-12:50"))])],
-  })
+    programs: [agriculture_program, program("Physics", ["MATH", "PHYS"])],
+    moves: [move("Chemistry at noon", [change("CHEM", "A", [class([:mon], time: "12:00-12:50")])])],
+  }
 }
 
 test "the office's own move may change a fixed section, and wins a tie" with scenarios {
@@ -475,19 +429,19 @@ test "the office's own move may change a fixed section, and wins a tie" with sce
 test "the number of steps has to be whole, and at least 1" with scenarios {
   with_example(() => {
     for steps in ["0", "-1", "1.5", "two"] {
-      ran = run_command("plan - --steps {steps}", input: with_an_own_move())
+      ran = run_command("plan - --steps {steps}", input: json.encode(with_an_own_move()))
       expect ran.exit_code == 2 and ran.stdout == "" and ran.stderr.contains("--steps")
     }
   })
 }
 
-fn with_two_entries(slots: [SlotEntry]) -> Text {
+fn with_two_entries(slots: [SlotEntry]) -> File {
   twice_a_week = SectionEntry { name: "A", meetings: [class([:mon]), class([:tue])] }
-  json.encode(File {
+  File {
     slots,
     courses: [lecture("CHEM", :mon, is_fixed: true), course("SOIL", "lecture", [twice_a_week])],
     programs: [agriculture_program],
-  })
+  }
 }
 
 test "a section with two entries in its meetings isn't put into a slot" with scenarios {
@@ -522,34 +476,6 @@ test "a plan makes three steps unless it's told otherwise" with scenarios {
   })
 }
 
-// Biology has 2 timetables and Physics 4, and they share the mathematics tutorial.
-fn two_programs(moves: [MoveEntry], slots: [SlotEntry] = []) -> Text {
-  json.encode(File {
-    slots,
-    courses: [
-      lecture("BIO", :mon),
-      course("CHEM", "lab", [section("L1", class([:mon])), section("L2", class([:tue]))]),
-      course("PHYS", "lab", [
-        section("P1", class([:wed])),
-        section("P2", class([:thu])),
-        section("P3", class([:fri])),
-      ]),
-      course("MATH", "tutorial", [section("T1", class([:wed])), section("T2", class([:thu]))]),
-    ],
-    programs: [
-      ProgramEntry { name: "Biology", courses: ["BIO", "CHEM", "MATH"] },
-      ProgramEntry { name: "Physics", courses: ["PHYS", "MATH"] },
-    ],
-    moves,
-  })
-}
-
-fn at_eleven(day: Day) -> MeetingEntry { class([day], time: "11:00-11:50") }
-
-const p3_on_wednesday = move("P3 on Wednesday", [("PHYS", "P3", class([:wed]))])
-const biology_at_eleven = move("Biology lecture at 11", [("BIO", "A", at_eleven(:mon))])
-const t1_on_tuesday = move("T1 on Tuesday", [("MATH", "T1", class([:tue]))])
-
 test "moves judges by the named program, even at the worst served's cost" with scenarios {
   file = two_programs([p3_on_wednesday, biology_at_eleven, t1_on_tuesday])
   expect_report("moves --program Physics", file, """
@@ -576,8 +502,8 @@ test "moves judges by the named program, even at the worst served's cost" with s
 test "moves that give the named program as many go in their usual order" with scenarios {
   file = two_programs([
     t1_on_tuesday,
-    move("T2 at 11", [("MATH", "T2", at_eleven(:thu))]),
-    move("T1 at 11", [("MATH", "T1", at_eleven(:wed))]),
+    move("T2 at 11", [change("MATH", "T2", [at_eleven(:thu)])]),
+    move("T1 at 11", [change("MATH", "T1", [at_eleven(:wed)])]),
   ])
 
   expect_report("moves --program Physics", file, """
@@ -635,7 +561,7 @@ test "an unknown program is refused as it is by detail" with scenarios {
   file = two_programs([p3_on_wednesday, biology_at_eleven, t1_on_tuesday])
   with_example(() => {
     for command in ["detail", "moves", "plan"] {
-      expect run_command("{command} - --program physics", input: file)
+      expect run_command("{command} - --program physics", input: json.encode(file))
         == CommandResult { exit_code: 2, stderr: "timetables: there's no program called physics\n" }
     }
   })
@@ -668,13 +594,10 @@ test "of two programs with no timetable, a plan rescues the named one" with scen
       lecture("PHYS", :wed, is_fixed: true),
       lecture("MATH", :wed),
     ],
-    programs: [
-      ProgramEntry { name: "Biology", courses: ["BIO", "CHEM"] },
-      ProgramEntry { name: "Applied Physics", courses: ["PHYS", "MATH"] },
-    ],
+    programs: [program("Biology", ["BIO", "CHEM"]), program("Applied Physics", ["PHYS", "MATH"])],
   }
 
-  expect_report(`plan --program "Applied Physics" --steps 1`, json.encode(file), """
+  expect_report(`plan --program "Applied Physics" --steps 1`, file, """
     Advice for Applied Physics, with 0 timetables today
 
     Step 1: MATH lecture A to Fri 11:00-11:50
@@ -687,17 +610,17 @@ test "of two programs with no timetable, a plan rescues the named one" with scen
 }
 
 test "the first slot in the other weeks wins a tie with the second slot" with scenarios {
-  odd_monday = MeetingEntry { ..class([:mon]), weeks: :odd }
+  odd_monday = class([:mon], weeks: :odd)
   file = File {
     slots: [slot([:mon]), slot([:tue])],
     courses: [
       course("BIO", "lab", [fixed(section("F1", odd_monday))]),
       course("CHEM", "lab", [section("L1", odd_monday)]),
     ],
-    programs: [ProgramEntry { name: "Biology", courses: ["BIO", "CHEM"] }],
+    programs: [program("Biology", ["BIO", "CHEM"])],
   }
 
-  expect_report("plan", json.encode(file), """
+  expect_report("plan", file, """
     Worst served today: Biology, with 0 timetables
 
     Step 1: CHEM lab L1 to Mon 09:00-09:50, even weeks
@@ -707,14 +630,6 @@ test "the first slot in the other weeks wins a tie with the second slot" with sc
     No further move helps.
 
     """)
-}
-
-const chemistry_program = ProgramEntry { name: "Chemistry", courses: ["CHEM", "MATH"] }
-
-// Chemistry's two lectures are both on Monday at 09:00, and only CHEM's can be moved.
-const clashing_lectures = File {
-  courses: [lecture("CHEM", :mon), lecture("MATH", :mon, is_fixed: true)],
-  programs: [chemistry_program],
 }
 
 const use_two_digits =
@@ -729,15 +644,16 @@ test "an hour from 1 to 7 needs two digits, in a section, a slot or a move" with
     programs: [chemistry_program],
   }
 
-  expect_refusal(json.encode(afternoon), "section CHEM L1: 2:00-4:50 {use_two_digits}")
+  expect_refusal(afternoon, "section CHEM L1: 2:00-4:50 {use_two_digits}")
   expect_refusal(
-    json.encode(File { ..clashing_lectures, slots: [slot([:mon], "7:00-7:50")] }),
+    File { ..clashing_lectures, slots: [slot([:mon], "7:00-7:50")] },
     "slot 1: 7:00-7:50 {use_two_digits}",
   )
 
-  after_lunch = move("Chemistry after lunch", [("CHEM", "A", class([:mon], time: "1:00-1:50"))])
+  after_lunch =
+    move("Chemistry after lunch", [change("CHEM", "A", [class([:mon], time: "1:00-1:50")])])
   expect_refusal(
-    json.encode(File { ..clashing_lectures, moves: [after_lunch] }),
+    File { ..clashing_lectures, moves: [after_lunch] },
     "move Chemistry after lunch changes CHEM A: 1:00-1:50 {use_two_digits}",
   )
 }
@@ -751,10 +667,10 @@ test "02:00 and 0:00 are at night, and 8:00 and 9:00 in the morning" with scenar
       course("ASTRO", "lab", labs),
       course("MATH", "lecture", [SectionEntry { name: "A", meetings }]),
     ],
-    programs: [ProgramEntry { name: "Astronomy", courses: ["ASTRO", "MATH"] }],
+    programs: [program("Astronomy", ["ASTRO", "MATH"])],
   }
 
-  expect_report("summary", json.encode(file), """
+  expect_report("summary", file, """
     Program    Timetables  With a free weekday
     Astronomy           3                    3
 
@@ -762,14 +678,6 @@ test "02:00 and 0:00 are at night, and 8:00 and 9:00 in the morning" with scenar
       ASTRO lab L3
 
     """)
-}
-
-fn change(course: Str, section: Str, meetings: List<MeetingEntry>) -> ChangeEntry {
-  ChangeEntry { course, section, meetings }
-}
-
-fn at_the_farm(day: Day, time: Str) -> MeetingEntry {
-  MeetingEntry { days: [day], time, building: "Farm" }
 }
 
 test "a move that makes a section clash with itself is neither recommended nor planned"
@@ -780,12 +688,12 @@ test "a move that makes a section clash with itself is neither recommended nor p
     change("SOIL", "S1", [class([:thu], "1"), class([:thu], "2")]),
   ]
 
-  file = json.encode(File {
+  file = File {
     ..clashing_lectures,
     courses: clashing_lectures.courses + [soil],
-    moves: [MoveEntry { name: "Move chemistry and soil", changes }],
+    moves: [move("Move chemistry and soil", changes)],
     slots: [slot([:fri])],
-  })
+  }
 
   expect_report("moves", file, """
     Worst served today: Chemistry, with 0 timetables
@@ -820,13 +728,11 @@ test "a section's own walk and weeks count, and the first such section in the fi
   ]
 
   just_in_time = change("CHEM", "A", [class([:tue]), at_the_farm(:tue, "10:10-11:00")])
-  alternating = change("CHEM", "B", [
-    MeetingEntry { ..class([:tue]), weeks: :odd },
-    MeetingEntry { ..at_the_farm(:tue, "09:00-09:50"), weeks: :even },
-  ])
+  alternating =
+    change("CHEM", "B", [class([:tue], weeks: :odd), class([:tue], building: "Farm", weeks: :even)])
 
   file = File {
-    walks: [WalkEntry { from: "Main", to: "Farm", minutes: 20 }],
+    walks: [walk("Main", "Farm", 20)],
     courses: [
       course("CHEM", "lecture", [section("A", class([:mon])), section("B", class([:mon]))]),
       lecture("MATH", :mon, is_fixed: true),
@@ -834,13 +740,13 @@ test "a section's own walk and weeks count, and the first such section in the fi
     ],
     programs: [chemistry_program],
     moves: [
-      MoveEntry { name: "Too far to walk", changes: too_far },
-      MoveEntry { name: "Just time to walk", changes: [just_in_time] },
-      MoveEntry { name: "Alternate weeks", changes: [alternating] },
+      move("Too far to walk", too_far),
+      move("Just time to walk", [just_in_time]),
+      move("Alternate weeks", [alternating]),
     ],
   }
 
-  expect_report("moves --program Chemistry", json.encode(file), """
+  expect_report("moves --program Chemistry", file, """
     Advice for Chemistry, with 0 timetables today
 
     1. Just time to walk: better than today
@@ -878,10 +784,10 @@ test "a clash that a section has today still rules out a move, unless something 
       course("SOIL", "lab", [clashing]),
     ],
     programs: [chemistry_program],
-    moves: moves.map(((name, only)) => MoveEntry { name, changes: [only] }),
+    moves: moves.map(((name, only)) => move(name, [only])),
   }
 
-  expect_report("moves", json.encode(file), """
+  expect_report("moves", file, """
     Worst served today: Chemistry, with 1 timetable
 
     1. Maths to Friday: no better than today

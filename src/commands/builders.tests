@@ -1,0 +1,107 @@
+// Builds the files that the commands are tested on.
+
+import ../entries {
+  ChangeEntry, ComponentEntry, CourseEntry, File, MeetingEntry, MoveEntry, ProgramEntry,
+  SectionEntry, SlotEntry, WalkEntry,
+}
+import ../meetings { Day, Minutes, Weeks }
+
+// A class is in Main from 09:00 to 09:50 every week, unless it says otherwise.
+pub fn class(
+  days: [Day],
+  room: Text? = none,
+  time: Str = "09:00-09:50",
+  building: Str = "Main",
+  weeks: Weeks = :weekly,
+) -> MeetingEntry {
+  MeetingEntry { days, time, building, room, weeks }
+}
+
+pub fn at_eleven(day: Day) -> MeetingEntry { class([day], time: "11:00-11:50") }
+
+pub fn at_the_farm(day: Day, time: Str) -> MeetingEntry {
+  class([day], time: time, building: "Farm")
+}
+
+pub fn afternoon_lab(days: [Day], room: Str, weeks: Weeks) -> MeetingEntry {
+  class(days, room, "14:00-17:00", weeks: weeks)
+}
+
+pub fn section(name: Str, only: MeetingEntry, teachers: [Text] = []) -> SectionEntry {
+  SectionEntry { name, meetings: [only], teachers: teachers.map(it => it) }
+}
+
+pub fn fixed(section: SectionEntry) -> SectionEntry { SectionEntry { ..section, fixed: true } }
+
+// A course with one component.
+pub fn course(name: Str, component: Str, sections: [SectionEntry]) -> CourseEntry {
+  CourseEntry { name, components: [ComponentEntry { name: component, sections }] }
+}
+
+// A course with one section, which is lecture A.
+pub fn lecture(name: Str, day: Day, is_fixed: Bool = false) -> CourseEntry {
+  course(name, "lecture", [SectionEntry { ..section("A", class([day])), fixed: is_fixed }])
+}
+
+pub fn program(name: Str, courses: [Text]) -> ProgramEntry {
+  ProgramEntry { name, courses: courses.map(it => it) }
+}
+
+pub fn change(course: Str, section: Str, meetings: List<MeetingEntry>) -> ChangeEntry {
+  ChangeEntry { course, section, meetings }
+}
+
+pub fn move(name: Str, changes: List<ChangeEntry>) -> MoveEntry { MoveEntry { name, changes } }
+pub fn slot(days: [Day], time: Str = "09:00-09:50") -> SlotEntry { SlotEntry { days, time } }
+pub fn walk(from: Str, to: Str, minutes: Minutes) -> WalkEntry { WalkEntry { from, to, minutes } }
+
+// The rest of these are shared by the tests of several commands.
+
+pub const agriculture_program = program("Agriculture", ["CHEM", "SOIL"])
+pub const chemistry_program = program("Chemistry", ["CHEM", "MATH"])
+
+// Unless it's given other meetings, soil section A starts at the farm ten minutes after chemistry
+// ends in Main. That's the default walk, but the one that's listed takes 40.
+pub fn agriculture(soil_a: [MeetingEntry] = [at_the_farm(:mon, "10:00-12:00")]) -> File {
+  File {
+    walks: [walk("Main", "Farm", 40)],
+    default_walk_minutes: 10,
+    courses: [
+      lecture("CHEM", :mon),
+      course("SOIL", "lecture", [
+        SectionEntry { name: "A", meetings: soil_a },
+        section("B", at_the_farm(:tue, "10:00-12:00")),
+      ]),
+    ],
+    programs: [agriculture_program],
+  }
+}
+
+// Chemistry's two lectures are both on Monday at 09:00, and only CHEM's can be moved.
+pub const clashing_lectures = File {
+  courses: [lecture("CHEM", :mon), lecture("MATH", :mon, is_fixed: true)],
+  programs: [chemistry_program],
+}
+
+// Biology has 2 timetables and Physics 4, and they share the mathematics tutorial.
+pub fn two_programs(moves: [MoveEntry], slots: [SlotEntry] = []) -> File {
+  File {
+    slots,
+    courses: [
+      lecture("BIO", :mon),
+      course("CHEM", "lab", [section("L1", class([:mon])), section("L2", class([:tue]))]),
+      course("PHYS", "lab", [
+        section("P1", class([:wed])),
+        section("P2", class([:thu])),
+        section("P3", class([:fri])),
+      ]),
+      course("MATH", "tutorial", [section("T1", class([:wed])), section("T2", class([:thu]))]),
+    ],
+    programs: [program("Biology", ["BIO", "CHEM", "MATH"]), program("Physics", ["PHYS", "MATH"])],
+    moves,
+  }
+}
+
+pub const p3_on_wednesday = move("P3 on Wednesday", [change("PHYS", "P3", [class([:wed])])])
+pub const biology_at_eleven = move("Biology lecture at 11", [change("BIO", "A", [at_eleven(:mon)])])
+pub const t1_on_tuesday = move("T1 on Tuesday", [change("MATH", "T1", [class([:tue])])])
