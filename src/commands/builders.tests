@@ -105,3 +105,30 @@ pub fn two_programs(moves: [MoveEntry], slots: [SlotEntry] = []) -> File {
 pub const p3_on_wednesday = move("P3 on Wednesday", [change("PHYS", "P3", [class([:wed])])])
 pub const biology_at_eleven = move("Biology lecture at 11", [change("BIO", "A", [at_eleven(:mon)])])
 pub const t1_on_tuesday = move("T1 on Tuesday", [change("MATH", "T1", [class([:tue])])])
+
+pub fn with_an_own_move() -> File {
+  File {
+    slots: [slot([:fri])],
+    courses: [
+      lecture("CHEM", :mon, is_fixed: true),
+      course("SOIL", "lecture", [section("A", class([:mon])), section("B", class([:tue]))]),
+      lecture("MATH", :wed, is_fixed: true),
+      course("PHYS", "lecture", [
+        section("A", class([:wed])),
+        section("B", class([:thu])),
+        section("C", class([:thu], time: "11:00-11:50")),
+      ]),
+    ],
+    programs: [agriculture_program, program("Physics", ["MATH", "PHYS"])],
+    moves: [move("Chemistry at noon", [change("CHEM", "A", [class([:mon], time: "12:00-12:50")])])],
+  }
+}
+
+pub fn with_two_entries(slots: [SlotEntry]) -> File {
+  twice_a_week = SectionEntry { name: "A", meetings: [class([:mon]), class([:tue])] }
+  File {
+    slots,
+    courses: [lecture("CHEM", :mon, is_fixed: true), course("SOIL", "lecture", [twice_a_week])],
+    programs: [agriculture_program],
+  }
+}
