@@ -33,9 +33,17 @@ pub fn section(name: Str, only: MeetingEntry, teachers: [Text] = []) -> SectionE
 
 pub fn fixed(section: SectionEntry) -> SectionEntry { SectionEntry { ..section, fixed: true } }
 
+pub fn component(name: Str, sections: [SectionEntry]) -> ComponentEntry {
+  ComponentEntry { name, sections }
+}
+
+pub fn course_of(name: Str, components: [ComponentEntry]) -> CourseEntry {
+  CourseEntry { name, components }
+}
+
 // A course with one component.
-pub fn course(name: Str, component: Str, sections: [SectionEntry]) -> CourseEntry {
-  CourseEntry { name, components: [ComponentEntry { name: component, sections }] }
+pub fn course(name: Str, kind: Str, sections: [SectionEntry]) -> CourseEntry {
+  course_of(name, [component(kind, sections)])
 }
 
 // A course with one section, which is lecture A.
@@ -131,4 +139,38 @@ pub fn with_two_entries(slots: [SlotEntry]) -> File {
     courses: [lecture("CHEM", :mon, is_fixed: true), course("SOIL", "lecture", [twice_a_week])],
     programs: [agriculture_program],
   }
+}
+
+// Biology's two lectures clash, and Geology needs a lab that has no sections.
+pub const two_dead_ends = File {
+  courses: [
+    lecture("BIO", :mon),
+    course_of("MATH", [
+      component("lecture", [section("A", class([:mon]))]),
+      component("tutorial", [section("T1", class([:wed])), section("T2", class([:thu]))]),
+    ]),
+    course("GEO", "lab", []),
+    course("CHEM", "lab", [
+      section("L1", class([:tue])),
+      section("L2", class([:tue])),
+      section("L3", class([:sat])),
+    ]),
+    course("ART", "studio", [section("A", class([:fri]))]),
+  ],
+  programs: [
+    program("Chemistry", ["CHEM"]),
+    program("Biology", ["BIO", "MATH"]),
+    program("Geology", ["GEO", "CHEM"]),
+  ],
+}
+
+// SOIL and GEO are taught together, and neither is fixed. No moves are proposed.
+pub const joint_class = File {
+  slots: [slot([:tue])],
+  courses: [
+    course("SOIL", "lecture", [section("A", class([:mon], "1"), ["T1"])]),
+    course("GEO", "lecture", [section("A", class([:mon], "1"), ["T1"])]),
+    course("MATH", "lecture", [fixed(section("A", class([:mon], "2")))]),
+  ],
+  programs: [program("Agriculture", ["SOIL", "MATH"]), program("Geology", ["GEO"])],
 }

@@ -5,8 +5,8 @@ import ../entries { ChangeEntry, File, SectionEntry }
 import ../main { expect_report, with_example }
 import ./builders {
   agriculture, agriculture_program, at_eleven, at_the_farm, biology_at_eleven, change,
-  chemistry_program, clashing_lectures, class, course, lecture, move, p3_on_wednesday, section,
-  slot, t1_on_tuesday, two_programs, walk,
+  chemistry_program, clashing_lectures, class, course, joint_class, lecture, move, p3_on_wednesday,
+  section, slot, t1_on_tuesday, two_programs, walk,
 }
 
 const ranked = """
@@ -49,6 +49,15 @@ test "a walk may end where only a move would put a class" with scenarios {
        Agriculture  1  ->  2
 
     Recommended: Bring soil closer
+
+    """)
+}
+
+test "moves doesn't try the slots, even if one would help" with scenarios {
+  expect_report("moves", joint_class, """
+    Worst served today: Agriculture, with 0 timetables
+
+    No moves are proposed.
 
     """)
 }

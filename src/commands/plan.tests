@@ -5,8 +5,9 @@ import server/scenarios { run_command }
 import ../entries { File }
 import ../main { expect_report, with_example }
 import ./builders {
-  afternoon_lab, agriculture_program, at_the_farm, biology_at_eleven, class, course, fixed, lecture,
-  program, section, slot, t1_on_tuesday, two_programs, walk, with_an_own_move, with_two_entries,
+  afternoon_lab, agriculture_program, at_the_farm, biology_at_eleven, class, course, fixed,
+  joint_class, lecture, program, section, slot, t1_on_tuesday, two_programs, walk, with_an_own_move,
+  with_two_entries,
 }
 
 test "a plan makes three steps unless it's told otherwise" with scenarios {
@@ -166,6 +167,19 @@ test "a section with two entries in its meetings isn't put into a slot" with sce
     with_two_entries([slot([:fri]), slot([:thu, :fri])]),
     "Worst served today: Agriculture, with 0 timetables\n\nNo further move helps.\n",
   )
+}
+
+test "a plan may split a joint class that isn't fixed" with scenarios {
+  expect_report("plan", joint_class, """
+    Worst served today: Agriculture, with 0 timetables
+
+    Step 1: SOIL lecture A to Tue 09:00-09:50
+       Worst served: Agriculture and Geology, with 1 timetable
+       Agriculture  0  ->  1
+
+    No further move helps.
+
+    """)
 }
 
 // Plans for a named program.

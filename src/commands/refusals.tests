@@ -5,7 +5,7 @@ import ../entries { File }
 import ../main { expect_refusal }
 import ./builders {
   agriculture, at_the_farm, change, chemistry_program, clashing_lectures, class, course, move,
-  section, slot, walk, with_two_entries,
+  program, section, slot, walk, with_two_entries,
 }
 
 test "a section can't meet in a building that isn't on the list" with scenarios {
@@ -74,4 +74,16 @@ test "an hour from 1 to 7 needs two digits, in a section, a slot or a move" with
     File { ..clashing_lectures, moves: [after_lunch] },
     "move Chemistry after lunch changes CHEM A: 1:00-1:50 {use_two_digits}",
   )
+}
+
+test "a repeated teacher is reported before an unknown course or an unlisted building"
+    with scenarios {
+  file = File {
+    buildings: some(some(["Main"])),
+    walks: [walk("Main", "Farm", 20)],
+    courses: [course("CHEM", "lecture", [section("A", class([:mon]), ["T1", "T1"])])],
+    programs: [program("Chemistry", ["CHEM", "BIO"])],
+  }
+
+  expect_refusal(file, "section CHEM A: teacher T1 is listed twice")
 }

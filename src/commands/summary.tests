@@ -3,9 +3,10 @@
 import server/scenarios { CommandResult, run_command }
 import ../entries { File, MeetingEntry, SectionEntry }
 import ../main { expect_report, science, with_example }
+import ../meetings { Day }
 import ./builders {
-  agriculture, agriculture_program, at_the_farm, change, class, course, move, program, section,
-  walk,
+  agriculture, agriculture_program, at_the_farm, change, class, component, course, course_of, move,
+  program, section, two_dead_ends, walk,
 }
 
 const summary = """
@@ -104,6 +105,85 @@ test "02:00 and 0:00 are at night, and 8:00 and 9:00 in the morning" with scenar
 
     Sections that no program can use:
       ASTRO lab L3
+
+    """)
+}
+
+test "a section is unusable if only programs with no timetable require it" with scenarios {
+  expect_report("summary", two_dead_ends, """
+    Program    Timetables  With a free weekday
+    Biology             0                    0
+    Geology             0                    0
+    Chemistry           3                    3
+
+    Sections that no program can use:
+      BIO lecture A
+      MATH lecture A
+      MATH tutorial T1
+      MATH tutorial T2
+
+    Not checked, since no program requires them: ART
+
+    """)
+}
+
+test "a walk has to fit in its own direction, within a building and past midnight" with scenarios {
+  meetings: List<MeetingEntry> = [
+    class([:mon], time: "10:00-10:50", building: "Town"),
+    class([:tue], time: "23:00-23:55", building: "Town"),
+  ]
+
+  labs = component("lab", [
+    section("Up", class([:mon], time: "11:00-11:50", building: "Hill")),
+    section("Down", class([:mon], time: "09:00-09:50", building: "Hill")),
+    section("Next", class([:mon], time: "10:50-11:40", building: "Town")),
+    section("Later", class([:mon], time: "10:55-11:45", building: "Town")),
+    section("Night", class([:wed], time: "00:05-01:00", building: "Hill")),
+    section("Dark", class([:wed], time: "00:10-01:00", building: "Hill")),
+  ])
+
+  file = File {
+    walks: [walk("Town", "Hill", 15), walk("Hill", "Town", 10), walk("Town", "Town", 5)],
+    courses: [
+      course_of("ASTRO", [component("lecture", [SectionEntry { name: "A", meetings }]), labs]),
+    ],
+    programs: [program("Astronomy", ["ASTRO"])],
+  }
+
+  expect_report("summary", file, """
+    Program    Timetables  With a free weekday
+    Astronomy           3                    3
+
+    Sections that no program can use:
+      ASTRO lab Up
+      ASTRO lab Next
+      ASTRO lab Night
+
+    """)
+}
+
+test "a crowded group's count is multiplied by the rest, beyond 64 bits" with scenarios {
+  tutorials = Day.all[..5].flat_map(day => {
+    [10, 11].map(hour => section("{day}{hour}", class([day], time: "{hour}:00-{hour}:50")))
+  })
+
+  units = List.filled_by(45, at => {
+    component("unit{at}", ["A", "B"].map(name => SectionEntry { name: "{name}{at}", meetings: [] }))
+  })
+
+  on_campus = List.filled_by(8, at => "C{at}")
+  file = File {
+    courses: on_campus.map(name => course(name, "tutorial", tutorials))
+      + [course_of("ONLINE", units)],
+    programs: [program("Blended", on_campus + ["ONLINE"]), program("Campus", on_campus)],
+  }
+
+  expect_report("summary", file, """
+    Program                  Timetables        With a free weekday
+    Campus                    1,814,400                    201,600
+    Blended  63,838,524,717,976,780,800  7,093,169,413,108,531,200
+
+    Some program can use each section of the required courses.
 
     """)
 }
