@@ -1,9 +1,10 @@
+import ./drawing { random_file }
 import ./entries { File }
 import ./model
 import ./office
 
 test "the candidates are the moves that the model writes out, in its order" (seed: u64) {
-  file = model.random_file(seed)
+  file = random_file(seed)
   written_out = File { ..file, moves: model.candidates(file) }
   expect candidates(office.build_catalog(file)) == office.build_catalog(written_out).moves
 }

@@ -1,14 +1,15 @@
 import ./candidates { candidates }
+import ./drawing { fixed_seeds, random_file }
 import ./entries { File }
 import ./model
 import ./office
 
 test "the total is the number of timetables that the model lists" (seed: u64) {
-  expect_totals_as_listed(model.random_file(seed))
+  expect_totals_as_listed(random_file(seed))
 }
 
 test "so it is in the files that are known to reach the rarer rules" {
-  for seed in model.fixed_seeds { expect_totals_as_listed(model.random_file(seed)) }
+  for seed in fixed_seeds { expect_totals_as_listed(random_file(seed)) }
 }
 
 fn expect_totals_as_listed(file: File) {
@@ -20,7 +21,7 @@ fn expect_totals_as_listed(file: File) {
 }
 
 test "the shares and the example agree with the model's timetables" (seed: u64) {
-  file = model.random_file(seed)
+  file = random_file(seed)
   catalog = office.build_catalog(file)
   for at, program in catalog.programs {
     timetables = model.timetables(file, file.programs[at])
@@ -45,7 +46,7 @@ fn holds(timetable: [model.Pick], catalog: Catalog, section: Section) -> Bool {
 }
 
 test "the free days agree with the model's timetables" (seed: u64) {
-  file = model.random_file(seed)
+  file = random_file(seed)
   catalog = office.build_catalog(file)
   for at, program in catalog.programs {
     timetables = model.timetables(file, file.programs[at])
@@ -60,7 +61,7 @@ test "the free days agree with the model's timetables" (seed: u64) {
 }
 
 test "changes that are counted together get the totals that they get alone" (seed: u64) {
-  catalog = office.build_catalog(model.random_file(seed))
+  catalog = office.build_catalog(random_file(seed))
 
   // Each change comes twice, and some leave their sections as they are.
   drawn = candidates(catalog).flat_map(move => move.changes)

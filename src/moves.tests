@@ -1,3 +1,4 @@
+import ./drawing { random_file }
 import ./entries { File }
 import ./model
 import ./office
@@ -8,7 +9,7 @@ fn model_totals(file: File) -> List<Nat> {
 }
 
 test "each outcome is what the model counts in a file that has the move made" (seed: u64) {
-  file = model.random_file(seed)
+  file = random_file(seed)
   found = forecast(office.build_catalog(file))
   today = model_totals(file)
   outcomes = file.moves.map(move => model_totals(model.after_move(file, move)))

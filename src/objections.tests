@@ -1,3 +1,4 @@
+import ./drawing { fixed_seeds, random_file }
 import ./entries { File }
 import ./model
 import ./office
@@ -20,9 +21,9 @@ fn expect_objections_as_listed(file: File) {
 }
 
 test "a move's objection is the first that the model finds" (seed: u64) {
-  expect_objections_as_listed(model.random_file(seed))
+  expect_objections_as_listed(random_file(seed))
 }
 
 test "a move's objection is the model's first in the files that reach the rarer rules" {
-  for seed in model.fixed_seeds { expect_objections_as_listed(model.random_file(seed)) }
+  for seed in fixed_seeds { expect_objections_as_listed(random_file(seed)) }
 }

@@ -1,3 +1,4 @@
+import ./drawing { random_file }
 import ./entries { ChangeEntry, WalkEntry }
 import ./model
 
@@ -152,7 +153,7 @@ fn with_one_repeat(tree: json.Tree) -> List<json.Tree> {
 }
 
 test "a repeat in any of a drawn file's lists is refused" (seed: u64) {
-  text = json.encode(model.random_file(seed))
+  text = json.encode(random_file(seed))
   expect read_catalog(text) succeeds
   for tree in with_one_repeat(json.Tree.read_json(text) else panic("it's JSON")) {
     expect read_catalog(tree.json()) fails Mistake { .. }
@@ -286,14 +287,14 @@ fn with_one_typo(file: File, fields: [Str]) -> List<Text> {
 
 test "a typo in any building of a drawn file that lists them is refused by name" (seed: u64) {
   default_walk_minutes: Minutes? = each(some(20), none)
-  file = File { ..model.random_file(seed), default_walk_minutes }
+  file = File { ..random_file(seed), default_walk_minutes }
   for text in with_one_typo(file, ["from", "to", "building"]) {
     expect mistake_in(text).contains(": typo")
   }
 }
 
 test "a file that can do without its list of buildings is read the same without it" (seed: u64) {
-  var file = model.random_file(seed)
+  var file = random_file(seed)
   if each(false, true) {
     file.walks.push(WalkEntry { from: "Unused", to: "A", minutes: 5 })
   }
@@ -309,7 +310,7 @@ test "a file that can do without its list of buildings is read the same without 
 test "with a default and no list, a drawn file is read just if its walks all have classes" (
   seed: u64,
 ) {
-  var file = File { ..model.random_file(seed), buildings: none }
+  var file = File { ..random_file(seed), buildings: none }
   in_walks = with_one_typo(file, ["from", "to"])
 
   // A typo in one meeting, of any section or move, can be what gives this walk its class.
@@ -324,7 +325,7 @@ test "with a default and no list, a drawn file is read just if its walks all hav
 }
 
 test "any change of a drawn file is refused by name, once its meetings are taken away" (seed: u64) {
-  file = model.random_file(seed)
+  file = random_file(seed)
   for move_at, move in file.moves {
     for change_at, change in move.changes {
       var emptied = copy file
@@ -343,7 +344,7 @@ test "any start or end in a drawn file is refused if its hour is one digit from 
   hour: Hour,
 ) {
   start = `"time":"`
-  parts = json.encode(model.random_file(seed)).split_text(start).list()
+  parts = json.encode(random_file(seed)).split_text(start).list()
   for at in 1..parts.size {
     before = parts[..at].join(start) + start
     after = parts[at..].join(start)["09:00-09:50".size..]

@@ -1,3 +1,4 @@
+import ./drawing { fixed_seeds, random_file }
 import ./entries { File }
 import ./model
 import ./office
@@ -25,13 +26,13 @@ fn expect_plan_as_listed(file: File, named: Size?, limit: StepLimit) {
 type FewSteps = Int where 1 <= it <= 6
 
 test "a plan has the model's steps and counts" (seed: u64, limit: FewSteps) {
-  expect_plan_as_listed(model.random_file(seed), none, limit)
+  expect_plan_as_listed(random_file(seed), none, limit)
 }
 
 test "so it has in the fixed files, which reach long plans and both kinds of candidate" {
   var long_plans = 0, own_moves = 0
-  for seed in model.fixed_seeds {
-    file = model.random_file(seed)
+  for seed in fixed_seeds {
+    file = random_file(seed)
     expect_plan_as_listed(file, none, 4)
     steps = plan(office.build_catalog(file), :worst_served, 4).steps
     if steps.size >= 3 { long_plans += 1 }
@@ -48,14 +49,14 @@ test "a plan for a named program has the model's steps and counts" (
   named: ProgramPosition,
   limit: FewSteps,
 ) {
-  expect_plan_as_listed(model.random_file(seed), named, limit)
+  expect_plan_as_listed(random_file(seed), named, limit)
 }
 
 test "so it has in the fixed files, where naming a program often changes a long plan" {
   set_time_limit(120s)
   var changed_plans = 0
-  for seed in model.fixed_seeds {
-    file = model.random_file(seed)
+  for seed in fixed_seeds {
+    file = random_file(seed)
     catalog = office.build_catalog(file)
     usual = plan(catalog, :worst_served, 4).steps
     for named in 0..file.programs.size {

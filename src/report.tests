@@ -1,3 +1,4 @@
+import ./drawing { fixed_seeds, random_file }
 import ./entries { File, ProgramEntry }
 import ./meetings { Day }
 import ./model { Pick, Required }
@@ -110,7 +111,7 @@ fn expected_summary(file: File) -> List<Text> {
 test "the summary has the model's counts, and just the sections that it finds no use for" (
   seed: u64,
 ) {
-  file = model.random_file(seed)
+  file = random_file(seed)
   expect squeezed_lines(summary(office.build_catalog(file))) == expected_summary(file)
 }
 
@@ -173,7 +174,7 @@ fn rows_of(pick: Pick) -> List<Text> {
 test "detail has the model's counts and one of its timetables, and blames just enough components" (
   seed: u64,
 ) {
-  file = model.random_file(seed)
+  file = random_file(seed)
   catalog = office.build_catalog(file)
   for at, program in catalog.programs {
     expect_detail_as_listed(file, file.programs[at], squeezed_lines(detail(catalog, [program])))
@@ -181,7 +182,7 @@ test "detail has the model's counts and one of its timetables, and blames just e
 }
 
 test "the move that's named is the one that the model's counts favor" (seed: u64) {
-  file = model.random_file(seed)
+  file = random_file(seed)
   today = file.programs.map(program => model.timetables(file, program).size)
   var to_beat = today.sorted()
   var advice: Text = if file.moves.is_empty() {
@@ -219,7 +220,7 @@ fn expected_worst_served(file: File) -> Text {
 test "each move is printed with the programs that the model finds worst served after it" (
   seed: u64,
 ) {
-  file = model.random_file(seed)
+  file = random_file(seed)
   lines = squeezed_lines(ranked_moves(office.build_catalog(file), :worst_served))
   expect lines[0] == "Worst served today: {expected_worst_served(file)}"
   for move in file.moves {
@@ -229,7 +230,7 @@ test "each move is printed with the programs that the model finds worst served a
 }
 
 test "advice for a named program has the model's count, and the move that it favors" (seed: u64) {
-  file = model.random_file(seed)
+  file = random_file(seed)
   for at, total in model.totals(file) {
     lines = ranked_moves(office.build_catalog(file), :program(at)).lines().map(line => "{line}")
     count = total.with_noun("timetable", "timetables")
@@ -240,8 +241,8 @@ test "advice for a named program has the model's count, and the move that it fav
 }
 
 test "a move that's otherwise safe is ruled out by the first section that would clash with itself" {
-  for seed in model.fixed_seeds {
-    file = model.random_file(seed)
+  for seed in fixed_seeds {
+    file = random_file(seed)
     lines = ranked_moves(office.build_catalog(file), :worst_served).lines()
     for move in file.moves {
       line = lines.first_where(it => it.contains(". {move.name}: ")) else panic("it isn't listed")
