@@ -8,7 +8,7 @@ test "the total is the number of timetables that the model lists" (seed: u64) {
   expect_totals_as_listed(random_file(seed))
 }
 
-test "so it is in the files that are known to reach the rarer rules" {
+test "the total is the model's in the files that reach the rarer rules" {
   for seed in fixed_seeds { expect_totals_as_listed(random_file(seed)) }
 }
 

@@ -42,7 +42,7 @@ test "a mistake in the file exits with 1, and a wrong command with 2" with scena
   })
 }
 
-test "an unknown program is refused as it is by detail" with scenarios {
+test "detail, moves and plan all refuse an unknown program" with scenarios {
   file = two_programs([p3_on_wednesday, biology_at_eleven, t1_on_tuesday])
   with_example(() => {
     for command in ["detail", "moves", "plan"] {

@@ -29,7 +29,7 @@ test "a plan has the model's steps and counts" (seed: u64, limit: FewSteps) {
   expect_plan_as_listed(random_file(seed), none, limit)
 }
 
-test "so it has in the fixed files, which reach long plans and both kinds of candidate" {
+test "a plan is the model's in the fixed files, which reach long plans and both kinds of candidate" {
   var long_plans = 0, own_moves = 0
   for seed in fixed_seeds {
     file = random_file(seed)
@@ -52,7 +52,7 @@ test "a plan for a named program has the model's steps and counts" (
   expect_plan_as_listed(random_file(seed), named, limit)
 }
 
-test "so it has in the fixed files, where naming a program often changes a long plan" {
+test "a plan for a named program is the model's in the fixed files, where the name often matters" {
   set_time_limit(120s)
   var changed_plans = 0
   for seed in fixed_seeds {

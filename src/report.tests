@@ -183,24 +183,10 @@ test "detail has the model's counts and one of its timetables, and blames just e
 
 test "the move that's named is the one that the model's counts favor" (seed: u64) {
   file = random_file(seed)
-  today = file.programs.map(program => model.timetables(file, program).size)
-  var to_beat = today.sorted()
-  var advice: Text = if file.moves.is_empty() {
-    "No moves are proposed."
-  } else {
-    "No move is recommended."
-  }
-
-  for move in file.moves {
-    after =
-      file.programs.map(program => model.timetables(model.after_move(file, move), program).size)
-    is_safe = model.new_double_bookings(file, move).is_empty()
-      and model.self_clashes(file, move).is_empty()
-      and every at in 0..today.size { today[at] == 0 or after[at] > 0 }
-    if is_safe and after.sorted() > to_beat {
-      to_beat = after.sorted()
-      advice = "Recommended: {move.name}"
-    }
+  advice: Text = match model.best_move(file, file.moves, none) {
+    some(best) => "Recommended: {best.name}"
+    none if file.moves.is_empty() => "No moves are proposed."
+    none => "No move is recommended."
   }
 
   expect ranked_moves(office.build_catalog(file), :worst_served).lines().last() == advice
