@@ -9,119 +9,11 @@ import re
 import subprocess
 import time
 
-DAYS = ["mon", "tue", "wed", "thu", "fri"]
-BUILDINGS = [f"Hall {n}" for n in range(20)]
-
-
-def meeting(rng, days, start, length, weeks="weekly"):
-    end = start + length
-    span = f"{start // 60:02}:{start % 60:02}-{end // 60:02}:{end % 60:02}"
-    return {"days": days, "time": span, "building": rng.choice(BUILDINGS), "weeks": weeks}
-
-
-def lecture(rng):
-    if rng.random() < 0.6:
-        return meeting(rng, ["mon", "wed", "fri"], 60 * rng.randrange(8, 17), 50)
-    return meeting(rng, ["tue", "thu"], 480 + 90 * rng.randrange(6), 80)
-
-
-def lab(rng):
-    weeks = rng.choice(["weekly", "odd", "even"])
-    return meeting(rng, [rng.choice(DAYS)], 60 * rng.choice([8, 11, 14, 18]), 170, weeks)
-
-
-def tutorial(rng):
-    return meeting(rng, [rng.choice(DAYS)], 60 * rng.randrange(8, 18), 50)
-
-
-def course(rng, name, lectures, groups):
-    """Has these many lectures, and `groups` each of labs and tutorials. Half link their labs."""
-    is_linked = rng.random() < 0.5
-    components = []
-    for kind, size in [(lecture, lectures), (lab, groups), (tutorial, groups)]:
-        sections = [{"name": f"{kind.__name__}{n}", "meetings": [kind(rng)]} for n in range(size)]
-        if kind is lab and is_linked:
-            for n, section in enumerate(sections):
-                section["linked_to"] = [f"lecture{n % lectures}"]
-        components.append({"name": kind.__name__, "sections": sections})
-    return {"name": name, "components": components}
-
-
-def walks(rng):
-    return [
-        {"from": a, "to": b, "minutes": rng.randint(2, 12)}
-        for a in BUILDINGS for b in BUILDINGS if a < b
-    ]
-
-
-def university():
-    """Has 1,000 courses, 200 programs of five courses each, and 200 moves."""
-    rng = random.Random(1)
-    names = [f"C{n}" for n in range(1000)]
-    programs = [{"name": f"P{n}", "courses": rng.sample(names, 5)} for n in range(200)]
-    changes = [
-        {"course": program["courses"][0], "section": "lecture0", "meetings": [lecture(rng)]}
-        for program in programs
-    ]
-    return {
-        "walks": walks(rng),
-        "courses": [course(rng, name, rng.randint(2, 4), rng.randint(4, 12)) for name in names],
-        "programs": programs,
-        "moves": [{"name": f"M{n}", "changes": [change]} for n, change in enumerate(changes)],
-    }
-
-
-def faculty(course_count, lectures, groups, is_staffed):
-    """Has 20 programs of five courses each, and 44 slots."""
-    rng = random.Random(1)
-    courses = [course(rng, f"C{n}", lectures, groups) for n in range(course_count)]
-    times = (
-        [(["mon", "wed", "fri"], 60 * hour, 50) for hour in range(8, 17)]
-        + [(["tue", "thu"], 480 + 90 * n, 80) for n in range(5)]
-        + [([day], 60 * hour, 170) for day in DAYS for hour in [8, 11, 14]]
-        + [([day], 60 * hour, 50) for day in DAYS for hour in [9, 12, 15]]
-    )
-    file = {
-        "walks": walks(rng),
-        "slots": [{"days": when[0], "time": meeting(rng, *when)["time"]} for when in times],
-        "courses": courses,
-        "programs": [
-            {"name": f"P{n}", "courses": [it["name"] for it in rng.sample(courses, 5)]}
-            for n in range(20)
-        ],
-    }
-    if is_staffed:
-        for section in sections_by_label(file).values():
-            section["teachers"] = [f"T{rng.randrange(130)}"]
-            section["meetings"][0]["room"] = f"R{rng.randrange(4)}"
-    return file
-
-
-def sections_by_label(file):
-    return {
-        f"{course['name']} {component['name']} {section['name']}": section
-        for course in file["courses"]
-        for component in course["components"]
-        for section in component["sections"]
-    }
-
-
-def tight_program(rng, course_count, lectures, groups, commitments):
-    """Has one program, which begins with a one-section course for each (days, start, length)."""
-    file = {"walks": walks(rng)}
-    flexible = [course(rng, f"C{n}", lectures, groups) for n in range(course_count)]
-    fixed = [
-        {"name": f"FIXED{n}", "components": [
-            {"name": "class", "sections": [{"name": "A", "meetings": [meeting(rng, *when)]}]},
-        ]}
-        for n, when in enumerate(commitments)
-    ]
-    file["courses"] = fixed + flexible
-    file["programs"] = [{"name": "P0", "courses": [it["name"] for it in file["courses"]]}]
-    return file
-
-
-PLACEMENT = (["tue", "thu"], 8 * 60, 9 * 60)
+from builders import (
+    BUILDINGS, DAYS, PLACEMENT, big_courses, blocked_component_program, course, faculty,
+    faculty_with_a_first_year, scattered_program, sections_by_label, shared_slots_program,
+    side_by_side_program, tight_program, university,
+)
 
 
 def run(command, file, seconds=None, program=None, steps=None):
@@ -147,26 +39,11 @@ def summary(file, seconds=None):
 
 
 def test_counts_match_a_formula():
-    """Ten courses each have a section in the same 30 slots, which are six a day."""
-    rng = random.Random(1)
-    sections = [
-        {"name": f"{day}{hour}", "meetings": [meeting(rng, [day], 60 * hour, 50)]}
-        for day in DAYS for hour in range(9, 15)
-    ]
-    names = [f"C{n}" for n in range(10)]
-    file = {
-        "default_walk_minutes": 10,
-        "courses": [
-            {"name": name, "components": [{"name": "class", "sections": sections}]}
-            for name in names
-        ],
-        "programs": [{"name": "P0", "courses": names}],
-    }
     with_free_day = sum(
         (-1) ** (free + 1) * math.comb(5, free) * math.perm(30 - 6 * free, 10)
         for free in range(1, 6)
     )
-    assert summary(file) == {"P0": (math.perm(30, 10), with_free_day)}
+    assert summary(shared_slots_program()) == {"P0": (math.perm(30, 10), with_free_day)}
 
 
 def test_a_whole_campus_of_buildings_changes_no_count():
@@ -250,20 +127,7 @@ def test_the_best_served_program_is_soon_planned_for_and_gains_at_each_step(*sha
 
 
 def test_a_component_of_hundreds_of_sections_is_soon_planned():
-    """Its 396 sections all clash with a fixed class, and each has 88 places to go."""
-    rng = random.Random(1)
-    file = tight_program(rng, 0, 0, 0, [([day], 7 * 60, 50) for day in DAYS[:4]])
-    for section in sections_by_label(file).values():
-        section["fixed"] = True
-    sections = [
-        {"name": f"T{n}", "meetings": [meeting(rng, ["mon"], 7 * 60, 50, "odd")]}
-        for n in range(396)
-    ]
-    file["courses"].append({"name": "C", "components": [{"name": "class", "sections": sections}]})
-    file["programs"][0]["courses"].append("C")
-    file["slots"] = [
-        {"days": [day], "time": f"{hour}:00-{hour}:50"} for day in DAYS[:4] for hour in range(9, 20)
-    ]
+    file = blocked_component_program()
     assert re.findall(r"^Step \d: (.+)$", run("plan", file, seconds=60), re.M) == [
         f"C class T{n} to Mon 09:00-09:50, odd weeks" for n in range(3)
     ]
@@ -295,14 +159,6 @@ def test_a_program_that_is_quick_to_count_is_quick_to_explain():
         assert sum(explanation in report for report in reports) >= 10, explanation
 
 
-def faculty_with_a_first_year(big_courses):
-    """Has 400 sections. P0 takes these five courses, and the other programs share 20 small ones."""
-    file = faculty(20, 2, 4, False)
-    file["courses"] += [{**it, "name": "BIG" + it["name"]} for it in big_courses]
-    file["programs"][0]["courses"] = ["BIG" + it["name"] for it in big_courses]
-    return file
-
-
 def test_a_program_of_five_big_courses_is_soon_planned_for():
     file = faculty_with_a_first_year(faculty(5, 8, 16, False)["courses"])
     totals = [counts["P0"] for counts in check_plan_against_summary(file, "P0")]
@@ -311,26 +167,9 @@ def test_a_program_of_five_big_courses_is_soon_planned_for():
 
 def test_so_are_other_such_programs_however_many_courses_link_their_labs():
     for linked in [0, 2, 5]:
-        rng = random.Random(linked)
-        courses = [course(rng, f"C{n}", 8, 16) for n in range(5)]
-        for at, it in enumerate(courses):
-            for n, section in enumerate(it["components"][1]["sections"]):
-                section["linked_to"] = [f"lecture{n % 8}"] if at < linked else []
-        before, after = check_plan_against_summary(faculty_with_a_first_year(courses), "P0", 1)
+        file = faculty_with_a_first_year(big_courses(random.Random(linked), linked))
+        before, after = check_plan_against_summary(file, "P0", 1)
         assert after["P0"] > before["P0"]
-
-
-def scattered_program(rng, course_count, size, meetings=2, ordinary_courses=()):
-    """Has one program, whose sections each meet several times a week at unrelated hours."""
-    courses = [
-        {"name": f"C{n}", "components": [{"name": "class", "sections": [
-            {"name": f"S{i}", "meetings": [tutorial(rng) for _ in range(meetings)]}
-            for i in range(size)
-        ]}]}
-        for n in range(course_count)
-    ] + list(ordinary_courses)
-    program = {"name": "P0", "courses": [it["name"] for it in courses]}
-    return {"walks": walks(rng), "courses": courses, "programs": [program]}
 
 
 def test_eight_courses_that_meet_twice_a_week_are_soon_counted():
@@ -348,18 +187,6 @@ def test_so_are_other_scattered_programs_and_their_shares_add_up():
         total = number(re.match(r"P0 has ([\d,]+) timetables", report)[1])
         components = sum(len(it["components"]) for it in file["courses"])
         assert total > 10_000_000 and sums_of_shares(report) == [total] * components
-
-
-def side_by_side_program(rng, tutorials, at_once, lab_days):
-    """Has a course for each list of days, with `at_once` labs on each of those afternoons."""
-    courses = [course(rng, f"C{n}", 6, tutorials) for n in range(len(lab_days))]
-    for it, days in zip(courses, lab_days):
-        it["components"][1]["sections"] = [
-            {"name": f"lab{day}{n}", "meetings": [meeting(rng, [day], 14 * 60, 170)]}
-            for day in days for n in range(at_once)
-        ]
-    program = {"name": "P0", "courses": [it["name"] for it in courses]}
-    return {"walks": walks(rng), "courses": courses, "programs": [program]}
 
 
 def test_the_sections_that_labs_side_by_side_rule_out_are_soon_explained():
