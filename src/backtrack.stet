@@ -49,8 +49,10 @@ fn add_up(graph: Graph, pieces: [BitSet]) -> Census {
   var sum = Census { total: 0, uses: List.filled(graph.conflicts.size, 0) }
   censuses = count_each(graph, pieces)
   for done, census in censuses {
-    // The sum is the census of the pieces so far.
+    // The sum has the total of the pieces so far.
     invariant sum.total == total_ways(graph, pieces[..done])
+
+    // It has their uses too.
     invariant every section in 0..graph.size() {
       sum.uses[section] == total_uses(graph, pieces[..done], section)
     }

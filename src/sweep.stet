@@ -399,6 +399,7 @@ fn Sweep.gather(self, origin: Origin, below: [Row], edit uses: List<Int>) -> Row
 
   var finishes = @zeros()
   for done, edge in origin.edges {
+    // The uses that were owed on the edges so far have been added.
     invariant every it in 0..uses.size {
       uses[it] == (old uses)[it] + @owed(origin.starts, origin.edges[..done], it)
     }

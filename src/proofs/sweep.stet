@@ -168,7 +168,6 @@ proof fn one_decision(
         == (problem.needed[other] and other != component)
     } by {
       prove sweep.closes[section].has(graph.size() + other) == (other == component and bit == 0)
-      one_bit_less(mask, bit, sweep.bit_of[other])
     }
 
     only_needed_matter(
